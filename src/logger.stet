@@ -1,0 +1,29 @@
+// What the technician tells us about one logger and its deployment.
+
+const start_of_year_3000 = 32_503_680_000_000
+
+// A true time, in milliseconds since the start of 1970 (UTC).
+pub type Time = Int where 0 <= it < start_of_year_3000
+
+pub type Bits = Int where 8 <= it <= 62
+pub type Hertz = Int where 1 <= it <= 1_000_000
+pub type GapSeconds = Int where 1 <= it <= 100_000_000
+pub type DriftPpm = Int where 0 <= it <= 100_000
+pub type FixErrorMs = Int where 0 <= it <= 3_600_000
+pub type Capacity = Int where 1 <= it <= 100_000
+
+pub data Logger {
+  from: Time,                  // No line was written before this,
+  until: Time,                 // or after this.
+  bits: Bits = 32,             // the width of the counter
+  hz: Hertz = 1,               // how many times a second it should tick
+  gap_s: GapSeconds = 3_600,   // the longest silence after a line or a restart, by the counter
+  drift_ppm: DriftPpm = 200,   // how far its rate can be off, either way
+  fix_ms: FixErrorMs = 1_000,  // how far a good fix can be off, either way
+  hold: Capacity = 100_000,    // how many records may wait for a fix
+}
+
+// The counter reads 0 again after this many ticks.
+pub fn Logger.period(self) -> Int { 1 << @bits }
+
+pub fn Logger.gap_ticks(self) -> Int { @gap_s * @hz }

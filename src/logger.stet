@@ -5,6 +5,9 @@ const start_of_year_3000 = 32_503_680_000_000
 // A true time, in milliseconds since the start of 1970 (UTC).
 pub type Time = Int where 0 <= it < start_of_year_3000
 
+// Milliseconds by the logger's own clock, which may run fast or slow.
+pub type Uptime = Int where 0 <= it < 2 * start_of_year_3000
+
 pub type Bits = Int where 8 <= it <= 62
 pub type Hertz = Int where 1 <= it <= 1_000_000
 pub type GapSeconds = Int where 1 <= it <= 100_000_000
@@ -27,3 +30,15 @@ pub data Logger {
 pub fn Logger.period(self) -> Int { 1 << @bits }
 
 pub fn Logger.gap_ticks(self) -> Int { @gap_s * @hz }
+
+// The least true time that can pass between two lines that are `counted` apart, in milliseconds.
+pub fn Logger.shortest(self, counted: Uptime) -> Int { max(counted - @margin(counted), 0) }
+
+// The most true time that can pass between them, if the logger didn't restart.
+pub fn Logger.longest(self, counted: Uptime) -> Int { counted + @margin(counted) }
+
+fn Logger.margin(self, counted: Uptime) -> Int {
+  // A reading hides up to a tick, and turning it into milliseconds drops up to one more of those.
+  grain = 1_000.ceil_div(@hz) + 1
+  grain + ((counted + grain) * @drift_ppm).ceil_div(1_000_000)
+}

@@ -1,0 +1,45 @@
+const day = 86_400_000
+const small: Logger = Logger { from: 0, until: day, bits: 8, gap_s: 10 }
+
+// Returns the last step, and where it led.
+fn follow(logger: Logger, readings: [Int]) -> (Step, Place) {
+  var counter = Counter(), step = Step.onward
+  for reading in readings { step = counter.advance(logger, reading) }
+  (step, counter.place)
+}
+
+test "uptime starts at the first line, and a repeated reading isn't a restart" {
+  expect follow(small, [200]) == (:onward, Place { run: 1, uptime: 0 })
+  expect follow(small, [200, 207, 207]) == (:onward, Place { run: 1, uptime: 7_000 })
+}
+
+test "a fall is a rollover if it fits in one gap, and otherwise a restart" {
+  expect follow(small, [255, 0]) == (:rollover, Place { run: 1, uptime: 1_000 })
+  expect follow(small, [250, 4]) == (:rollover, Place { run: 1, uptime: 10_000 })
+  expect follow(small, [250, 5]) == (:restart, Place { run: 2, uptime: 5_000 })
+  expect follow(small, [100, 99]) == (:restart, Place { run: 2, uptime: 99_000 })
+}
+
+test "a restart that the logger notes is believed, once" {
+  var counter = Counter()
+  _ = counter.advance(small, 3)
+  counter.note_restart()
+  expect counter.advance(small, 3) == :restart
+  expect counter.advance(small, 4) == :onward
+  expect counter.place == Place { run: 2, uptime: 4_000 }
+}
+
+test "ticks that aren't whole milliseconds don't add up to an error" {
+  crystal = Logger { from: 0, until: day, hz: 32_768 }
+  expect follow(crystal, List.filled_by(1_025, i => i * 32)).1.uptime == 1_000
+}
+
+test "an impossible reading is refused" {
+  expect follow(small, [256]) fails :too_wide
+  expect follow(small, [-1]) fails :too_wide
+
+  wide = Logger { from: 0, until: day, bits: 62 }
+  expect follow(wide, [0, 86_410]).0 == :onward  // The clock may have run fast.
+  expect follow(wide, [0, 86_420]) fails :outlasts_deployment
+  expect follow(wide, [0, (1 << 62) - 1]) fails :outlasts_deployment
+}

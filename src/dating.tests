@@ -1,0 +1,50 @@
+// A span of 100,000 ms has a margin of 1,003 ms, and one of 300,000 ms has 3,003.
+const cold: Logger = Logger { from: 0, until: 9_000_000, hz: 1_000, drift_ppm: 10_000, fix_ms: 10 }
+
+const first: Fix = Fix { place: Place { run: 1, uptime: 0 }, time: 1_000_000 }
+
+fn at(run: Size, uptime: Int) -> Place { Place { run, uptime } }
+
+fn dated(best: Int?, earliest: Int, latest: Int, basis: Basis) -> Dating {
+  Dating { best, bounds: Bounds { earliest, latest }, basis }
+}
+
+test "drift is spread evenly between two fixes" {
+  next = Fix { place: at(1, 400_000), time: 1_400_800 }
+  expect date(cold, at(1, 100_000), first, next)
+    == dated(1_100_200, 1_098_987, 1_101_013, :interpolated)
+  expect date(cold, at(1, 300_000), first, next)
+    == dated(1_300_600, 1_299_787, 1_301_813, :interpolated)
+}
+
+test "two fixes on one tick leave nothing to spread" {
+  expect date(cold, first.place, first, Fix { ..first, time: 1_000_005 }).best == 1_000_000
+}
+
+test "beside a restart, a record is counted from the fix on its own side" {
+  next = Fix { place: at(2, 400_000), time: 5_000_000 }
+  expect date(cold, at(1, 100_000), first, next)
+    == dated(1_100_000, 1_098_987, 1_101_013, :extrapolated)
+  expect date(cold, at(2, 300_000), first, next)
+    == dated(4_900_000, 4_898_987, 4_901_013, :extrapolated)
+}
+
+test "between two restarts there's only a range, which leaves room for what the logger counted" {
+  next = Fix { place: at(3, 400_000), time: 5_000_000 }
+  expect date(cold, at(2, 100_000), first, next) == dated(none, 1_098_987, 4_703_013, :enclosed)
+}
+
+test "with no later fix, a record is an estimate" {
+  expect date(cold, at(1, 100_000), first, none)
+    == dated(1_100_000, 1_098_987, 1_101_013, :estimated)
+  expect date(cold, at(2, 100_000), first, none) == dated(none, 1_098_987, 9_000_000, :estimated)
+}
+
+test "with no fix at all, the deployment is the range" {
+  expect date(cold, at(1, 0), start_of_deployment(cold), none)
+    == dated(none, 0, 9_000_000, :estimated)
+}
+
+test "a range that begins after the deployment has no known end" {
+  expect date(cold, at(2, 8_900_000), first, none).bounds.latest == end_of_year_9999
+}

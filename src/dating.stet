@@ -7,7 +7,7 @@ const end_of_year_9999 = 253_402_300_799_999
 // The true time at a place, to within the logger's `fix_ms`.
 pub data Fix { place: Place, time: Int }
 
-pub data Bounds { earliest: Int, latest: Int }
+pub data Bounds { earliest: Int, latest: Int } where earliest <= latest
 
 pub type Basis =
   | interpolated  // between two fixes in the record's own run

@@ -1,0 +1,71 @@
+// The holding buffer. Records go in at one end and leave, with their times, at the other.
+import ./counter { Place }
+import ./dating { Basis, Dating }
+
+// However many records a logger may hold, their values get no more than this.
+const max_held_bytes = 8 << 20
+
+// `line` is its number in the client's stream, and `reading` is the counter as the logger wrote it.
+pub data Record { line: Size, reading: Int, values: List<u8> }
+
+pub data Held { record: Record, place: Place }
+
+pub type When = time(ms: Int, uncertainty: Int) | range(earliest: Int, latest: Int)
+
+pub data Released { record: Record, when: When, basis: Basis }
+
+// A record's corrected time, or the start of its range.
+pub fn When.start(self) -> Int {
+  match self {
+    :time(ms, _) => ms
+    :range(earliest, _) => earliest
+  }
+}
+
+// A record's corrected time, or the end of its range.
+pub fn When.end(self) -> Int {
+  match self {
+    :time(ms, _) => ms
+    :range(_, latest) => latest
+  }
+}
+
+pub type Holding {
+  pub readonly waiting: Deque<Held> = Deque(),
+  waiting_bytes: Size = 0,
+  outbox: List<Released> = [],
+  floor: Int = 0,  // No record that's released from now on may be earlier.
+}
+
+pub fn Holding.new() -> Holding { Holding {} }
+
+pub fn Holding.add(edit self, take held: Held) {
+  @waiting_bytes += held.record.values.size
+  @waiting.push_back(held)
+}
+
+pub fn Holding.is_overfull(self, capacity: Size) -> Bool {
+  @waiting.size > capacity or @waiting_bytes > max_held_bytes
+}
+
+// `dating` is that of the first record in `waiting`.
+pub fn Holding.release_oldest(edit self, dating: Dating) {
+  Held { record, .. } = @waiting.pop_front() else panic("a record is waiting")
+  when = no_earlier_than(@floor, dating)
+  @floor = max(@floor, when.start())
+  @waiting_bytes -= record.values.size
+  @outbox.push(Released { record, when, basis: dating.basis })
+}
+
+// Returns the records that have been released since the last call.
+pub fn Holding.take_released(edit self) -> List<Released> { replace(edit @outbox, []) }
+
+// An estimate can turn out to have been late, and it can't be taken back. The times after it then
+// stand still until they catch up, and their uncertainty grows by as much as they were moved.
+fn no_earlier_than(floor: Int, dating: Dating) -> When {
+  earliest = dating.bounds.earliest
+  latest = dating.bounds.latest
+  best = dating.best else return :range(earliest, max(latest, floor))
+  ms = max(best.clamp(earliest, latest), floor)
+  :time(ms, max(ms - earliest, latest - ms))
+}

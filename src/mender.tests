@@ -1,0 +1,89 @@
+// A clock that may be 1% off, and that rolls over every 4,096 seconds.
+const cold: Logger = Logger { from: 0, until: 99_000_000, bits: 12, gap_s: 200, drift_ppm: 10_000 }
+
+fn rec(reading: Int) -> Entry { :record(reading, copy "at {reading}".bytes) }
+fn fix(reading: Int, seconds: Int) -> Entry { :fix(reading, seconds * 1_000) }
+
+// Returns the notices, and each record's reading, seconds and basis, without ending the stream.
+fn transcript(logger: Logger, entries: [Entry]) -> List<Text> {
+  var mender = Mender(logger), said = List<Text>()
+  for line, entry in entries {
+    for notice in mender.feed(line, entry) {
+      said.push(if notice is :rejected(objection) { objection.name } else { notice_word(notice) })
+    }
+
+    for released in mender.take_released() { said.push(summary(released)) }
+  }
+
+  said
+}
+
+fn notice_word(notice: Notice) -> Text { "{notice}".trim_prefix(":") }
+
+fn summary(released: Released) -> Text {
+  when = match released.when {
+    :time(ms, _) => "{ms / 1_000}"
+    :range(earliest, latest) => "{earliest / 1_000}..{latest / 1_000}"
+  }
+
+  "{released.record.reading}: {when} {released.basis.name}"
+}
+
+test "records wait for the next fix" {
+  expect transcript(cold, [rec(1_000), fix(1_100, 5_000), rec(1_200), rec(1_300)])
+    == ["accepted", "1000: 4900 extrapolated"]
+}
+
+test "drift is spread across a rollover" {
+  expect transcript(cold, [fix(3_896, 5_000), rec(3_996), rec(0), rec(100), fix(200, 5_404)]) == [
+    "accepted",
+    "rollover",
+    "accepted",
+    "3996: 5101 interpolated",
+    "0: 5202 interpolated",
+    "100: 5303 interpolated",
+  ]
+}
+
+test "drift isn't spread across a restart, even one with no outage to speak of" {
+  expect transcript(cold, [fix(1_000, 5_000), rec(1_200), rec(100), fix(200, 5_404)])
+    == ["accepted", "restart", "accepted", "1200: 5200 extrapolated", "100: 5304 extrapolated"]
+}
+
+test "records between two restarts get a range" {
+  expect transcript(cold, [fix(1_000, 5_000), rec(100), :restart, fix(200, 9_000)])
+    == ["accepted", "restart", "restart", "accepted", "100: 5096..8804 enclosed"]
+}
+
+test "an implausible fix is passed over, and the records go on waiting" {
+  entries = [
+    fix(1_000, 5_000),
+    rec(1_100),
+    fix(1_110, 5_000),
+    fix(1_120, 6_000),
+    fix(1_130, 100_000),
+    :fix(1_140, none),
+    fix(1_200, 5_202),
+  ]
+  expect transcript(cold, entries)
+    == ["accepted", "early", "late", "outside", "unreadable", "accepted", "1100: 5101 interpolated"]
+}
+
+test "a full buffer releases its oldest record as an estimate" {
+  entries = [fix(1_000, 5_000), rec(1_100), rec(1_200), rec(1_300), fix(1_400, 5_404)]
+  expect transcript(Logger { ..cold, hold: 2 }, entries) == [
+    "accepted",
+    "1100: 5100 estimated",
+    "accepted",
+    "1200: 5202 interpolated",
+    "1300: 5303 interpolated",
+  ]
+}
+
+test "the end of the stream releases what's left" {
+  var mender = Mender(cold)
+  for line, entry in [fix(1_000, 5_000), rec(1_100), rec(100)] { _ = mender.feed(line, entry) }
+  mender.finish()
+  expect mender.take_released().map(summary)
+    == ["1100: 5100 estimated", "100: 5195..99000 estimated"]
+}

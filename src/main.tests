@@ -1,4 +1,5 @@
 // These tests run the real main on a simulated network and clock.
+import tasks
 import server/scenarios { write_bytes }
 
 with scenarios
@@ -21,5 +22,50 @@ test "a connection begins by describing its logger" {
     reply = write_bytes("b", "HELLO\n{header}\n", 1s)
     expect reply.bytes() == "ERROR 1 the first line must be LOGGER\n"
     expect reply.is_closed()
+  })
+}
+
+const one_record = "{header}\nFIX 5000 2026-06-01T00:00:00Z\nREC 6000 -41.5\n"
+const its_estimate = "TIME 3 6000 2026-06-01T00:16:40.000Z 2.202 estimated -41.5\n"
+
+test "a record is held until the next fix" {
+  with_server(() => {
+    expect send("a", one_record) == "READY\nACCEPTED 2\n"
+    expect send("a", "\nFIX 7000 2026-06-01T00:33:22Z\r\n")
+      == "ACCEPTED 5\nTIME 3 6000 2026-06-01T00:16:41.000Z 1.202 interpolated -41.5\n"
+  })
+}
+
+test "END releases what's held, and closes the connection" {
+  with_server(() => {
+    reply = write_bytes("a", "{one_record}END\nREC 7000 more\n", 1s)
+    expect reply.bytes() == "READY\nACCEPTED 2\n{its_estimate}DONE\n"
+    expect reply.is_closed()
+  })
+}
+
+test "a bad line ends the stream, but the records before it still come back" {
+  (line, reason) = each(
+    ("HELLO", "expected REC, FIX, RESTART or END"),
+    ("REC 4294967296 x", "the counter doesn't fit in its bits"),
+    ("REC 4294967295 x", "the counter has run for longer than the deployment"),
+  )
+  with_server(() => {
+    reply = write_bytes("a", "{one_record}{line}\nEND\n", 1s)
+    expect reply.bytes() == "READY\nACCEPTED 2\n{its_estimate}ERROR 4 {reason}\n"
+    expect reply.is_closed()
+  })
+}
+
+test "loggers that are streamed at the same time don't mix" {
+  with_server(() => {
+    replies = simulate(only: [], () => tasks.map_index(3, i => {
+      _ = send("{i}", "{header}\nFIX 5000 2026-06-0{i + 1}T00:00:00Z\nREC 6000 from {i}\n")
+      send("{i}", "END\n")
+    }))
+
+    for i, reply in replies {
+      expect reply == "TIME 3 6000 2026-06-0{i + 1}T00:16:40.000Z 2.202 estimated from {i}\nDONE\n"
+    }
   })
 }

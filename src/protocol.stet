@@ -1,10 +1,16 @@
-// Reads the lines that a client sends.
+// Reads the lines that a client sends, and writes those that it gets back.
 import time
+import ./holding { Released }
 import ./logger { Bits, Capacity, DriftPpm, FixErrorMs, GapSeconds, Hertz, Logger, Time }
+import ./mender { Entry, Notice }
 
 pub data BadLine { reason: Text }
 
-// Reads the first line, such as `LOGGER from=2026-03-01T00:00:00Z until=… bits=16`.
+pub type Request = entry(Entry) | blank | end
+
+// ## The first line
+
+// Reads a line such as `LOGGER from=2026-03-01T00:00:00Z until=… bits=16`.
 pub fn parse_logger(line: [u8]) -> Logger fails BadLine {
   (command, rest) = line.cut(' ')
   if command != "LOGGER" { fail BadLine { reason: "the first line must be LOGGER" } }
@@ -61,3 +67,53 @@ fn set_number(edit logger: Logger, name: Str, value: Str) {
 }
 
 fn parse_time(text: [u8]) -> Time? { Time.of((try time.parse(text)).ms()) }
+
+// ## The lines after it
+
+pub fn parse_request(line: [u8]) -> Request fails BadLine {
+  (command, arguments) = line.cut(' ')
+  (counter, rest) = (arguments else []).cut(' ')
+  if command == "REC" {
+    :entry(:record(parse_reading(counter), copy (rest else [])))
+  } else if command == "FIX" {
+    :entry(:fix(parse_reading(counter), time.parse((rest else []).trim())?.ms()))
+  } else if line.trim() == "RESTART" {
+    :entry(:restart)
+  } else if line.trim() == "END" {
+    :end
+  } else if line.trim().is_empty() {
+    :blank
+  } else {
+    fail BadLine { reason: "expected REC, FIX, RESTART or END" }
+  }
+}
+
+fn parse_reading(text: [u8]) -> Int {
+  text.to_int() else fail BadLine { reason: "the counter must be a whole number" }
+}
+
+// ## Replies
+
+pub fn notice_line(line: Size, notice: Notice) -> Text {
+  match notice {
+    :rollover => "ROLLOVER {line}\n"
+    :restart => "RESTART {line}\n"
+    :accepted => "ACCEPTED {line}\n"
+    :rejected(objection) => "REJECTED {line} {objection.name}\n"
+  }
+}
+
+pub fn record_line(released: Released) -> List<u8> {
+  record = released.record
+  (word, when) = match released.when {
+    :time(ms, uncertainty) => ("TIME", "{format_time(ms)} {format_seconds(uncertainty)}")
+    :range(earliest, latest) => ("RANGE", "{format_time(earliest)} {format_time(latest)}")
+  }
+
+  start = "{word} {record.line} {record.reading} {when} {released.basis.name}"
+  concat([start, if record.values.is_empty() { "" } else { " " }, record.values, "\n"])
+}
+
+fn format_time(ms: Int) -> Text { time.format(Moment.from_ms(ms)) }
+
+fn format_seconds(ms: Int) -> Text { "{ms / 1_000}.{(ms % 1_000).zero_pad(3)}" }

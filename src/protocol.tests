@@ -1,3 +1,5 @@
+import ./holding { Record }
+
 const header = "LOGGER from=1970-01-01T00:00:01Z until=1970-01-01T03:00:00+02:00"
 
 fn refusal(line: Str) -> Text {
@@ -41,4 +43,31 @@ test "the gap may be a quarter of the counter's period, and no more" {
   expect refusal("{header} bits=8 gap_s=64") == "accepted"
   expect refusal("{header} bits=8 gap_s=65")
     == "gap_s must be at most a quarter of the counter's period"
+}
+
+test "a record's values are whatever follows its counter" (values: List<u8>) {
+  expect parse_request(concat(["REC 17 ", values])) == :entry(:record(17, values))
+}
+
+test "each kind of line is read" {
+  expect parse_request("REC 17") == :entry(:record(17, []))
+  expect parse_request("FIX 17 1970-01-01T00:00:02.5Z") == :entry(:fix(17, 2_500))
+  expect parse_request("RESTART") == :entry(:restart)
+  expect parse_request("END") == :end
+  expect parse_request(" ") == :blank
+  expect parse_request(each("REC", "REC x 1", "FIX", "END now", "rec 1")) fails BadLine { .. }
+}
+
+test "a garbled time spoils only that fix" {
+  expect parse_request(each("FIX 17", "FIX 17 0000-00-00T00:00:00Z")) == :entry(:fix(17, none))
+}
+
+test "a released record is written with its values last" {
+  record = Record { line: 4, reading: 17, values: [' ', 0xff] }
+  expect record_line(Released { record, when: :time(2_500, 1_020), basis: :interpolated })
+    == concat(["TIME 4 17 1970-01-01T00:00:02.500Z 1.020 interpolated ", record.values, "\n"])
+
+  empty = Record { ..record, values: [] }
+  expect record_line(Released { record: empty, when: :range(0, 60_000), basis: :enclosed })
+    == "RANGE 4 17 1970-01-01T00:00:00.000Z 1970-01-01T00:01:00.000Z enclosed\n"
 }

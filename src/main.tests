@@ -1,6 +1,6 @@
 // These tests run the real main on a simulated network and clock.
 import tasks
-import server/scenarios { write_bytes }
+import server/scenarios { checkpoint, send_sigterm, wait, write_bytes }
 
 with scenarios
 
@@ -49,6 +49,7 @@ test "a bad line ends the stream, but the records before it still come back" {
     ("HELLO", "expected REC, FIX, RESTART or END"),
     ("REC 4294967296 x", "the counter doesn't fit in its bits"),
     ("REC 4294967295 x", "the counter has run for longer than the deployment"),
+    ("REC 7000 {"x".repeat(4_088)}", "the line is too long"),
   )
   with_server(() => {
     reply = write_bytes("a", "{one_record}{line}\nEND\n", 1s)
@@ -67,5 +68,36 @@ test "loggers that are streamed at the same time don't mix" {
     for i, reply in replies {
       expect reply == "TIME 3 6000 2026-06-0{i + 1}T00:16:40.000Z 2.202 estimated from {i}\nDONE\n"
     }
+  })
+}
+
+test "a shutdown releases what's held, even partway through a line" {
+  unfinished = each("", "REC 70")
+  with_server(() => {
+    expect send("a", "{one_record}{unfinished}") == "READY\nACCEPTED 2\n"
+    since = checkpoint()
+    send_sigterm()
+    expect since.exit_codes() == [0]
+    expect checkpoint().at - since.at < 1_000
+    expect send("a", "") == "{its_estimate}ERROR 4 the server is shutting down\n"
+  })
+}
+
+test "a client that goes silent for a day gets what's held" {
+  unfinished = each("", "REC 70")
+  with_server(() => {
+    expect send("a", "{one_record}{unfinished}") == "READY\nACCEPTED 2\n"
+    wait(23h)
+    expect send("a", "") == ""
+    wait(2h)
+    expect send("a", "") == "{its_estimate}ERROR 4 nothing came for too long\n"
+  })
+}
+
+test "a client that never describes a logger is let go" {
+  with_server(() => {
+    expect send("a", "LOG") == ""
+    wait(2m)
+    expect send("a", "") == "ERROR 1 nothing came for too long\n"
   })
 }

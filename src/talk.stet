@@ -7,6 +7,9 @@ import ./mender { Mender }
 import ./protocol { BadLine }
 
 const max_line_size = 4_096
+const batch_size = 32 << 10  // Released records are written about this many bytes at a time.
+
+const shutdown_began = tasks.Notify.new()
 
 // This is room for a full holding buffer, all of it being released at once.
 const memory_per_connection = 64 << 20
@@ -19,32 +22,43 @@ pub const options: listener.Options = listener.Options {
 }
 
 pub fn handle_connection(edit connection: Connection) {
-  connection.mark_idle()  // A shutdown doesn't wait for a connection that is between lines.
-  logger = protocol.parse_logger(connection.read_line(max_line_size)) catch BadLine(bad) {
+  logger = protocol.parse_logger(next_line(edit connection)) catch BadLine(bad) {
     return connection.send("ERROR 1 {bad.reason}\n")
   }
 
   connection.send("READY\n")
+  connection.idle_timeout = 24h  // A live logger may have little to say.
   var mender = Mender(logger)
   last_line = mend_stream(edit connection, edit mender)
   mender.finish()
-  send_released(edit connection, edit mender)
-  connection.send("{last_line}\n")
+
+  // A shutdown cancels a connection that's between lines, but this one still owes its records.
+  as_cleanup(() => {
+    send_released(edit connection, edit mender)
+    connection.send("{last_line}\n")
+    connection.flush()
+    connection.mark_idle()
+  })
 }
 
-// Returns the line that tells the client why its stream ended.
+// Returns, however the input stops, so that the records that are held can still be sent. The result
+// is the line that tells the client why its stream ended.
 fn mend_stream(edit connection: Connection, edit mender: Mender) -> Text fails EndReason {
   var line = 1
   loop {
     line += 1
-    connection.mark_idle()
-    request = protocol.parse_request(connection.read_line(max_line_size)) catch BadLine(bad) {
-      return "ERROR {line} {bad.reason}"
+    text = next_line(edit connection) catch reason {
+      return if reason is :closed { "DONE" } else { "ERROR {line} {explain_end(reason)}" }
     }
+
+    request = protocol.parse_request(text) catch bad { return "ERROR {line} {bad.reason}" }
 
     match take request {
       :entry(entry) => {
-        notices = mender.feed(line, entry) catch bad { return "ERROR {line} {explain(bad)}" }
+        notices = mender.feed(line, entry) catch bad {
+          return "ERROR {line} {explain_reading(bad)}"
+        }
+
         for notice in notices { connection.send(protocol.notice_line(line, notice)) }
         send_released(edit connection, edit mender)
       }
@@ -54,19 +68,58 @@ fn mend_stream(edit connection: Connection, edit mender: Mender) -> Text fails E
   }
 }
 
-table explain(bad: BadReading) -> Str {
+// A shutdown stops the input at once, even partway through a line or while lines keep coming, so
+// that all of its time is left for sending the records that are held.
+fn next_line(edit connection: Connection) -> List<u8> fails EndReason {
+  connection.mark_idle()
+  if listener.is_draining() { fail EndReason.draining }
+  text = connection.read_line_or(
+    max_line_size, shutdown_began, listener.is_draining,
+  ) catch :closed {
+    if connection.buffered_size() == 0 { fail EndReason.closed }
+    return connection.read_some(connection.buffered_size())  // A last line needs no line ending.
+  }
+
+  text else fail EndReason.draining
+}
+
+// Runs beside the connections, and wakes those that are waiting for the rest of a line.
+pub fn announce_shutdown() {
+  while not listener.is_draining() {
+    if tasks.sleep(100ms) is not :woke { return }
+  }
+
+  shutdown_began.wake_all()
+}
+
+table explain_end(reason: EndReason) -> Str {
+  :too_long                          => "the line is too long"
+  :idle                              => "nothing came for too long"
+  :draining                          => "the server is shutting down"
+  :full                              => "the server is full"
+  :closed or :aborted or :stopped(_) => "the connection broke"
+}
+
+table explain_reading(bad: BadReading) -> Str {
   :too_wide            => "the counter doesn't fit in its bits"
   :outlasts_deployment => "the counter has run for longer than the deployment"
 }
 
 fn send_released(edit connection: Connection, edit mender: Mender) {
-  for released in mender.take_released() { connection.send(protocol.record_line(released)) }
+  var batch = List<u8>()
+  for released in mender.take_released() {
+    batch.extend(protocol.record_line(released))
+    if batch.size >= batch_size { connection.send(replace(edit batch, [])) }
+  }
+
+  if not batch.is_empty() { connection.send(batch) }
 }
 
-// The listener calls this whenever a connection ends, unless handle_connection returned normally.
+// The listener calls this if a connection ends before its first line was read, or if it broke.
 pub fn send_goodbye(socket: net.Conn, reason: EndReason) {
   match reason {
-    :full => _ = Net.write(socket, "ERROR 1 the server is full\n")
-    :draining | :idle | :too_long | :stopped(_) | :closed | :aborted => {}
+    :full | :draining | :idle | :too_long =>
+      _ = Net.write(socket, "ERROR 1 {explain_end(reason)}\n")
+    :stopped(_) | :closed | :aborted => {}
   }
 }

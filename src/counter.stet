@@ -5,6 +5,20 @@ import ./logger { Logger, Uptime }
 // adds up what the counter has counted in all of them since the first line. Outages aren't in it.
 pub data Place { run: Size, uptime: Uptime }
 
+// A restart can hide. One that's near the top of the counter looks like a rollover, and one that's
+// near the bottom, or in a long silence, may not make it fall. The likely view assumes that none
+// did. The wary view begins a new run wherever one could have.
+pub type View = likely | wary
+
+pub data Places { likely: Place, wary: Place }
+
+pub fn Places.in_view(self, view: View) -> Place {
+  match view {
+    :likely => @likely
+    :wary => @wary
+  }
+}
+
 pub type Step = onward | rollover | restart
 
 // A reading that this logger can't have written.
@@ -13,11 +27,16 @@ pub type BadReading = too_wide | outlasts_deployment
 pub type Counter {
   last_reading: Int? = none,
   is_restart_noted: Bool = false,
-  ticks: Size = 0,
-  pub readonly place: Place = Place { run: 1, uptime: 0 },
+  likely: Tally = Tally {},
+  wary: Tally = Tally {},
 }
 
+// Ticks are added up before they're rounded to milliseconds, so that the rounding doesn't add up.
+data Tally { ticks: Size = 0, place: Place = Place { run: 1, uptime: 0 } }
+
 pub fn Counter.new() -> Counter { Counter {} }
+
+pub fn Counter.places(self) -> Places { Places { likely: @likely.place, wary: @wary.place } }
 
 // The logger itself says that it restarted, so the next reading begins a run, whatever it is.
 pub fn Counter.note_restart(edit self) { @is_restart_noted = true }
@@ -25,10 +44,8 @@ pub fn Counter.note_restart(edit self) { @is_restart_noted = true }
 // Moves on to the next line's reading, and returns how the counter got there.
 pub fn Counter.advance(edit self, logger: Logger, reading: Int) -> Step fails BadReading {
   claim if succeeds {
-    @place.run == old @place.run + (if result is :restart { 1 } else { 0 })
+    @likely.place.run == old @likely.place.run + (if result is :restart { 1 } else { 0 })
   }
-
-  claim @place.run >= old @place.run
 
   if not 0 <= reading < logger.period() { fail BadReading.too_wide }
   last = @last_reading else reading
@@ -39,9 +56,11 @@ pub fn Counter.advance(edit self, logger: Logger, reading: Int) -> Step fails Ba
     :restart => reading
   }
 
-  uptime = uptime_after(logger, i128(@ticks) + counted) else fail BadReading.outlasts_deployment
-  @place = Place { run: if step is :restart { @place.run + 1 } else { @place.run }, uptime }
-  @ticks += counted
+  may_have_restarted =
+    step is :restart or reading <= logger.gap_ticks() or counted > logger.gap_ticks()
+  likely = @likely.plus(logger, counted, step is :restart)
+  @wary = @wary.plus(logger, min(counted, reading), may_have_restarted)
+  @likely = likely
   @last_reading = reading
   @is_restart_noted = false
   step
@@ -60,6 +79,12 @@ fn classify(logger: Logger, last: Int, reading: Int) -> Step {
 
 fn ticks_by_rollover(logger: Logger, last: Int, reading: Int) -> Int {
   logger.period() - last + reading
+}
+
+fn Tally.plus(self, logger: Logger, ticks: Int, is_new_run: Bool) -> Tally fails BadReading {
+  uptime = uptime_after(logger, i128(@ticks) + ticks) else fail BadReading.outlasts_deployment
+  run = if is_new_run { @place.run + 1 } else { @place.run }
+  Tally { ticks: @ticks + ticks, place: Place { run, uptime } }
 }
 
 // Returns none if the deployment was too short for the logger to count that many ticks.

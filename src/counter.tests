@@ -5,7 +5,7 @@ const small: Logger = Logger { from: 0, until: day, bits: 8, gap_s: 10 }
 fn follow(logger: Logger, readings: [Int]) -> (Step, Place) {
   var counter = Counter(), step = Step.onward
   for reading in readings { step = counter.advance(logger, reading) }
-  (step, counter.place)
+  (step, counter.places().likely)
 }
 
 test "uptime starts at the first line, and a repeated reading isn't a restart" {
@@ -26,7 +26,7 @@ test "a restart that the logger notes is believed, once" {
   counter.note_restart()
   expect counter.advance(small, 3) == :restart
   expect counter.advance(small, 4) == :onward
-  expect counter.place == Place { run: 2, uptime: 4_000 }
+  expect counter.places().likely == Place { run: 2, uptime: 4_000 }
 }
 
 test "ticks that aren't whole milliseconds don't add up to an error" {
@@ -42,4 +42,22 @@ test "an impossible reading is refused" {
   expect follow(wide, [0, 86_410]).0 == :onward  // The clock may have run fast.
   expect follow(wide, [0, 86_420]) fails :outlasts_deployment
   expect follow(wide, [0, (1 << 62) - 1]) fails :outlasts_deployment
+}
+
+// Returns how far one step moves the wary place, in runs and in milliseconds.
+fn wary_step(last: Int, reading: Int) -> (Int, Int) {
+  var counter = Counter()
+  _ = counter.advance(small, last)
+  before = counter.places().wary
+  _ = counter.advance(small, reading)
+  after = counter.places().wary
+  (after.run - before.run, after.uptime - before.uptime)
+}
+
+test "the wary view begins a run wherever a restart could hide, and counts only what's certain" {
+  expect wary_step(250, 4) == (1, 4_000)
+  expect wary_step(4, 10) == (1, 6_000)
+  expect wary_step(4, 11) == (0, 7_000)
+  expect wary_step(100, 110) == (0, 10_000)
+  expect wary_step(100, 111) == (1, 11_000)
 }

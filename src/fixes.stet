@@ -1,4 +1,5 @@
 // Decides which satellite fixes to believe.
+import ./counter { Places, View }
 import ./dating { Fix }
 import ./logger { Logger }
 
@@ -8,9 +9,70 @@ pub type Objection =
   | early       // The logger has counted more time than that since the last good fix.
   | late        // The logger has counted less, and hasn't restarted.
 
+// A fix as it came in the stream, before a view of the counter has been chosen.
+pub data Sighting { line: Size, places: Places, time: Int }
+
+pub fn Sighting.in_view(self, view: View) -> Fix {
+  Fix { place: @places.in_view(view), time: @time }
+}
+
+pub type Verdict =
+  | accepted
+  | rejected(Objection)
+  | confirms(Sighting)  // It bears out a rejected fix, which followed a hidden restart.
+
+// One fix that disagrees with the anchor is taken for a glitch. It's kept as the suspect, though,
+// since a second one that agrees with it shows that the counter was misread.
+pub type Referee { pub readonly anchor: Sighting, suspect: Sighting? = none }
+
+pub fn Referee.new(logger: Logger) -> Referee {
+  start = dating.start_of_deployment(logger)
+  places = Places { likely: start.place, wary: start.place }
+  Referee { anchor: Sighting { line: 0, places, time: start.time } }
+}
+
+pub fn Referee.judge(self, logger: Logger, fix: Sighting) -> Verdict {
+  complaint = objection_in(:likely, logger, @anchor, fix) else return :accepted
+  suspect = @suspect else return :rejected(complaint)
+
+  // Fixes that are close together may come from one glitch.
+  is_independent = fix.places.likely.uptime - suspect.places.likely.uptime >= logger.gap_s * 1_000
+  if is_independent and agree(logger, suspect, fix) and @restart_explains(logger, suspect) {
+    :confirms(suspect)
+  } else {
+    :rejected(complaint)
+  }
+}
+
+// Makes `fix` the anchor.
+pub fn Referee.believe(edit self, fix: Sighting) {
+  @anchor = fix
+  @suspect = none
+}
+
+// Of rejected fixes that agree, the first is kept, so that frequent ones get to be independent.
+pub fn Referee.remember_rejected(edit self, logger: Logger, fix: Sighting) {
+  if not is_in_deployment(logger, fix.time) { return }
+  if @suspect is some(suspect) and agree(logger, suspect, fix) { return }
+  @suspect = fix
+}
+
+fn Referee.restart_explains(self, logger: Logger, suspect: Sighting) -> Bool {
+  objection_in(:wary, logger, @anchor, suspect) is none
+}
+
+fn agree(logger: Logger, first: Sighting, second: Sighting) -> Bool {
+  first.places.likely.run == second.places.likely.run
+    and objection_in(:likely, logger, first, second) is none
+}
+
+fn objection_in(view: View, logger: Logger, anchor: Sighting, fix: Sighting) -> Objection? {
+  objection(logger, anchor.in_view(view), fix.in_view(view))
+}
+
 // Returns none if `fix` can follow `anchor`, which is an earlier one.
-pub fn objection(logger: Logger, anchor: Fix, fix: Fix) -> Objection? {
-  if not logger.from - logger.fix_ms <= fix.time <= logger.until + logger.fix_ms { return :outside }
+fn objection(logger: Logger, anchor: Fix, fix: Fix) -> Objection? {
+  if not is_in_deployment(logger, fix.time) { return :outside }
 
   counted = fix.place.uptime - anchor.place.uptime
   passed = fix.time - anchor.time
@@ -18,4 +80,8 @@ pub fn objection(logger: Logger, anchor: Fix, fix: Fix) -> Objection? {
   if passed < logger.shortest(counted) - slack { return :early }
   if fix.place.run == anchor.place.run and passed > logger.longest(counted) + slack { return :late }
   none
+}
+
+fn is_in_deployment(logger: Logger, time: Int) -> Bool {
+  logger.from - logger.fix_ms <= time <= logger.until + logger.fix_ms
 }

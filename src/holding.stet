@@ -1,5 +1,5 @@
 // The holding buffer. Records go in at one end and leave, with their times, at the other.
-import ./counter { Place }
+import ./counter { Places }
 import ./dating { Basis, Dating }
 
 // However many records a logger may hold, their values get no more than this.
@@ -8,7 +8,7 @@ const max_held_bytes = 8 << 20
 // `line` is its number in the client's stream, and `reading` is the counter as the logger wrote it.
 pub data Record { line: Size, reading: Int, values: List<u8> }
 
-pub data Held { record: Record, place: Place }
+pub data Held { record: Record, places: Places }
 
 pub type When = time(ms: Int, uncertainty: Int) | range(earliest: Int, latest: Int)
 

@@ -1,9 +1,11 @@
+import ./counter { Place }
 import ./dating { Bounds }
 
 fn held(line: Size, size: Size = 1) -> Held {
+  place = Place { run: 1, uptime: 0 }
   Held {
     record: Record { line, reading: 0, values: List.filled(size, u8('x')) },
-    place: Place { run: 1, uptime: 0 },
+    places: Places { likely: place, wary: place },
   }
 }
 

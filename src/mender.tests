@@ -87,3 +87,44 @@ test "the end of the stream releases what's left" {
   expect mender.take_released().map(summary)
     == ["1100: 5100 estimated", "100: 5195..99000 estimated"]
 }
+
+// The battery fails just after 4,000, so the restart looks like a rollover.
+fn hidden_restart() -> List<Entry> {
+  [fix(3_800, 5_000), rec(4_000), rec(50), rec(250), fix(400, 9_000), rec(500)]
+}
+
+test "two fixes that agree reveal a restart that looked like a rollover" {
+  expect transcript(cold, hidden_restart() + [fix(600, 9_202)]) == [
+    "accepted",
+    "rollover",
+    "late",
+    "reinstated(4)",
+    "4000: 5200 extrapolated",
+    "50: 8650 extrapolated",
+    "250: 8850 extrapolated",
+    "500: 9101 interpolated",
+  ]
+}
+
+test "a record that could be on either side of a hidden restart gets a range" {
+  entries = [fix(3_900, 5_000), rec(0), rec(100), fix(300, 9_000), fix(500, 9_200)]
+  expect transcript(cold, entries).last_items(2)
+    == ["0: 4999..8705 enclosed", "100: 8800 extrapolated"]
+}
+
+test "fixes that come close together count as one" {
+  burst = [fix(500, 9_100), fix(599, 9_199)]
+  expect transcript(cold, hidden_restart() + burst)
+    == ["accepted", "rollover", "late", "late", "late"]
+  expect transcript(cold, hidden_restart() + burst + [fix(600, 9_200)]).has("reinstated(4)")
+}
+
+test "a fix that agrees with the anchor shows that the rollover was one" {
+  expect transcript(cold, hidden_restart() + [fix(600, 5_896)]).last_items(5) == [
+    "accepted",
+    "4000: 5200 interpolated",
+    "50: 5346 interpolated",
+    "250: 5546 interpolated",
+    "500: 5796 interpolated",
+  ]
+}

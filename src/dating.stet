@@ -13,6 +13,7 @@ pub type Basis =
   | interpolated  // between two fixes in the record's own run
   | extrapolated  // from one fix, since a restart cuts the record off from the other
   | enclosed      // no fix in the record's run
+  | disputed      // between fixes that contradict each other
   | estimated     // released before the next fix came
 
 // There's no `best` time for a record that only has a range.
@@ -44,6 +45,22 @@ pub fn date(logger: Logger, place: Place, before: Fix, after: Fix?) -> Dating {
     (false, true) => Dating { best: counted_back, bounds, basis: :extrapolated }
     (false, false) => Dating { best: none, bounds, basis: :enclosed }
   }
+}
+
+// Dates a record between two fixes that can't both be right by the counter. Either `before` was
+// wrong or the counter was, so the range allows for both.
+pub fn date_in_dispute(logger: Logger, place: Place, before: Fix, after: Fix) -> Dating {
+  require place.uptime <= after.place.uptime
+
+  counted_back = if after.place.run == place.run {
+    after.time - logger.fix_ms - logger.longest(after.place.uptime - place.uptime)
+  } else {
+    logger.from
+  }
+
+  earliest = max(min(before.time - logger.fix_ms, counted_back), logger.from)
+  bounds = Bounds { earliest, latest: after.time + logger.fix_ms }
+  Dating { best: none, bounds, basis: :disputed }
 }
 
 // Spreads the drift between two fixes evenly.

@@ -16,13 +16,16 @@ pub fn Sighting.in_view(self, view: View) -> Fix {
   Fix { place: @places.in_view(view), time: @time }
 }
 
-pub type Verdict =
-  | accepted
-  | rejected(Objection)
-  | confirms(Sighting)  // It bears out a rejected fix, which followed a hidden restart.
+// Why a good fix had been rejected.
+pub type Cause =
+  | restart   // The logger had restarted where the counter didn't show it.
+  | conflict  // The fix before it was wrong, or the counter was.
+
+// A fix that `confirms` a rejected one is accepted along with it.
+pub type Verdict = accepted | rejected(Objection) | confirms(Sighting, Cause)
 
 // One fix that disagrees with the anchor is taken for a glitch. It's kept as the suspect, though,
-// since a second one that agrees with it shows that the counter was misread.
+// since a second one that agrees with it outvotes the anchor.
 pub type Referee { pub readonly anchor: Sighting, suspect: Sighting? = none }
 
 pub fn Referee.new(logger: Logger) -> Referee {
@@ -37,11 +40,8 @@ pub fn Referee.judge(self, logger: Logger, fix: Sighting) -> Verdict {
 
   // Fixes that are close together may come from one glitch.
   is_independent = fix.places.likely.uptime - suspect.places.likely.uptime >= logger.gap_s * 1_000
-  if is_independent and agree(logger, suspect, fix) and @restart_explains(logger, suspect) {
-    :confirms(suspect)
-  } else {
-    :rejected(complaint)
-  }
+  if not (is_independent and agree(logger, suspect, fix)) { return :rejected(complaint) }
+  :confirms(suspect, if @restart_explains(logger, suspect) { :restart } else { :conflict })
 }
 
 // Makes `fix` the anchor.

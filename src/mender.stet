@@ -1,7 +1,7 @@
 // Mends one logger's stream, a line at a time.
-import ./counter { BadReading, Counter, View }
-import ./dating
-import ./fixes { Objection, Referee, Sighting }
+import ./counter { BadReading, Counter }
+import ./dating { Dating }
+import ./fixes { Cause, Objection, Referee, Sighting }
 import ./holding { Held, Holding, Record, Released }
 import ./logger { Logger }
 
@@ -14,7 +14,11 @@ pub type Notice =
   | restart
   | accepted
   | rejected(Objection)
-  | reinstated(line: Size)  // This fix is accepted, and so is the rejected one on that line.
+  // This fix is accepted, and so is the rejected one on that line.
+  | reinstated(line: Size, cause: Cause)
+
+// What there is to go on, besides the anchor, when a record is released.
+type Evidence = nothing | next_fix(Sighting) | reinstated_fix(Sighting, Cause)
 
 pub type Mender {
   logger: Logger,
@@ -31,7 +35,7 @@ pub fn Mender.feed(edit self, line: Size, take entry: Entry) -> List<Notice> fai
     :record(reading, values) => {
       notices = @advance(reading)
       @holding.add(Held { record: Record { line, reading, values }, places: @counter.places() })
-      while @holding.is_overfull(@logger.hold) { @release_oldest(:likely, none) }
+      while @holding.is_overfull(@logger.hold) { @release_oldest(:nothing) }
       notices
     }
     :fix(reading, time) => {
@@ -48,7 +52,7 @@ pub fn Mender.feed(edit self, line: Size, take entry: Entry) -> List<Notice> fai
 
 // No more fixes are coming, so the records that still wait are released as estimates.
 pub fn Mender.finish(edit self) {
-  while not @holding.waiting.is_empty() { @release_oldest(:likely, none) }
+  while not @holding.waiting.is_empty() { @release_oldest(:nothing) }
 }
 
 pub fn Mender.take_released(edit self) -> List<Released> { @holding.take_released() }
@@ -65,32 +69,43 @@ fn Mender.take_fix(edit self, line: Size, time: Int) -> Notice {
   fix = Sighting { line, places: @counter.places(), time }
   match @referee.judge(@logger, fix) {
     :accepted => {
-      @settle_up_to(fix, :likely)
+      @settle_up_to(fix, :next_fix(fix))
       :accepted
     }
     :rejected(objection) => {
       @referee.remember_rejected(@logger, fix)
       :rejected(objection)
     }
-    :confirms(suspect) => {
-      @settle_up_to(suspect, :wary)
-      @settle_up_to(fix, :likely)
-      :reinstated(suspect.line)
+    :confirms(suspect, cause) => {
+      @settle_up_to(suspect, :reinstated_fix(suspect, cause))
+      @settle_up_to(fix, :next_fix(fix))
+      :reinstated(suspect.line, cause)
     }
   }
 }
 
 // Releases the records that came before a fix, and makes it the anchor for those after it.
-fn Mender.settle_up_to(edit self, fix: Sighting, view: View) {
+fn Mender.settle_up_to(edit self, fix: Sighting, evidence: Evidence) {
   while @holding.waiting.first() is some(held) and held.record.line < fix.line {
-    @release_oldest(view, fix)
+    @release_oldest(evidence)
   }
 
   @referee.believe(fix)
 }
 
-fn Mender.release_oldest(edit self, view: View, after: Sighting?) {
-  place = @holding.waiting[0].places.in_view(view)
-  before = @referee.anchor.in_view(view)
-  @holding.release_oldest(dating.date(@logger, place, before, after?.in_view(view)))
+fn Mender.release_oldest(edit self, evidence: Evidence) {
+  @holding.release_oldest(date(@logger, @holding.waiting[0], @referee.anchor, evidence))
+}
+
+fn date(logger: Logger, held: Held, anchor: Sighting, evidence: Evidence) -> Dating {
+  place = held.places.likely
+  before = anchor.in_view(:likely)
+  match evidence {
+    :nothing => dating.date(logger, place, before, none)
+    :next_fix(fix) => dating.date(logger, place, before, fix.in_view(:likely))
+    :reinstated_fix(fix, :restart) =>
+      dating.date(logger, held.places.wary, anchor.in_view(:wary), fix.in_view(:wary))
+    :reinstated_fix(fix, :conflict) =>
+      dating.date_in_dispute(logger, place, before, fix.in_view(:likely))
+  }
 }

@@ -98,7 +98,7 @@ test "two fixes that agree reveal a restart that looked like a rollover" {
     "accepted",
     "rollover",
     "late",
-    "reinstated(4)",
+    "reinstated(4, restart)",
     "4000: 5200 extrapolated",
     "50: 8650 extrapolated",
     "250: 8850 extrapolated",
@@ -116,7 +116,8 @@ test "fixes that come close together count as one" {
   burst = [fix(500, 9_100), fix(599, 9_199)]
   expect transcript(cold, hidden_restart() + burst)
     == ["accepted", "rollover", "late", "late", "late"]
-  expect transcript(cold, hidden_restart() + burst + [fix(600, 9_200)]).has("reinstated(4)")
+  expect transcript(cold, hidden_restart() + burst + [fix(600, 9_200)])
+    .has("reinstated(4, restart)")
 }
 
 test "a fix that agrees with the anchor shows that the rollover was one" {
@@ -127,4 +128,39 @@ test "a fix that agrees with the anchor shows that the rollover was one" {
     "250: 5546 interpolated",
     "500: 5796 interpolated",
   ]
+}
+
+test "two fixes that agree outvote a first one that was early" {
+  entries = [fix(1_000, 2_000), rec(1_100), fix(1_200, 5_200), rec(1_300), fix(1_400, 5_400)]
+  expect transcript(cold, entries) == [
+    "accepted",
+    "late",
+    "reinstated(2, conflict)",
+    "1100: 1999..5201 disputed",
+    "1300: 5300 interpolated",
+  ]
+}
+
+test "after a first fix that was late, times stand still until the truth catches up" {
+  entries = [
+    rec(900),
+    fix(1_000, 5_500),
+    fix(1_200, 5_200),
+    rec(1_300),
+    rec(1_500),
+    fix(1_500, 5_500),
+  ]
+  expect transcript(cold, entries) == [
+    "accepted",
+    "900: 5400 extrapolated",
+    "early",
+    "reinstated(2, conflict)",
+    "1300: 5400 interpolated",
+    "1500: 5500 interpolated",
+  ]
+}
+
+test "fixes outside the deployment never outvote anything" {
+  entries = [fix(1_000, 5_000), fix(1_200, 100_200), fix(1_400, 100_400)]
+  expect transcript(cold, entries) == ["accepted", "outside", "outside"]
 }

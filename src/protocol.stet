@@ -100,7 +100,7 @@ pub fn notice_line(line: Size, notice: Notice) -> Text {
     :restart => "RESTART {line}\n"
     :accepted => "ACCEPTED {line}\n"
     :rejected(objection) => "REJECTED {line} {objection.name}\n"
-    :reinstated(earlier) => "REINSTATED {earlier} restart\nACCEPTED {line}\n"
+    :reinstated(earlier, cause) => "REINSTATED {earlier} {cause.name}\nACCEPTED {line}\n"
   }
 }
 

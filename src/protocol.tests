@@ -71,3 +71,10 @@ test "a released record is written with its values last" {
   expect record_line(Released { record: empty, when: :range(0, 60_000), basis: :enclosed })
     == "RANGE 4 17 1970-01-01T00:00:00.000Z 1970-01-01T00:01:00.000Z enclosed\n"
 }
+
+test "each notice names its line" {
+  expect notice_line(9, :rollover) == "ROLLOVER 9\n"
+  expect notice_line(9, :restart) == "RESTART 9\n"
+  expect notice_line(9, :rejected(:late)) == "REJECTED 9 late\n"
+  expect notice_line(9, :reinstated(5, :conflict)) == "REINSTATED 5 conflict\nACCEPTED 9\n"
+}

@@ -9,6 +9,13 @@ pub data Fix { place: Place, time: Int }
 
 pub data Bounds { earliest: Int, latest: Int } where earliest <= latest
 
+// Returns the smallest bounds that hold both.
+pub fn Bounds.union(self, other: Bounds) -> Bounds {
+  Bounds { earliest: min(@earliest, other.earliest), latest: max(@latest, other.latest) }
+}
+
+fn Bounds.nearest(self, time: Int) -> Int { time.clamp(@earliest, @latest) }
+
 pub type Basis =
   | interpolated  // between two fixes in the record's own run
   | extrapolated  // from one fix, since a restart cuts the record off from the other
@@ -31,16 +38,20 @@ pub fn date(logger: Logger, place: Place, before: Fix, after: Fix?) -> Dating {
   require if after is some(fix) { place.uptime <= fix.place.uptime }
 
   bounds = bounds_between(logger, place, before, after)
-  counted_on = before.time + (place.uptime - before.place.uptime)
+  counted_on = bounds.nearest(before.time + (place.uptime - before.place.uptime))
   is_with_before = before.place.run == place.run
   next = after else {
     best = if is_with_before { some(counted_on) } else { none }
     return Dating { best, bounds, basis: :estimated }
   }
 
-  counted_back = next.time - (next.place.uptime - place.uptime)
+  counted_back = bounds.nearest(next.time - (next.place.uptime - place.uptime))
   match (is_with_before, next.place.run == place.run) {
-    (true, true) => Dating { best: interpolate(place, before, next), bounds, basis: :interpolated }
+    (true, true) => Dating {
+      best: bounds.nearest(interpolate(place, before, next)),
+      bounds,
+      basis: :interpolated,
+    }
     (true, false) => Dating { best: counted_on, bounds, basis: :extrapolated }
     (false, true) => Dating { best: counted_back, bounds, basis: :extrapolated }
     (false, false) => Dating { best: none, bounds, basis: :enclosed }

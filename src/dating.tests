@@ -48,3 +48,8 @@ test "with no fix at all, the deployment is the range" {
 test "a range that begins after the deployment has no known end" {
   expect date(cold, at(2, 8_900_000), first, none).bounds.latest == end_of_year_9999
 }
+
+test "a time isn't counted on past what a fix after the restart allows" {
+  next = Fix { place: at(2, 100_000), time: 1_099_000 }
+  expect date(cold, at(1, 100_000), first, next).best == 1_099_010
+}

@@ -57,6 +57,14 @@ pub fn Referee.remember_rejected(edit self, logger: Logger, fix: Sighting) {
   @suspect = fix
 }
 
+// Returns a rejected fix that may yet be right: a hidden restart would explain it, and `next`,
+// which is the fix that has just been accepted, doesn't contradict it.
+pub fn Referee.open_doubt(self, logger: Logger, next: Sighting?) -> Sighting? {
+  suspect = try @suspect
+  if next is some(fix) and objection_in(:likely, logger, suspect, fix) is not none { return none }
+  if @restart_explains(logger, suspect) { suspect } else { none }
+}
+
 fn Referee.restart_explains(self, logger: Logger, suspect: Sighting) -> Bool {
   objection_in(:wary, logger, @anchor, suspect) is none
 }

@@ -66,6 +66,6 @@ fn no_earlier_than(floor: Int, dating: Dating) -> When {
   earliest = dating.bounds.earliest
   latest = dating.bounds.latest
   best = dating.best else return :range(earliest, max(latest, floor))
-  ms = max(best.clamp(earliest, latest), floor)
+  ms = max(best, floor)
   :time(ms, max(ms - earliest, latest - ms))
 }

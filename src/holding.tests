@@ -38,10 +38,6 @@ test "the uncertainty reaches the further bound" {
   expect times([dated(100, 90, 130), dated(200, 150, 210)]) == [:time(100, 30), :time(200, 50)]
 }
 
-test "a time is never outside its own bounds for no reason" {
-  expect times([dated(100, 90, 95)]) == [:time(95, 5)]
-}
-
 test "after a late estimate, times wait for it and say how far off they may be" {
   expect times([dated(100, 50, 150), dated(70, 65, 75), dated(none, 70, 80), dated(110, 109, 111)])
     == [:time(100, 50), :time(100, 35), :range(70, 100), :time(110, 1)]

@@ -1,5 +1,5 @@
 // Mends one logger's stream, a line at a time.
-import ./counter { BadReading, Counter }
+import ./counter { BadReading, Counter, View }
 import ./dating { Dating }
 import ./fixes { Cause, Objection, Referee, Sighting }
 import ./holding { Held, Holding, Record, Released }
@@ -94,18 +94,34 @@ fn Mender.settle_up_to(edit self, fix: Sighting, evidence: Evidence) {
 }
 
 fn Mender.release_oldest(edit self, evidence: Evidence) {
-  @holding.release_oldest(date(@logger, @holding.waiting[0], @referee.anchor, evidence))
+  @holding.release_oldest(@date(@holding.waiting[0], evidence))
 }
 
-fn date(logger: Logger, held: Held, anchor: Sighting, evidence: Evidence) -> Dating {
-  place = held.places.likely
-  before = anchor.in_view(:likely)
+fn Mender.date(self, held: Held, evidence: Evidence) -> Dating {
   match evidence {
-    :nothing => dating.date(logger, place, before, none)
-    :next_fix(fix) => dating.date(logger, place, before, fix.in_view(:likely))
-    :reinstated_fix(fix, :restart) =>
-      dating.date(logger, held.places.wary, anchor.in_view(:wary), fix.in_view(:wary))
-    :reinstated_fix(fix, :conflict) =>
-      dating.date_in_dispute(logger, place, before, fix.in_view(:likely))
+    :nothing => @date_despite_doubt(held, none)
+    :next_fix(fix) => @date_despite_doubt(held, fix)
+    :reinstated_fix(fix, :restart) => @date_in(:wary, held, @referee.anchor, fix)
+    :reinstated_fix(fix, :conflict) => {
+      before = @referee.anchor.in_view(:likely)
+      dating.date_in_dispute(@logger, held.places.likely, before, fix.in_view(:likely))
+    }
   }
+}
+
+// A rejected fix never moves a time. But while it may be right, the bounds have to allow for that.
+fn Mender.date_despite_doubt(self, held: Held, next: Sighting?) -> Dating {
+  likely = @date_in(:likely, held, @referee.anchor, next)
+  doubt = @referee.open_doubt(@logger, next) else return likely
+  if_right = if held.record.line < doubt.line {
+    @date_in(:wary, held, @referee.anchor, doubt)
+  } else {
+    @date_in(:likely, held, doubt, next)
+  }
+
+  Dating { ..likely, bounds: likely.bounds.union(if_right.bounds) }
+}
+
+fn Mender.date_in(self, view: View, held: Held, before: Sighting, after: Sighting?) -> Dating {
+  dating.date(@logger, held.places.in_view(view), before.in_view(view), after?.in_view(view))
 }

@@ -164,3 +164,25 @@ test "fixes outside the deployment never outvote anything" {
   entries = [fix(1_000, 5_000), fix(1_200, 100_200), fix(1_400, 100_400)]
   expect transcript(cold, entries) == ["accepted", "outside", "outside"]
 }
+
+// Returns the records' times when the stream has ended.
+fn final_times(entries: [Entry]) -> List<holding.When> {
+  var mender = Mender(cold)
+  for line, entry in entries { _ = mender.feed(line, entry) }
+  mender.finish()
+  mender.take_released().map(released => released.when)
+}
+
+test "a lone fix that hints at a hidden restart widens the uncertainty after it could have been" {
+  expect final_times(hidden_restart()) == [
+    :time(5_200_000, 4_012),
+    :time(5_346_000, 3_309_512),
+    :time(5_546_000, 3_307_512),
+    :time(5_796_000, 3_307_012),
+  ]
+}
+
+test "a rejected fix that no restart explains widens nothing" {
+  expect final_times([fix(1_000, 5_000), fix(1_100, 9_000), rec(1_200)])
+    == [:time(5_200_000, 4_012)]
+}

@@ -1,0 +1,196 @@
+// Runs simulated loggers through a winter, and checks the mended times against the true ones.
+import random
+import ./holding { Released }
+import ./logger { Logger }
+import ./mender { Entry, Mender }
+
+const day = 86_400_000
+const cold: Logger = Logger { from: day, until: 400 * day, bits: 12, gap_s: 200, drift_ppm: 5_000 }
+
+// The same, with a watch crystal's rate, and with a clock that's good to the millisecond.
+const crystal: Logger = Logger { ..cold, bits: 25, hz: 32_768, fix_ms: 20 }
+const exact: Logger = Logger { ..cold, bits: 20, hz: 1_000, drift_ppm: 0, fix_ms: 0 }
+
+// A line, with what really happened. `boots` counts the logger's restarts.
+data Written { entry: Entry, true_ms: Int, boots: Int }
+
+type Instrument {
+  logger: Logger,
+  rng: random.Rng,
+  true_us: Int,
+  clock_us: Int,  // how long its own clock thinks that it has run
+  ppm: Int = 0,
+  boots: Int = 0,
+  has_fix_in_run: Bool = false,
+  lines: List<Written> = [],
+}
+
+// Either end of the range comes up often, since that's where a bound would be too tight.
+fn Instrument.up_to(edit self, limit: Int) -> Int {
+  if @rng.below(2) == 0 {
+    limit * (2 * @rng.below(2) - 1)
+  } else {
+    @rng.below(2 * limit + 1) - limit
+  }
+}
+
+fn Instrument.reading(self) -> Int { (@clock_us * @logger.hz / 1_000_000) % (1 << @logger.bits) }
+
+fn Instrument.write(edit self, take entry: Entry) {
+  @lines.push(Written { entry, true_ms: @true_us / 1_000, boots: @boots })
+}
+
+fn Instrument.pause(edit self) {
+  if @rng.below(20) == 0 { @ppm = @up_to(@logger.drift_ppm) }  // The weather changes.
+  pause_us = @rng.below(@logger.gap_s * 1_000) * 1_000
+  @clock_us += pause_us
+  @true_us += pause_us + pause_us * @ppm / 1_000_000
+}
+
+fn Instrument.write_record(edit self) { @write(:record(@reading(), copy "v{@lines.size}".bytes)) }
+
+fn Instrument.write_fix(edit self) {
+  @write(:fix(@reading(), @true_us / 1_000 + @up_to(@logger.fix_ms)))
+  @has_fix_in_run = true
+}
+
+// Returns whether the counter looks as if nothing had happened.
+fn Instrument.lose_power(edit self, outage_ms: Int) -> Bool {
+  last = @reading()
+  @true_us += outage_ms * 1_000
+  @clock_us = 0
+  @boots += 1
+  @has_fix_in_run = false
+  @pause()
+  @reading() >= last or (1 << @logger.bits) - last + @reading() <= @logger.gap_s * @logger.hz
+}
+
+// A restart that the counter hides is noted by the logger. With `may_hide`, it's left for the fixes
+// to find if they can: it took hours, and there's a fix in the run on each side of it.
+fn winter(logger: Logger, seed: u64, may_hide: Bool) -> List<Written> {
+  var it = Instrument { logger, rng: random.new(seed), true_us: 2 * day * 1_000, clock_us: 0 }
+  var owes_fix = false
+  it.write_record()
+  while it.lines.size < 400 or owes_fix {
+    if it.rng.below(15) == 0 and not owes_fix {
+      outage_ms = if it.rng.below(3) == 0 { 0 } else { it.rng.below(day) }
+      can_be_found = may_hide and it.has_fix_in_run and outage_ms > day / 12
+      if it.lose_power(outage_ms) {
+        if can_be_found { owes_fix = true } else { it.write(:restart) }
+      }
+    } else {
+      it.pause()
+    }
+
+    if it.rng.below(8) == 0 {
+      it.write_fix()
+      owes_fix = false
+    } else {
+      it.write_record()
+    }
+  }
+
+  it.lines
+}
+
+fn mend(logger: Logger, entries: [Entry]) -> List<Released> {
+  var mender = Mender(logger), released = List<Released>()
+  for line, entry in entries {
+    _ = mender.feed(line, entry)
+    released.append(mender.take_released())
+  }
+
+  mender.finish()
+  released + mender.take_released()
+}
+
+fn expect_all_back_in_order(entries: [Entry], released: [Released]) {
+  expect released.map(each => Entry.record(each.record.reading, each.record.values))
+    == entries.filter(entry => entry is :record(_, _))
+
+  var floor = 0
+  for each in released {
+    expect each.when.end() >= floor
+    floor = max(floor, each.when.start())
+  }
+}
+
+fn expect_true(lines: [Written], released: [Released]) {
+  for each in released {
+    truth = lines[each.record.line].true_ms
+    match each.when {
+      :time(ms, uncertainty) => expect (ms - truth).abs() <= uncertainty
+      :range(earliest, latest) => expect earliest <= truth <= latest
+    }
+  }
+}
+
+// The fixes on both sides of an interpolated record have to be from the same boot as it is.
+fn expect_no_interpolation_across_restarts(lines: [Written], released: [Released]) {
+  for each in released.filter(each => each.basis is :interpolated) {
+    at = each.record.line
+    expect lines[..at].last_where(line => line.entry is :fix(_, _))?.boots == lines[at].boots
+    expect lines[at..].first_where(line => line.entry is :fix(_, _))?.boots == lines[at].boots
+  }
+}
+
+type Hold = Int where 1 <= it <= 40
+
+test "every record comes back with its true time in reach, whatever the buffer's size" (
+  seed: u64,
+  hold: Hold,
+) {
+  logger = Logger { ..each(cold, crystal, exact), hold }
+  lines = winter(logger, seed, may_hide: false)
+  entries = lines.map(line => line.entry)
+  released = mend(logger, entries)
+  expect_all_back_in_order(entries, released)
+  expect_true(lines, released)
+  expect_no_interpolation_across_restarts(lines, released)
+}
+
+test "the same holds when restarts hide in the counter" (seed: u64) {
+  logger = each(cold, crystal, exact)
+  lines = winter(logger, seed, may_hide: true)
+  entries = lines.map(line => line.entry)
+  released = mend(logger, entries)
+  expect_all_back_in_order(entries, released)
+  expect_true(lines, released)
+  expect_no_interpolation_across_restarts(lines, released)
+}
+
+fn times_of(released: [Released]) -> List<Int?> {
+  released.map(each => if each.when is :time(ms, _) { some(ms) } else { none })
+}
+
+test "a glitch after each good fix moves no time" (seed: u64, hold: Hold, error_minutes: i8) {
+  logger = Logger { ..cold, hold }
+  error_ms = Int(error_minutes) * 60_000 + 30_000
+  entries = winter(logger, seed, may_hide: false).map(line => line.entry)
+  var glitched = List<Entry>()
+  for entry in entries {
+    glitched.push(entry)
+    if entry is :fix(reading, some(ms)) { glitched.push(:fix(reading, ms + error_ms)) }
+  }
+
+  expect times_of(mend(logger, glitched)) == times_of(mend(logger, entries))
+}
+
+test "in a stream of nonsense, records still keep their order and times don't run backward" (
+  seed: u64,
+  hold: Hold,
+) {
+  logger = Logger { from: 0, until: day, bits: 8, gap_s: 20, drift_ppm: 100_000, hold }
+  var rng = random.new(seed), entries = List<Entry>(), reading = 0, offset = 0
+  for line in 0..200 {
+    reading = (reading + (if rng.below(10) == 0 { rng.below(256) } else { rng.below(20) })) % 256
+    if rng.below(10) == 0 { offset = rng.below(day / 2) }
+    entries.push(match rng.below(20) {
+      0 => :restart
+      1..=7 => :fix(reading, offset + line * 10_000)
+      else => :record(reading, [u8(line)])
+    })
+  }
+
+  expect_all_back_in_order(entries, mend(logger, entries))
+}

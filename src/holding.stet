@@ -33,13 +33,35 @@ pub fn When.end(self) -> Int {
 pub type Holding {
   pub readonly waiting: Deque<Held> = Deque(),
   waiting_bytes: Size = 0,
-  outbox: List<Released> = [],
+  pub readonly outbox: List<Released> = [],
   floor: Int = 0,  // No record that's released from now on may be earlier.
+  pub readonly added: ProofOnly<List<Record>> = proof_only([]),
+  pub readonly handed_back: ProofOnly<List<Released>> = proof_only([]),
+}
+  // **Nothing is lost.** Each record that was added has been handed back, is about to be, or is
+  // still waiting. They're all as they were, and in the same order.
+  claim @added
+    == @handed_back.map(each => each.record)
+      + @outbox.map(each => each.record)
+      + @waiting.map(each => each.record)
+
+  // **Time never runs backward.**
+  claim runs_forward(@handed_back + @outbox)
+  claim every each in @handed_back + @outbox { each.when.start() <= @floor }
+
+// No record is dated wholly before an earlier one.
+spec fn runs_forward(released: [Released]) -> Bool {
+  every later in 0..released.size {
+    every earlier in 0..later { released[earlier].when.start() <= released[later].when.end() }
+  }
 }
 
 pub fn Holding.new() -> Holding { Holding {} }
 
 pub fn Holding.add(edit self, take held: Held) {
+  claim @added == old @added + [held.record]
+
+  @added = proof_only(@added + [held.record])
   @waiting_bytes += held.record.values.size
   @waiting.push_back(held)
 }
@@ -50,6 +72,8 @@ pub fn Holding.is_overfull(self, capacity: Size) -> Bool {
 
 // `dating` is that of the first record in `waiting`.
 pub fn Holding.release_oldest(edit self, dating: Dating) {
+  claim @added == old @added and @waiting.size == old @waiting.size - 1
+
   Held { record, .. } = @waiting.pop_front() else panic("a record is waiting")
   when = no_earlier_than(@floor, dating)
   @floor = max(@floor, when.start())
@@ -58,11 +82,23 @@ pub fn Holding.release_oldest(edit self, dating: Dating) {
 }
 
 // Returns the records that have been released since the last call.
-pub fn Holding.take_released(edit self) -> List<Released> { replace(edit @outbox, []) }
+pub fn Holding.take_released(edit self) -> List<Released> {
+  claim @handed_back == old @handed_back + result and @outbox.is_empty()
+
+  @handed_back = proof_only(@handed_back + @outbox)
+  replace(edit @outbox, [])
+}
 
 // An estimate can turn out to have been late, and it can't be taken back. The times after it then
 // stand still until they catch up, and their uncertainty grows by as much as they were moved.
 fn no_earlier_than(floor: Int, dating: Dating) -> When {
+  // Whatever is moved, every time that the record could have is still allowed for.
+  claim match result {
+    :time(ms, uncertainty) =>
+      ms - uncertainty <= dating.bounds.earliest and dating.bounds.latest <= ms + uncertainty
+    :range(from, to) => from <= dating.bounds.earliest and dating.bounds.latest <= to
+  }
+
   earliest = dating.bounds.earliest
   latest = dating.bounds.latest
   best = dating.best else return :range(earliest, max(latest, floor))

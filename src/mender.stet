@@ -31,6 +31,13 @@ pub fn Mender.new(logger: Logger) -> Mender { Mender { logger, referee: Referee(
 
 // Takes the entry on a line. Call `take_released` for any records that it frees.
 pub fn Mender.feed(edit self, line: Size, take entry: Entry) -> List<Notice> fails BadReading {
+  // A record is always taken into the buffer, unless its counter is refused.
+  claim if succeeds and entry is :record(counter, sent) {
+    @holding.added == old @holding.added + [Record { line, reading: counter, values: sent }]
+  } else {
+    @holding.added == old @holding.added
+  }
+
   match take entry {
     :record(reading, values) => {
       notices = @advance(reading)
@@ -52,10 +59,16 @@ pub fn Mender.feed(edit self, line: Size, take entry: Entry) -> List<Notice> fai
 
 // No more fixes are coming, so the records that still wait are released as estimates.
 pub fn Mender.finish(edit self) {
+  claim @holding.waiting.size == 0 and @holding.added == old @holding.added
+
   while not @holding.waiting.is_empty() { @release_oldest(:nothing) }
 }
 
-pub fn Mender.take_released(edit self) -> List<Released> { @holding.take_released() }
+pub fn Mender.take_released(edit self) -> List<Released> {
+  claim @holding.handed_back == old @holding.handed_back + result and @holding.outbox.is_empty()
+
+  @holding.take_released()
+}
 
 fn Mender.advance(edit self, reading: Int) -> List<Notice> fails BadReading {
   match @counter.advance(@logger, reading) {

@@ -4,8 +4,11 @@ import ./logger { Logger }
 
 const end_of_year_9999 = 253_402_300_799_999
 
+// Whatever a receiver can write as a time, however wrong, in milliseconds since the start of 1970.
+pub type FixTime = Int where -end_of_year_9999 <= it <= end_of_year_9999
+
 // The true time at a place, to within the logger's `fix_ms`.
-pub data Fix { place: Place, time: Int }
+pub data Fix { place: Place, time: FixTime }
 
 pub data Bounds { earliest: Int, latest: Int } where earliest <= latest
 
@@ -26,6 +29,24 @@ pub type Basis =
 // There's no `best` time for a record that only has a range.
 pub data Dating { best: Int?, bounds: Bounds, basis: Basis }
 
+// Whether the logger could have been at one place at `from_time`, and at a later one at `to_time`.
+pub spec fn could_happen(
+  logger: Logger,
+  from: Place,
+  from_time: Int,
+  to: Place,
+  to_time: Int,
+) -> Bool {
+  passed = to_time - from_time
+  counted = to.uptime - from.uptime
+  logger.is_long_enough(passed, counted)
+    and (from.run != to.run or logger.is_short_enough(passed, counted))
+}
+
+pub spec fn Fix.is_good(self, logger: Logger, true_time: Int) -> Bool {
+  true_time - logger.fix_ms <= @time <= true_time + logger.fix_ms
+}
+
 // Stands in for a fix until there is one. It's in no line's run, so it only says how early they
 // can be.
 pub fn start_of_deployment(logger: Logger) -> Fix {
@@ -36,6 +57,25 @@ pub fn start_of_deployment(logger: Logger) -> Fix {
 pub fn date(logger: Logger, place: Place, before: Fix, after: Fix?) -> Dating {
   require before.place.uptime <= place.uptime
   require if after is some(fix) { place.uptime <= fix.place.uptime }
+
+  spec is_with_both =
+    before.place.run == place.run and after is some(fix) and fix.place.run == place.run
+  spec is_with_neither =
+    before.place.run != place.run and not (after is some(fix) and fix.place.run == place.run)
+
+  // **No drift crosses a restart.** It's spread only between fixes in the record's own run. With a
+  // fix on just one side, a second counts as a second, as far as the bounds allow.
+  claim (result.basis is :interpolated) == is_with_both
+  claim if not is_with_both and before.place.run == place.run {
+    result.best == result.bounds.nearest(before.time + place.uptime - before.place.uptime)
+  }
+
+  claim if not is_with_both and after is some(fix) and fix.place.run == place.run {
+    result.best == result.bounds.nearest(fix.time + place.uptime - fix.place.uptime)
+  }
+
+  // A record gets only a range exactly when neither fix is in its run.
+  claim (result.best is none) == is_with_neither
 
   bounds = bounds_between(logger, place, before, after)
   counted_on = bounds.nearest(before.time + (place.uptime - before.place.uptime))
@@ -56,6 +96,30 @@ pub fn date(logger: Logger, place: Place, before: Fix, after: Fix?) -> Dating {
     (false, true) => Dating { best: counted_back, bounds, basis: :extrapolated }
     (false, false) => Dating { best: none, bounds, basis: :enclosed }
   }
+}
+
+// **The truth is within the bounds,** whatever the drift did and however long the outages were.
+pub proof fn truth_is_within_bounds(
+  logger: Logger,
+  place: Place,
+  before: Fix,
+  after: Fix?,
+  true_before: Int,
+  truth: Int,
+  true_after: Int,
+) {
+  require truth <= logger.until
+  require before.place.uptime <= place.uptime
+  require before.is_good(logger, true_before)
+  require could_happen(logger, before.place, true_before, place, truth)
+  require if after is some(fix) {
+    place.uptime <= fix.place.uptime
+      and fix.is_good(logger, true_after)
+      and could_happen(logger, place, truth, fix.place, true_after)
+  }
+
+  claim date(logger, place, before, after).bounds.earliest <= truth
+  claim truth <= date(logger, place, before, after).bounds.latest
 }
 
 // Dates a record between two fixes that can't both be right by the counter. Either `before` was

@@ -1,6 +1,6 @@
 // Decides which satellite fixes to believe.
 import ./counter { Places, View }
-import ./dating { Fix }
+import ./dating { Fix, FixTime }
 import ./logger { Logger }
 
 pub type Objection =
@@ -10,7 +10,7 @@ pub type Objection =
   | late        // The logger has counted less, and hasn't restarted.
 
 // A fix as it came in the stream, before a view of the counter has been chosen.
-pub data Sighting { line: Size, places: Places, time: Int }
+pub data Sighting { line: Size, places: Places, time: FixTime }
 
 pub fn Sighting.in_view(self, view: View) -> Fix {
   Fix { place: @places.in_view(view), time: @time }
@@ -88,6 +88,16 @@ fn objection(logger: Logger, anchor: Fix, fix: Fix) -> Objection? {
   if passed < logger.shortest(counted) - slack { return :early }
   if fix.place.run == anchor.place.run and passed > logger.longest(counted) + slack { return :late }
   none
+}
+
+// **A good fix is never objected to,** if the one before it was good too.
+pub proof fn good_fixes_pass(logger: Logger, anchor: Fix, fix: Fix, true_anchor: Int, truth: Int) {
+  require anchor.place.uptime <= fix.place.uptime
+  require logger.from <= truth <= logger.until
+  require anchor.is_good(logger, true_anchor) and fix.is_good(logger, truth)
+  require dating.could_happen(logger, anchor.place, true_anchor, fix.place, truth)
+
+  claim objection(logger, anchor, fix) is none
 }
 
 fn is_in_deployment(logger: Logger, time: Int) -> Bool {

@@ -31,11 +31,35 @@ pub fn Logger.period(self) -> Int { 1 << @bits }
 
 pub fn Logger.gap_ticks(self) -> Int { @gap_s * @hz }
 
+// Whether `passed` true milliseconds are enough for this logger to count `counted`. Each count is
+// good to a tick and a millisecond, and the clock's rate is good to `drift_ppm`.
+pub spec fn Logger.is_long_enough(self, passed: Int, counted: Int) -> Bool {
+  passed >= 0
+    and passed * 1_000_000 >= (counted - 1_000.ceil_div(@hz) - 1) * (1_000_000 - @drift_ppm)
+}
+
+// Whether it could count as little as `counted` in that time, without restarting.
+pub spec fn Logger.is_short_enough(self, passed: Int, counted: Int) -> Bool {
+  passed * 1_000_000 <= (counted + 1_000.ceil_div(@hz) + 1) * (1_000_000 + @drift_ppm)
+}
+
 // The least true time that can pass between two lines that are `counted` apart, in milliseconds.
-pub fn Logger.shortest(self, counted: Uptime) -> Int { max(counted - @margin(counted), 0) }
+pub fn Logger.shortest(self, counted: Uptime) -> Int {
+  claim every passed: Int {
+    if @is_long_enough(passed, counted) { result <= passed }
+  }
+
+  max(counted - @margin(counted), 0)
+}
 
 // The most true time that can pass between them, if the logger didn't restart.
-pub fn Logger.longest(self, counted: Uptime) -> Int { counted + @margin(counted) }
+pub fn Logger.longest(self, counted: Uptime) -> Int {
+  claim every passed: Int {
+    if @is_short_enough(passed, counted) { passed <= result }
+  }
+
+  counted + @margin(counted)
+}
 
 fn Logger.margin(self, counted: Uptime) -> Int {
   // A reading hides up to a tick, and turning it into milliseconds drops up to one more of those.

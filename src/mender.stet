@@ -1,12 +1,15 @@
 // Mends one logger's stream, a line at a time.
 import ./counter { BadReading, Counter, View }
-import ./dating { Dating }
+import ./dating { Dating, FixTime }
 import ./fixes { Cause, Objection, Referee, Sighting }
 import ./holding { Held, Holding, Record, Released }
 import ./logger { Logger }
 
 // A line of the logger's. A fix has no time if the receiver wrote something that isn't one.
-pub type Entry = record(reading: Int, values: List<u8>) | fix(reading: Int, time: Int?) | restart
+pub type Entry =
+  | record(reading: Int, values: List<u8>)
+  | fix(reading: Int, time: FixTime?)
+  | restart
 
 // What the technician is told about a line.
 pub type Notice =
@@ -78,7 +81,7 @@ fn Mender.advance(edit self, reading: Int) -> List<Notice> fails BadReading {
   }
 }
 
-fn Mender.take_fix(edit self, line: Size, time: Int) -> Notice {
+fn Mender.take_fix(edit self, line: Size, time: FixTime) -> Notice {
   fix = Sighting { line, places: @counter.places(), time }
   match @referee.judge(@logger, fix) {
     :accepted => {

@@ -1,5 +1,6 @@
 // Reads the lines that a client sends, and writes those that it gets back.
 import time
+import ./dating { FixTime }
 import ./holding { Released }
 import ./logger { Bits, Capacity, DriftPpm, FixErrorMs, GapSeconds, Hertz, Logger, Time }
 import ./mender { Entry, Notice }
@@ -76,7 +77,7 @@ pub fn parse_request(line: [u8]) -> Request fails BadLine {
   if command == "REC" {
     :entry(:record(parse_reading(counter), copy (rest else [])))
   } else if command == "FIX" {
-    :entry(:fix(parse_reading(counter), time.parse((rest else []).trim())?.ms()))
+    :entry(:fix(parse_reading(counter), parse_fix_time(rest else [])))
   } else if line.trim() == "RESTART" {
     :entry(:restart)
   } else if line.trim() == "END" {
@@ -91,6 +92,8 @@ pub fn parse_request(line: [u8]) -> Request fails BadLine {
 fn parse_reading(text: [u8]) -> Int {
   text.to_int() else fail BadLine { reason: "the counter must be a whole number" }
 }
+
+fn parse_fix_time(text: [u8]) -> FixTime? { FixTime.of((try time.parse(text.trim())).ms()) }
 
 // ## Replies
 

@@ -11,14 +11,14 @@ const batch_size = 32 << 10  // Released records are written about this many byt
 
 const shutdown_began = tasks.Notify.new()
 
-// This is room for a full holding buffer, all of it being released at once.
-const memory_per_connection = 64 << 20
+// A full holding buffer that is released all at once was measured at 29 MB.
+const memory_per_connection = 32 << 20
 
 pub const options: listener.Options = listener.Options {
   shutdown_timeout: 4s,
   files_per_connection: 0,
   memory_per_connection,
-  limits: tasks.Limits { cpu: :per_slice(10s), memory: 2 * memory_per_connection },
+  limits: tasks.Limits { cpu: :per_slice(10s), memory: 4 * memory_per_connection },
 }
 
 pub fn handle_connection(edit connection: Connection) {

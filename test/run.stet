@@ -2,8 +2,11 @@
 import exec
 import net
 import settings
+import tasks
 
 const header = "LOGGER from=2026-03-01T00:00:00Z until=2026-12-01T00:00:00Z"
+const first_fix = "FIX 0 2026-06-01T00:00:00Z"
+const default_hold = 100_000
 
 fn main() {
   program = Env.get("PROGRAM") else panic("PROGRAM isn't set")
@@ -13,9 +16,75 @@ fn main() {
     else panic("the server didn't start")
   if Exec.stream(server, :output)?.next() is none { panic("the server didn't start") }
 
-  client = net.connect("127.0.0.1", port)
-  client.add("{header}\n".bytes)
-  if (client.next() else []) != "READY\n" { panic("the server didn't take the logger") }
+  // Several loggers at once overflow their buffers. The last line has no line ending.
+  _ = tasks.map_index(4, i => {
+    values = "{i}".repeat(80)
+    input = "{stream(250_000, values)}FIX 250000 2026-06-03T21:26:50Z"
+    output = exchange(net.connect("127.0.0.1", port), input)
+    check(output, values, estimated: 250_000 - default_hold, interpolated: default_hold, "DONE")
+  })
 
-  if exec.stop(server, :term, 10s) is not :exited(0) { panic("the server didn't stop cleanly") }
+  // The longest lines fill the buffer's 8 MiB long before they reach its count.
+  values = "x".repeat(4_096 - "REC 9999 ".size)
+  fitting = (8 << 20) / values.size
+  input = "{stream(10_000, values)}FIX 10000 2026-06-01T02:46:41Z\nEND\n"
+  output = exchange(net.connect("127.0.0.1", port), input)
+  check(output, values, estimated: 10_000 - fitting, interpolated: fitting, "DONE")
+
+  // A shutdown sends a full buffer, though the client is partway through a line.
+  client = net.connect("127.0.0.1", port)
+  client.add("{stream(default_hold, "held")}FIX 100000 garbled\nREC 1".bytes)
+  var replies = List<u8>()
+  while not replies.ends_with("unreadable\n") {
+    replies.extend(client.next() else panic("the connection closed early"))
+  }
+
+  (stopped, rest) = tasks.all(() => exec.stop(server, :term, 10s), () => read_to_end(client))
+  if stopped is not :exited(0) { panic("the server didn't stop cleanly") }
+  last_line = "ERROR 100004 the server is shutting down"
+  check(rest, "held", estimated: default_hold, interpolated: 0, last_line)
+}
+
+// One record a second, after a fix.
+fn stream(count: Int, values: Str) -> Text {
+  var text = "{header}\n{first_fix}\n"
+  for reading in 0..count { text.add("REC {reading} {values}\n") }
+  text
+}
+
+// Reads while it writes, as a client has to.
+fn exchange(client: net.Conn, input: Str) -> Text {
+  (_, output) = tasks.all(
+    () => {
+      client.add(input.bytes)
+      Net.shutdown(client)
+    },
+    () => read_to_end(client),
+  )
+  output
+}
+
+fn read_to_end(client: net.Conn) -> Text {
+  var bytes = List<u8>()
+  while client.next() is some(piece) { bytes.extend(piece) }
+  bytes.utf8_lossy()
+}
+
+// The estimates have to come first, and then the interpolated records.
+fn check(output: Str, values: Str, estimated: Int, interpolated: Int, last_line: Str) {
+  var count = 0, last_time = ""
+  for line in output.lines() {
+    ["TIME", _, reading, time, _, basis, returned] = line.words().list() else continue
+    if reading != "{count}" or returned != values { panic("record {count} is wrong") }
+    if time < last_time { panic("time ran backward at record {count}") }
+    if basis != (if count < estimated { "estimated" } else { "interpolated" }) {
+      panic("record {count} has the wrong basis")
+    }
+
+    count += 1
+    last_time = time
+  }
+
+  if count != estimated + interpolated { panic("{count} records came back") }
+  if not output.ends_with("\n{last_line}\n") { panic("the stream didn't end as it should") }
 }

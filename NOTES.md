@@ -18,4 +18,24 @@
 3. Drift is never interpolated across a restart.
 4. If my logger and its fixes are as good as I said, the true time is within the uncertainty or the
    range that I'm given.
-5. A fix that my logger's clock can't account for doesn't move any record's time.
+5. A lone fix that my logger's clock can't account for doesn't move any record's time.
+
+## Other rules
+
+- A counter that falls has rolled over if it could have passed its top within `gap_s`. Otherwise the
+  logger restarted. One that stays the same or rises has run on, however far it rose.
+- A rejected fix is reinstated when a later one agrees with it and not with the last accepted one.
+  They must be at least `gap_s` apart, with no restart between. One outside the deployment never is.
+- When a hidden restart is found, a record that could be on either side of it gets an `enclosed` range.
+- While a hidden restart could explain the last rejected fix, uncertainties and ranges allow for it.
+- An uncertainty is a worst case, and not a standard deviation. Estimates and extrapolations use the
+  clock's nominal rate.
+- If a time that was already released proves late, the times after it stand still until the truth
+  catches up, and their uncertainty grows to match.
+- A range with no later fix ends at `until`, or in the year 9999 if it begins after `until`.
+- A line that's malformed or too long ends the stream, as does a counter that's too wide or has run for
+  longer than the deployment. A fix whose time is garbled is only rejected, and its counter still counts.
+- Blank lines are skipped but numbered. The last line needs no line ending.
+- A shutdown, or a day of silence after `READY`, ends the stream with its estimates and an `ERROR`. In a
+  shutdown, a client has about three seconds to read them.
+- A client that reads nothing for a minute while replies wait is disconnected.

@@ -101,3 +101,38 @@ test "a client that never describes a logger is let go" {
     expect send("a", "") == "ERROR 1 nothing came for too long\n"
   })
 }
+
+test "the README's example" {
+  winter = """
+    LOGGER from=2026-03-01T00:00:00Z until=2026-12-01T00:00:00Z bits=16 gap_s=7200 drift_ppm=500
+    FIX 60000 2026-06-01T00:00:00Z
+    REC 63600 temp=-41.5
+    REC 1664 temp=-42.0
+    FIX 2000 1980-01-06T00:00:00Z
+    FIX 5264 2026-06-01T03:00:03Z
+    REC 8864 temp=-44.1
+    REC 3600 temp=-51.3
+    REC 60 temp=-38.0
+    FIX 3660 2026-06-09T12:00:00Z
+    REC 7260 temp=-37.2
+    END
+    """
+  mended = """
+    READY
+    ACCEPTED 2
+    ROLLOVER 4
+    REJECTED 5 outside
+    ACCEPTED 6
+    TIME 3 63600 2026-06-01T01:00:01.000Z 3.602 interpolated temp=-41.5
+    TIME 4 1664 2026-06-01T02:00:02.000Z 3.602 interpolated temp=-42.0
+    RESTART 8
+    RESTART 9
+    ACCEPTED 10
+    TIME 7 8864 2026-06-01T04:00:03.000Z 3.802 extrapolated temp=-44.1
+    RANGE 8 3600 2026-06-01T04:59:57.398Z 2026-06-09T10:59:03.832Z enclosed temp=-51.3
+    TIME 9 60 2026-06-09T11:00:00.000Z 3.802 extrapolated temp=-38.0
+    TIME 11 7260 2026-06-09T13:00:00.000Z 3.802 estimated temp=-37.2
+    DONE
+    """
+  with_server(() => { expect send("a", "{winter}\n") == "{mended}\n" })
+}

@@ -1,6 +1,6 @@
 // The holding buffer. Records go in at one end and leave, with their times, at the other.
 import ./counter { Places }
-import ./dating { Basis, Dating }
+import ./dating { Basis, Bounds, Dating }
 
 // However many records a logger may hold, their values get no more than this.
 const max_held_bytes = 8 << 20
@@ -27,6 +27,14 @@ pub fn When.end(self) -> Int {
   match self {
     :time(ms, _) => ms
     :range(_, latest) => latest
+  }
+}
+
+pub spec fn When.covers(self, bounds: Bounds) -> Bool {
+  match self {
+    :time(ms, uncertainty) =>
+      ms - uncertainty <= bounds.earliest and bounds.latest <= ms + uncertainty
+    :range(earliest, latest) => earliest <= bounds.earliest and bounds.latest <= latest
   }
 }
 
@@ -74,6 +82,12 @@ pub fn Holding.is_overfull(self, capacity: Size) -> Bool {
 pub fn Holding.release_oldest(edit self, dating: Dating) {
   claim @added == old @added and @waiting.size == old @waiting.size - 1
 
+  // Even if its time is moved, every time that the record could have is still allowed for.
+  claim @outbox.last() is some(released)
+    and released.when.covers(dating.bounds)
+    and released.basis == dating.basis
+    and (released.when is :range(_, _)) == (dating.best is none)
+
   Held { record, .. } = @waiting.pop_front() else panic("a record is waiting")
   when = no_earlier_than(@floor, dating)
   @floor = max(@floor, when.start())
@@ -92,13 +106,6 @@ pub fn Holding.take_released(edit self) -> List<Released> {
 // An estimate can turn out to have been late, and it can't be taken back. The times after it then
 // stand still until they catch up, and their uncertainty grows by as much as they were moved.
 fn no_earlier_than(floor: Int, dating: Dating) -> When {
-  // Whatever is moved, every time that the record could have is still allowed for.
-  claim match result {
-    :time(ms, uncertainty) =>
-      ms - uncertainty <= dating.bounds.earliest and dating.bounds.latest <= ms + uncertainty
-    :range(from, to) => from <= dating.bounds.earliest and dating.bounds.latest <= to
-  }
-
   earliest = dating.bounds.earliest
   latest = dating.bounds.latest
   best = dating.best else return :range(earliest, max(latest, floor))

@@ -1,5 +1,4 @@
 import ./counter { Place }
-import ./dating { Bounds }
 
 fn held(line: Size, size: Size = 1) -> Held {
   place = Place { run: 1, uptime: 0 }

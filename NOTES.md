@@ -26,15 +26,18 @@
   logger restarted. One that stays the same or rises has run on, however far it rose.
 - A rejected fix is reinstated when a later one agrees with it and not with the last accepted one.
   They must be at least `gap_s` apart, with no restart between. One outside the deployment never is.
+  If it agrees with several, the first is reinstated.
+- The last 64 rejected fixes that disagree with each other are remembered, until a later fix is accepted.
+- A rejected fix's counter still counts, as any line's does. Rule 5 is about its time.
 - When a hidden restart is found, a record that could be on either side of it gets an `enclosed` range.
-- While a hidden restart could explain the last rejected fix, uncertainties and ranges allow for it.
+- While a hidden restart could explain a rejected fix, uncertainties and ranges allow for it.
 - An uncertainty is a worst case, and not a standard deviation. Estimates and extrapolations use the
   clock's nominal rate.
 - If a time that was already released proves late, the times after it stand still until the truth
   catches up, and their uncertainty grows to match.
 - A range with no later fix ends at `until`, or in the year 9999 if it begins after `until`.
 - A line that's malformed or too long ends the stream, as does a counter that's too wide or has run for
-  longer than the deployment. A fix whose time is garbled is only rejected, and its counter still counts.
+  longer than the deployment. A fix whose time is garbled is only rejected.
 - Blank lines are skipped but numbered. The last line needs no line ending.
 - A shutdown, or a day of silence after `READY`, ends the stream with its estimates and an `ERROR`. In a
   shutdown, a client has about three seconds to read them.

@@ -3,6 +3,9 @@ import ./counter { Places, View }
 import ./dating { Fix, FixTime }
 import ./logger { Logger }
 
+// Every record that's released is checked against each suspect, so there has to be a limit.
+const max_suspects = 64
+
 pub type Objection =
   | unreadable  // It isn't a time.
   | outside     // It's outside the deployment.
@@ -24,9 +27,9 @@ pub type Cause =
 // A fix that `confirms` a rejected one is accepted along with it.
 pub type Verdict = accepted | rejected(Objection) | confirms(Sighting, Cause)
 
-// One fix that disagrees with the anchor is taken for a glitch. It's kept as the suspect, though,
-// since a second one that agrees with it outvotes the anchor.
-pub type Referee { pub readonly anchor: Sighting, suspect: Sighting? = none }
+// One fix that disagrees with the anchor is taken for a glitch. It's kept as a suspect, though,
+// since a second one that agrees with it outvotes the anchor. The suspects are oldest first.
+pub type Referee { pub readonly anchor: Sighting, pub readonly suspects: List<Sighting> = [] }
 
 pub fn Referee.new(logger: Logger) -> Referee {
   start = dating.start_of_deployment(logger)
@@ -36,37 +39,41 @@ pub fn Referee.new(logger: Logger) -> Referee {
 
 pub fn Referee.judge(self, logger: Logger, fix: Sighting) -> Verdict {
   complaint = objection_in(:likely, logger, @anchor, fix) else return :accepted
-  suspect = @suspect else return :rejected(complaint)
-
-  // Fixes that are close together may come from one glitch.
-  is_independent = fix.places.likely.uptime - suspect.places.likely.uptime >= logger.gap_s * 1_000
-  if not (is_independent and agree(logger, suspect, fix)) { return :rejected(complaint) }
+  suspect =
+    @suspects.first_where(each => bears_out(logger, each, fix)) else return :rejected(complaint)
   :confirms(suspect, if @restart_explains(logger, suspect) { :restart } else { :conflict })
 }
 
-// Makes `fix` the anchor.
+// Makes `fix` the anchor, which settles the suspects up to it.
 pub fn Referee.believe(edit self, fix: Sighting) {
   @anchor = fix
-  @suspect = none
+  @suspects.retain(suspect => suspect.line > fix.line)
 }
 
 // Of rejected fixes that agree, the first is kept, so that frequent ones get to be independent.
+// One that agrees with none is kept beside them, since it may be the glitch and they may be right.
 pub fn Referee.remember_rejected(edit self, logger: Logger, fix: Sighting) {
   if not is_in_deployment(logger, fix.time) { return }
-  if @suspect is some(suspect) and agree(logger, suspect, fix) { return }
-  @suspect = fix
+  if @suspects.any(suspect => agree(logger, suspect, fix)) { return }
+  if @suspects.size == max_suspects { @suspects.remove(0) }
+  @suspects.push(fix)
 }
 
-// Returns a rejected fix that may yet be right: a hidden restart would explain it, and `next`,
-// which is the fix that has just been accepted, doesn't contradict it.
-pub fn Referee.open_doubt(self, logger: Logger, next: Sighting?) -> Sighting? {
-  suspect = try @suspect
-  if next is some(fix) and objection_in(:likely, logger, suspect, fix) is not none { return none }
-  if @restart_explains(logger, suspect) { suspect } else { none }
+// Whether a rejected fix may yet be right: a hidden restart would explain it, and `next`, which is
+// the fix that has just been accepted, doesn't contradict it.
+pub fn Referee.may_be_right(self, logger: Logger, suspect: Sighting, next: Sighting?) -> Bool {
+  if next is some(fix) and objection_in(:likely, logger, suspect, fix) is not none { return false }
+  @restart_explains(logger, suspect)
 }
 
 fn Referee.restart_explains(self, logger: Logger, suspect: Sighting) -> Bool {
   objection_in(:wary, logger, @anchor, suspect) is none
+}
+
+// Fixes that are close together may come from one glitch.
+fn bears_out(logger: Logger, suspect: Sighting, fix: Sighting) -> Bool {
+  fix.places.likely.uptime - suspect.places.likely.uptime >= logger.gap_s * 1_000
+    and agree(logger, suspect, fix)
 }
 
 fn agree(logger: Logger, first: Sighting, second: Sighting) -> Bool {

@@ -102,6 +102,32 @@ test "a client that never describes a logger is let go" {
   })
 }
 
+test "a glitch doesn't stop a rejected fix from being borne out" {
+  (glitch, rejection) = each(("", ""), ("FIX 5000 2026-04-01T00:00:00Z", "REJECTED 6 early\n"))
+  winter = """
+    {header} bits=16 gap_s=7200
+    FIX 60000 2026-06-01T00:00:00Z
+    REC 600 a
+    FIX 1200 2026-06-09T00:00:00Z
+    REC 4800 b
+    {glitch}
+    FIX 8400 2026-06-09T02:00:00Z
+    END
+    """
+  mended = """
+    READY
+    ACCEPTED 2
+    ROLLOVER 3
+    REJECTED 4 late
+    {rejection}REINSTATED 4 restart
+    ACCEPTED 7
+    RANGE 3 600 2026-06-01T00:09:57.878Z 2026-06-08T23:50:02.122Z enclosed a
+    TIME 5 4800 2026-06-09T01:00:00.000Z 2.722 interpolated b
+    DONE
+    """
+  with_server(() => { expect send("a", "{winter}\n") == "{mended}\n" })
+}
+
 test "the README's example" {
   winter = """
     LOGGER from=2026-03-01T00:00:00Z until=2026-12-01T00:00:00Z bits=16 gap_s=7200 drift_ppm=500

@@ -128,14 +128,19 @@ fn Mender.date(self, held: Held, evidence: Evidence) -> Dating {
 // A rejected fix never moves a time. But while it may be right, the bounds have to allow for that.
 fn Mender.date_despite_doubt(self, held: Held, next: Sighting?) -> Dating {
   likely = @date_in(:likely, held, @referee.anchor, next)
-  doubt = @referee.open_doubt(@logger, next) else return likely
-  if_right = if held.record.line < doubt.line {
-    @date_in(:wary, held, @referee.anchor, doubt)
-  } else {
-    @date_in(:likely, held, doubt, next)
+  var bounds = likely.bounds
+  for suspect in @referee.suspects {
+    if not @referee.may_be_right(@logger, suspect, next) { continue }
+    if_right = if held.record.line < suspect.line {
+      @date_in(:wary, held, @referee.anchor, suspect)
+    } else {
+      @date_in(:likely, held, suspect, next)
+    }
+
+    bounds = bounds.union(if_right.bounds)
   }
 
-  Dating { ..likely, bounds: likely.bounds.union(if_right.bounds) }
+  Dating { ..likely, bounds }
 }
 
 fn Mender.date_in(self, view: View, held: Held, before: Sighting, after: Sighting?) -> Dating {

@@ -186,3 +186,28 @@ test "a rejected fix that no restart explains widens nothing" {
   expect final_times([fix(1_000, 5_000), fix(1_100, 9_000), rec(1_200)])
     == [:time(5_200_000, 4_012)]
 }
+
+test "a glitch doesn't narrow what an earlier rejected fix widened" {
+  expect final_times(hidden_restart() + [fix(510, 1_000)]) == final_times(hidden_restart())
+}
+
+test "of two rejected fixes that a third bears out, the first is reinstated" {
+  expect transcript(cold, hidden_restart() + [fix(500, 9_110), fix(2_000, 10_605)])
+    .has("reinstated(4, restart)")
+}
+
+test "a rejected fix after the reinstated one still widens the uncertainty" {
+  // A second restart could hide in the long silence before 800.
+  start = hidden_restart() + [rec(800)]
+  end = [fix(4_000, 12_615)]
+  expect final_times(start + [:fix(800, none)] + end).last() == :time(9_401_667, 7_679)
+  expect final_times(start + [fix(800, 9_420)] + end).last() == :time(9_401_667, 19_333)
+}
+
+test "a rejected fix is remembered through 63 glitches, and no more" {
+  count = each(63, 64)
+  glitches = List.filled_by(count, i => fix(500, 1_000 - 10 * i))
+  said = transcript(cold, hidden_restart() + glitches + [fix(600, 9_202), fix(800, 9_404)])
+  expect said.has("reinstated(4, restart)") == (count == 63)
+  expect said.has("reinstated(70, restart)") == (count == 64)
+}

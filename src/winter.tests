@@ -176,6 +176,51 @@ test "a glitch after each good fix moves no time" (seed: u64, hold: Hold, error_
   expect times_of(mend(logger, glitched)) == times_of(mend(logger, entries))
 }
 
+// Puts fixes that are days or months off among a winter's lines. Their times fall, so that no two
+// agree. A late one needs a fix before it in its run, or an outage would account for it.
+fn with_glitches(logger: Logger, lines: [Written], seed: u64) -> List<Written> {
+  var rng = random.new(seed), glitched = List<Written>(), last_fix_boots: Int? = none
+  for at, line in lines {
+    glitched.push(line)
+    if line.entry is :fix(_, _) { last_fix_boots = line.boots }
+    reading = match line.entry {
+      :record(reading, _) | :fix(reading, _) => reading
+      :restart => continue
+    }
+
+    if last_fix_boots is none or rng.below(3) != 0 { continue }
+    is_late = last_fix_boots == line.boots and rng.below(2) == 0
+    time = (if is_late { logger.until } else { logger.from + day / 2 }) - at * 60_000
+    glitched.push(Written { ..line, entry: :fix(reading, time) })
+  }
+
+  glitched
+}
+
+// Makes the wrong fixes' times unreadable, which leaves only their counters.
+fn garbled(logger: Logger, lines: [Written]) -> List<Entry> {
+  lines.map(line => match line.entry {
+    :fix(reading, some(ms)) if (ms - line.true_ms).abs() > logger.fix_ms => Entry.fix(reading, none)
+    else => line.entry
+  })
+}
+
+test "glitches anywhere move no time, even while a hidden restart is being found" (
+  seed: u64,
+  hold: Hold,
+) {
+  logger = Logger { ..each(cold, exact), hold }
+  lines = with_glitches(logger, winter(logger, seed, may_hide: true), seed)
+  expect times_of(mend(logger, lines.map(line => line.entry)))
+    == times_of(mend(logger, garbled(logger, lines)))
+}
+
+test "glitches leave the true time in reach" (seed: u64) {
+  logger = each(cold, exact)
+  lines = with_glitches(logger, winter(logger, seed, may_hide: true), seed)
+  expect_true(lines, mend(logger, lines.map(line => line.entry)))
+}
+
 test "in a stream of nonsense, records still keep their order and times don't run backward" (
   seed: u64,
   hold: Hold,

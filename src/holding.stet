@@ -78,19 +78,21 @@ pub fn Holding.is_overfull(self, capacity: Size) -> Bool {
   @waiting.size > capacity or @waiting_bytes > max_held_bytes
 }
 
-// `dating` is that of the first record in `waiting`.
-pub fn Holding.release_oldest(edit self, dating: Dating) {
+// `dating` is that of the first record in `waiting`. Its uncertainty or range also takes in
+// `possible`, which has no say in this record's time or a later one's.
+pub fn Holding.release_oldest(edit self, dating: Dating, possible: Bounds) {
   claim @added == old @added and @waiting.size == old @waiting.size - 1
 
   // Even if its time is moved, every time that the record could have is still allowed for.
   claim @outbox.last() is some(released)
     and released.when.covers(dating.bounds)
+    and released.when.covers(possible)
     and released.basis == dating.basis
     and (released.when is :range(_, _)) == (dating.best is none)
 
   Held { record, .. } = @waiting.pop_front() else panic("a record is waiting")
-  when = no_earlier_than(@floor, dating)
-  @floor = max(@floor, when.start())
+  when = no_earlier_than(@floor, dating.best, dating.bounds.union(possible))
+  @floor = max(@floor, dating.best else dating.bounds.earliest)
   @waiting_bytes -= record.values.size
   @outbox.push(Released { record, when, basis: dating.basis })
 }
@@ -105,10 +107,9 @@ pub fn Holding.take_released(edit self) -> List<Released> {
 
 // An estimate can turn out to have been late, and it can't be taken back. The times after it then
 // stand still until they catch up, and their uncertainty grows by as much as they were moved.
-fn no_earlier_than(floor: Int, dating: Dating) -> When {
-  earliest = dating.bounds.earliest
-  latest = dating.bounds.latest
-  best = dating.best else return :range(earliest, max(latest, floor))
-  ms = max(best, floor)
+fn no_earlier_than(floor: Int, best: Int?, bounds: Bounds) -> When {
+  Bounds { earliest, latest } = bounds
+  wanted = best else return :range(earliest, max(latest, floor))
+  ms = max(wanted, floor)
   :time(ms, max(ms - earliest, latest - ms))
 }

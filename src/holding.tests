@@ -12,12 +12,14 @@ fn dated(best: Int?, earliest: Int, latest: Int) -> Dating {
   Dating { best, bounds: Bounds { earliest, latest }, basis: :estimated }
 }
 
+const some_time = dated(5, 0, 9)
+
 // Passes one record through the buffer for each dating.
 fn times(datings: [Dating]) -> List<When> {
   var holding = Holding()
   for line, each in datings {
     holding.add(held(line))
-    holding.release_oldest(each)
+    holding.release_oldest(each, each.bounds)
   }
 
   holding.take_released().map(released => released.when)
@@ -26,7 +28,7 @@ fn times(datings: [Dating]) -> List<When> {
 test "records leave oldest first, and once" {
   var holding = Holding()
   for line in [7, 8, 9] { holding.add(held(line)) }
-  for _ in 0..2 { holding.release_oldest(dated(5, 0, 9)) }
+  for _ in 0..2 { holding.release_oldest(some_time, some_time.bounds) }
   expect holding.take_released().map(released => released.record)
     == [held(7).record, held(8).record]
   expect holding.take_released().is_empty()
@@ -54,6 +56,6 @@ test "the buffer fills by count or by bytes" {
 
   holding.add(held(3))
   expect holding.is_overfull(99)
-  holding.release_oldest(dated(5, 0, 9))
+  holding.release_oldest(some_time, some_time.bounds)
   expect not holding.is_overfull(99)
 }

@@ -1,6 +1,6 @@
 // Mends one logger's stream, a line at a time.
-import ./counter { BadReading, Counter, View }
-import ./dating { Dating, FixTime }
+import ./counter { BadReading, Counter, Places, View }
+import ./dating { Bounds, Dating, FixTime }
 import ./fixes { Cause, Objection, Referee, Sighting }
 import ./holding { Held, Holding, Record, Released }
 import ./logger { Logger }
@@ -110,39 +110,51 @@ fn Mender.settle_up_to(edit self, fix: Sighting, evidence: Evidence) {
 }
 
 fn Mender.release_oldest(edit self, evidence: Evidence) {
-  @holding.release_oldest(@date(@holding.waiting[0], evidence))
-}
-
-fn Mender.date(self, held: Held, evidence: Evidence) -> Dating {
-  match evidence {
-    :nothing => @date_despite_doubt(held, none)
-    :next_fix(fix) => @date_despite_doubt(held, fix)
-    :reinstated_fix(fix, :restart) => @date_in(:wary, held, @referee.anchor, fix)
-    :reinstated_fix(fix, :conflict) => {
-      before = @referee.anchor.in_view(:likely)
-      dating.date_in_dispute(@logger, held.places.likely, before, fix.in_view(:likely))
-    }
+  held = @holding.waiting[0]
+  dated = date(@logger, held.places, @referee.anchor, evidence)
+  possible = match evidence {
+    :nothing => @allow_for_suspects(dated.bounds, held, none)
+    :next_fix(fix) => @allow_for_suspects(dated.bounds, held, fix)
+    :reinstated_fix(_, _) => dated.bounds
   }
+
+  @holding.release_oldest(dated, possible)
 }
 
 // A rejected fix never moves a time. But while it may be right, the bounds have to allow for that.
-fn Mender.date_despite_doubt(self, held: Held, next: Sighting?) -> Dating {
-  likely = @date_in(:likely, held, @referee.anchor, next)
-  var bounds = likely.bounds
+fn Mender.allow_for_suspects(self, bounds: Bounds, held: Held, next: Sighting?) -> Bounds {
+  var widened = bounds
   for suspect in @referee.suspects {
     if not @referee.may_be_right(@logger, suspect, next) { continue }
     if_right = if held.record.line < suspect.line {
-      @date_in(:wary, held, @referee.anchor, suspect)
+      date_in(:wary, @logger, held.places, @referee.anchor, suspect)
     } else {
-      @date_in(:likely, held, suspect, next)
+      date_in(:likely, @logger, held.places, suspect, next)
     }
 
-    bounds = bounds.union(if_right.bounds)
+    widened = widened.union(if_right.bounds)
   }
 
-  Dating { ..likely, bounds }
+  widened
 }
 
-fn Mender.date_in(self, view: View, held: Held, before: Sighting, after: Sighting?) -> Dating {
-  dating.date(@logger, held.places.in_view(view), before.in_view(view), after?.in_view(view))
+// Dates a record from the fixes that are believed, and from nothing else.
+fn date(logger: Logger, places: Places, anchor: Sighting, evidence: Evidence) -> Dating {
+  match evidence {
+    :nothing => date_in(:likely, logger, places, anchor, none)
+    :next_fix(fix) => date_in(:likely, logger, places, anchor, fix)
+    :reinstated_fix(fix, :restart) => date_in(:wary, logger, places, anchor, fix)
+    :reinstated_fix(fix, :conflict) =>
+      dating.date_in_dispute(logger, places.likely, anchor.in_view(:likely), fix.in_view(:likely))
+  }
+}
+
+fn date_in(
+  view: View,
+  logger: Logger,
+  places: Places,
+  before: Sighting,
+  after: Sighting?,
+) -> Dating {
+  dating.date(logger, places.in_view(view), before.in_view(view), after?.in_view(view))
 }

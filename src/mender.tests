@@ -211,3 +211,12 @@ test "a rejected fix is remembered through 63 glitches, and no more" {
   expect said.has("reinstated(4, restart)") == (count == 63)
   expect said.has("reinstated(70, restart)") == (count == 64)
 }
+
+// The last fix is so early that the record after it waits for the start of the range above it.
+test "a rejected fix that widens a range doesn't move the time after it" {
+  rest = [:restart, rec(100), :restart, Entry.fix(0, 5_290_100), rec(0)]
+  expect final_times([fix(4_000, 5_000), :fix(100, none)] + rest)
+    == [:range(5_291_028, 5_291_100), :time(5_291_028, 1_928)]
+  expect final_times([fix(4_000, 5_000), fix(100, 5_100)] + rest)
+    == [:range(5_196_988, 5_291_100), :time(5_291_028, 1_928)]
+}

@@ -138,6 +138,26 @@ pub fn date_in_dispute(logger: Logger, place: Place, before: Fix, after: Fix) ->
   Dating { best: none, bounds, basis: :disputed }
 }
 
+// **A disputed range holds the truth** if the later fix is good, and so is either the counter or
+// the earlier fix. The other one may be wrong by any amount.
+pub proof fn truth_is_within_dispute(
+  logger: Logger,
+  place: Place,
+  before: Fix,
+  after: Fix,
+  true_before: Int,
+  truth: Int,
+  true_after: Int,
+) {
+  require place.uptime <= after.place.uptime
+  require logger.from <= truth <= true_after and after.is_good(logger, true_after)
+  require could_happen(logger, place, truth, after.place, true_after)
+    or (before.is_good(logger, true_before) and true_before <= truth)
+
+  claim date_in_dispute(logger, place, before, after).bounds.earliest <= truth
+  claim truth <= date_in_dispute(logger, place, before, after).bounds.latest
+}
+
 // Spreads the drift between two fixes evenly.
 fn interpolate(place: Place, before: Fix, after: Fix) -> Int {
   require before.place.run == after.place.run

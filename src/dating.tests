@@ -53,3 +53,13 @@ test "a time isn't counted on past what a fix after the restart allows" {
   next = Fix { place: at(2, 100_000), time: 1_099_000 }
   expect date(cold, at(1, 100_000), first, next).best == 1_099_010
 }
+
+test "a disputed range reaches back to the earlier fix, or as far as the later one counts" {
+  place = at(1, 100_000)
+  expect date_in_dispute(cold, place, first, Fix { place: at(1, 200_000), time: 5_000_000 })
+    == dated(none, 999_990, 5_000_010, :disputed)
+  expect date_in_dispute(cold, place, first, Fix { place: at(1, 200_000), time: 500_000 })
+    == dated(none, 398_987, 500_010, :disputed)
+  expect date_in_dispute(cold, place, first, Fix { place: at(2, 200_000), time: 500_000 })
+    == dated(none, 0, 500_010, :disputed)
+}

@@ -197,10 +197,14 @@ fn with_glitches(logger: Logger, lines: [Written], seed: u64) -> List<Written> {
   glitched
 }
 
+fn Written.is_wrong_fix(self, logger: Logger) -> Bool {
+  @entry is :fix(_, some(ms)) and (ms - @true_ms).abs() > logger.fix_ms
+}
+
 // Makes the wrong fixes' times unreadable, which leaves only their counters.
 fn garbled(logger: Logger, lines: [Written]) -> List<Entry> {
   lines.map(line => match line.entry {
-    :fix(reading, some(ms)) if (ms - line.true_ms).abs() > logger.fix_ms => Entry.fix(reading, none)
+    :fix(reading, _) if line.is_wrong_fix(logger) => Entry.fix(reading, none)
     else => line.entry
   })
 }
@@ -219,6 +223,66 @@ test "glitches leave the true time in reach" (seed: u64) {
   logger = each(cold, exact)
   lines = with_glitches(logger, winter(logger, seed, may_hide: true), seed)
   expect_true(lines, mend(logger, lines.map(line => line.entry)))
+}
+
+// The receiver has spells of being wrong by up to two days, either way. Its fixes agree with each
+// other within a spell, so they get believed after a restart, and reinstated against good ones.
+fn with_wrong_spells(lines: [Written], seed: u64) -> List<Written> {
+  var rng = random.new(seed), spoiled = copy lines, error_ms = 0
+  for edit line in spoiled {
+    :fix(reading, some(ms)) = line.entry else continue
+    if rng.below(3) == 0 {
+      error_ms = if error_ms == 0 { (rng.below(577) - 288) * 600_000 } else { 0 }
+    }
+
+    line.entry = :fix(reading, ms + error_ms)
+  }
+
+  spoiled
+}
+
+// Returns the lines of the fixes that the technician is told were accepted or reinstated.
+fn believed_lines(logger: Logger, entries: [Entry]) -> List<Int> {
+  var mender = Mender(logger), believed = List<Int>()
+  for line, entry in entries {
+    for notice in mender.feed(line, entry) {
+      if notice is :accepted { believed.push(line) }
+      if notice is :reinstated(earlier, _) { believed.extend([earlier, line]) }
+    }
+  }
+
+  believed
+}
+
+// A disputed range has to hold the truth if the believed fix after it is good. Any other record
+// needs the one before it to be good too. Returns the records that were checked.
+fn expect_true_beside_good_fixes(logger: Logger, seed: u64) -> List<Released> {
+  lines = with_wrong_spells(winter(logger, seed, may_hide: false), seed)
+  entries = lines.map(line => line.entry)
+  released = mend(logger, entries)
+  expect_all_back_in_order(entries, released)
+
+  believed = believed_lines(logger, entries)
+  checked = released.filter(each => {
+    before = believed.last_where(line => line < each.record.line)
+    after = believed.first_where(line => line > each.record.line)
+    is_before_wrong = before is some(line) and lines[line].is_wrong_fix(logger)
+    is_after_wrong = after is some(line) and lines[line].is_wrong_fix(logger)
+    not is_after_wrong and (each.basis is :disputed or not is_before_wrong)
+  })
+
+  expect_true(lines, checked)
+  checked
+}
+
+test "a wrong fix that's believed spoils only the records beside it" (seed: u64) {
+  _ = expect_true_beside_good_fixes(each(cold, crystal, exact), seed)
+}
+
+test "wrong spells lead to many disputes, and leave many records with good fixes" {
+  checked = List.filled_by(30, seed => expect_true_beside_good_fixes(cold, u64(seed))).join([])
+  expect checked.count(each => each.basis is :disputed) >= 100
+  expect checked.count(each => each.basis is :interpolated) >= 100
 }
 
 test "in a stream of nonsense, records still keep their order and times don't run backward" (

@@ -19,6 +19,17 @@ pub fn Places.in_view(self, view: View) -> Place {
   }
 }
 
+pub spec fn Place.precedes(self, later: Place) -> Bool {
+  @run <= later.run and @uptime <= later.uptime
+}
+
+// The wary view sees every restart that the likely one does.
+pub spec fn Places.precedes(self, later: Places) -> Bool {
+  @likely.precedes(later.likely)
+    and @wary.precedes(later.wary)
+    and later.likely.run - @likely.run <= later.wary.run - @wary.run
+}
+
 pub type Step = onward | rollover | restart
 
 // A reading that this logger can't have written.
@@ -36,6 +47,14 @@ data Tally { ticks: Size = 0, place: Place = Place { run: 1, uptime: 0 } }
 
 pub fn Counter.new() -> Counter { Counter {} }
 
+// Whether this is the logger that the counter has been following.
+pub spec fn Counter.follows(self, logger: Logger) -> Bool {
+  (if @last_reading is some(last) { 0 <= last < logger.period() })
+    and @wary.ticks <= @likely.ticks
+    and @likely.place.uptime == @likely.ticks * 1_000 / logger.hz
+    and @wary.place.uptime == @wary.ticks * 1_000 / logger.hz
+}
+
 pub fn Counter.places(self) -> Places { Places { likely: @likely.place, wary: @wary.place } }
 
 // The logger itself says that it restarted, so the next reading begins a run, whatever it is.
@@ -43,9 +62,48 @@ pub fn Counter.note_restart(edit self) { @is_restart_noted = true }
 
 // Moves on to the next line's reading, and returns how the counter got there.
 pub fn Counter.advance(edit self, logger: Logger, reading: Int) -> Step fails BadReading {
+  proved require @follows(logger)
+
+  spec previous = (old @last_reading) else reading
+  spec is_noted = old @is_restart_noted
+  spec ticks_on = reading - previous + if reading < previous { logger.period() } else { 0 }
+
+  // **A restart is one that's noted, or a fall that a gap is too short to explain.** The counter
+  // then reads what the new run has counted.
+  spec is_restart = is_noted or (reading < previous and ticks_on > logger.gap_ticks())
+  spec ticks = old @likely.ticks + if is_restart { reading } else { ticks_on }
+
   claim if succeeds {
-    @likely.place.run == old @likely.place.run + (if result is :restart { 1 } else { 0 })
+    (result is :restart) == is_restart
+      and (result is :rollover) == (not is_restart and reading < previous)
+      and @likely.place.run == old @likely.place.run + (if is_restart { 1 } else { 0 })
+      and @likely.ticks == ticks
   }
+
+  // A logger that runs on within its gap is never taken to have restarted, and is counted exactly.
+  claim if succeeds and not is_noted {
+    every passed in 0..=logger.gap_ticks() {
+      if passed < logger.period() and (previous + passed) % logger.period() == reading {
+        result is not :restart and @likely.ticks == old @likely.ticks + passed
+      }
+    }
+  }
+
+  // No restart gets past the wary view, since the line after one comes within a gap. Whether or not
+  // there was one, that view counts no more than the logger did.
+  claim if succeeds and reading <= logger.gap_ticks() { @wary.place.run > old @wary.place.run }
+  claim if succeeds {
+    @wary.ticks == old @wary.ticks + min(reading, @likely.ticks - old @likely.ticks)
+  }
+
+  // A reading is refused only if it's too wide, or the deployment was too short for it.
+  claim if 0 <= reading < logger.period()
+      and logger.is_long_enough(logger.until - logger.from, ticks * 1_000 / logger.hz) {
+    succeeds
+  }
+
+  claim if succeeds { @last_reading == reading and not @is_restart_noted } else { self == old self }
+  claim @follows(logger) and (old self).places().precedes(@places())
 
   if not 0 <= reading < logger.period() { fail BadReading.too_wide }
   last = @last_reading else reading

@@ -29,6 +29,7 @@ pub type Mender {
   referee: Referee,
   holding: Holding = Holding(),
 }
+  claim @counter.follows(@logger)
 
 pub fn Mender.new(logger: Logger) -> Mender { Mender { logger, referee: Referee(logger) } }
 

@@ -17,7 +17,11 @@ pub fn Bounds.union(self, other: Bounds) -> Bounds {
   Bounds { earliest: min(@earliest, other.earliest), latest: max(@latest, other.latest) }
 }
 
-fn Bounds.nearest(self, time: Int) -> Int { time.clamp(@earliest, @latest) }
+fn Bounds.nearest(self, time: Int) -> Int {
+  claim result == max(@earliest, min(time, @latest))
+
+  time.clamp(@earliest, @latest)
+}
 
 pub type Basis =
   | interpolated  // between two fixes in the record's own run
@@ -73,6 +77,13 @@ pub fn date(logger: Logger, place: Place, before: Fix, after: Fix?) -> Dating {
   claim if not is_with_both and after is some(fix) and fix.place.run == place.run {
     result.best == result.bounds.nearest(fix.time + place.uptime - fix.place.uptime)
   }
+
+  // **An interpolated time is on the straight line between the fixes,** as far as the bounds allow.
+  claim if is_with_both and after is some(fix) {
+    result.best == result.bounds.nearest(interpolate(place, before, fix))
+  }
+
+  claim (result.basis is :estimated) == (after is none) and result.basis is not :disputed
 
   // A record gets only a range exactly when neither fix is in its run.
   claim (result.best is none) == is_with_neither
@@ -162,6 +173,13 @@ pub proof fn truth_is_within_dispute(
 fn interpolate(place: Place, before: Fix, after: Fix) -> Int {
   require before.place.run == after.place.run
   require before.place.uptime <= place.uptime <= after.place.uptime
+
+  spec counted = after.place.uptime - before.place.uptime
+  spec exact_share = (after.time - before.time) * (place.uptime - before.place.uptime)
+
+  // The record is as far along in true time as it is by the counter, to the nearest millisecond.
+  claim -counted <= 2 * ((result - before.time) * counted - exact_share) <= counted
+  claim min(before.time, after.time) <= result <= max(before.time, after.time)
 
   whole = after.place.uptime - before.place.uptime
   if whole == 0 { return before.time }

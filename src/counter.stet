@@ -3,7 +3,7 @@ import ./logger { Logger, Uptime }
 
 // Where a line falls in the logger's life. A run lasts from one restart to the next, and `uptime`
 // adds up what the counter has counted in all of them since the first line. Outages aren't in it.
-pub data Place { run: Size, uptime: Uptime }
+pub data Place { run: Int, uptime: Uptime }
 
 // A restart can hide. One that's near the top of the counter looks like a rollover, and one that's
 // near the bottom, or in a long silence, may not make it fall. The likely view assumes that none
@@ -51,6 +51,7 @@ pub fn Counter.new() -> Counter { Counter {} }
 pub spec fn Counter.follows(self, logger: Logger) -> Bool {
   (if @last_reading is some(last) { 0 <= last < logger.period() })
     and @wary.ticks <= @likely.ticks
+    and 1 <= @likely.place.run <= @wary.place.run
     and @likely.place.uptime == @likely.ticks * 1_000 / logger.hz
     and @wary.place.uptime == @wary.ticks * 1_000 / logger.hz
 }
@@ -62,7 +63,10 @@ pub fn Counter.note_restart(edit self) { @is_restart_noted = true }
 
 // Moves on to the next line's reading, and returns how the counter got there.
 pub fn Counter.advance(edit self, logger: Logger, reading: Int) -> Step fails BadReading {
-  proved require @follows(logger)
+  proved require @follows(logger) and @wary.place.run < Int.max_value()
+
+  claim never panics
+  claim @wary.place.run <= old @wary.place.run + 1
 
   spec previous = (old @last_reading) else reading
   spec is_noted = old @is_restart_noted

@@ -2,22 +2,26 @@
 import ./counter { Place }
 import ./logger { Logger }
 
+const start_of_year_0 = -62_167_219_200_000
 const end_of_year_9999 = 253_402_300_799_999
 
 // Whatever a receiver can write as a time, however wrong, in milliseconds since the start of 1970.
 pub type FixTime = Int where -end_of_year_9999 <= it <= end_of_year_9999
 
+// A time that RFC 3339 can write.
+pub type Writable = Int where start_of_year_0 <= it <= end_of_year_9999
+
 // The true time at a place, to within the logger's `fix_ms`.
 pub data Fix { place: Place, time: FixTime }
 
-pub data Bounds { earliest: Int, latest: Int } where earliest <= latest
+pub data Bounds { earliest: Writable, latest: Writable } where earliest <= latest
 
 // Returns the smallest bounds that hold both.
 pub fn Bounds.union(self, other: Bounds) -> Bounds {
   Bounds { earliest: min(@earliest, other.earliest), latest: max(@latest, other.latest) }
 }
 
-fn Bounds.nearest(self, time: Int) -> Int {
+fn Bounds.nearest(self, time: Int) -> Writable {
   claim result == max(@earliest, min(time, @latest))
 
   time.clamp(@earliest, @latest)
@@ -31,7 +35,7 @@ pub type Basis =
   | estimated     // released before the next fix came
 
 // There's no `best` time for a record that only has a range.
-pub data Dating { best: Int?, bounds: Bounds, basis: Basis }
+pub data Dating { best: Writable?, bounds: Bounds, basis: Basis }
 
 // Whether the logger could have been at one place at `from_time`, and at a later one at `to_time`.
 pub spec fn could_happen(
@@ -51,6 +55,30 @@ pub spec fn Fix.is_good(self, logger: Logger, true_time: Int) -> Bool {
   true_time - logger.fix_ms <= @time <= true_time + logger.fix_ms
 }
 
+pub spec fn Fix.is_in_deployment(self, logger: Logger) -> Bool {
+  logger.from - logger.fix_ms <= @time <= logger.until + logger.fix_ms
+}
+
+// Whether the counter accounts for the time between two fixes. If it didn't, the bounds from one
+// wouldn't meet those from the other.
+pub spec fn can_follow(logger: Logger, before: Fix, after: Fix) -> Bool {
+  counted = after.place.uptime - before.place.uptime
+  passed = after.time - before.time
+  counted >= 0
+    and passed >= logger.shortest(counted) - 2 * logger.fix_ms
+    and (before.place.run != after.place.run
+      or passed <= logger.longest(counted) + 2 * logger.fix_ms)
+}
+
+// Whether `place` is between two fixes that can both be right, or after one with none to follow.
+pub spec fn is_datable(logger: Logger, place: Place, before: Fix, after: Fix?) -> Bool {
+  before.place.uptime <= place.uptime
+    and before.is_in_deployment(logger)
+    and if after is some(fix) {
+      place.uptime <= fix.place.uptime and can_follow(logger, before, fix)
+    }
+}
+
 // Stands in for a fix until there is one. It's in no line's run, so it only says how early they
 // can be.
 pub fn start_of_deployment(logger: Logger) -> Fix {
@@ -61,6 +89,9 @@ pub fn start_of_deployment(logger: Logger) -> Fix {
 pub fn date(logger: Logger, place: Place, before: Fix, after: Fix?) -> Dating {
   require before.place.uptime <= place.uptime
   require if after is some(fix) { place.uptime <= fix.place.uptime }
+  proved require is_datable(logger, place, before, after)
+
+  claim never panics
 
   spec is_with_both =
     before.place.run == place.run and after is some(fix) and fix.place.run == place.run
@@ -119,14 +150,12 @@ pub proof fn truth_is_within_bounds(
   truth: Int,
   true_after: Int,
 ) {
+  require is_datable(logger, place, before, after)
   require truth <= logger.until
-  require before.place.uptime <= place.uptime
   require before.is_good(logger, true_before)
   require could_happen(logger, before.place, true_before, place, truth)
   require if after is some(fix) {
-    place.uptime <= fix.place.uptime
-      and fix.is_good(logger, true_after)
-      and could_happen(logger, place, truth, fix.place, true_after)
+    fix.is_good(logger, true_after) and could_happen(logger, place, truth, fix.place, true_after)
   }
 
   claim date(logger, place, before, after).bounds.earliest <= truth
@@ -137,6 +166,9 @@ pub proof fn truth_is_within_bounds(
 // wrong or the counter was, so the range allows for both.
 pub fn date_in_dispute(logger: Logger, place: Place, before: Fix, after: Fix) -> Dating {
   require place.uptime <= after.place.uptime
+  proved require after.is_in_deployment(logger)
+
+  claim never panics
 
   counted_back = if after.place.run == place.run {
     after.time - logger.fix_ms - logger.longest(after.place.uptime - place.uptime)
@@ -160,7 +192,7 @@ pub proof fn truth_is_within_dispute(
   truth: Int,
   true_after: Int,
 ) {
-  require place.uptime <= after.place.uptime
+  require place.uptime <= after.place.uptime and after.is_in_deployment(logger)
   require logger.from <= truth <= true_after and after.is_good(logger, true_after)
   require could_happen(logger, place, truth, after.place, true_after)
     or (before.is_good(logger, true_before) and true_before <= truth)

@@ -19,6 +19,10 @@ pub fn Sighting.in_view(self, view: View) -> Fix {
   Fix { place: @places.in_view(view), time: @time }
 }
 
+pub spec fn Sighting.precedes(self, later: Sighting) -> Bool {
+  @line < later.line and @places.precedes(later.places)
+}
+
 // Why a good fix had been rejected.
 pub type Cause =
   | restart   // The logger had restarted where the counter didn't show it.
@@ -30,6 +34,22 @@ pub type Verdict = accepted | rejected(Objection) | confirms(Sighting, Cause)
 // One fix that disagrees with the anchor is taken for a glitch. It's kept as a suspect, though,
 // since a second one that agrees with it outvotes the anchor. The suspects are oldest first.
 pub type Referee { pub readonly anchor: Sighting, pub readonly suspects: List<Sighting> = [] }
+  claim @suspects.size <= max_suspects
+  claim every suspect in @suspects { @anchor.places.precedes(suspect.places) }
+  claim every later in 0..@suspects.size {
+    every earlier in 0..later { @suspects[earlier].precedes(@suspects[later]) }
+  }
+
+// Whether all that the referee has seen is in the deployment, and came before this line and place.
+pub spec fn Referee.is_ready_for(self, logger: Logger, line: Int, places: Places) -> Bool {
+  @anchor.in_view(:likely).is_in_deployment(logger)
+    and @anchor.places.precedes(places)
+    and every suspect in @suspects {
+      suspect.in_view(:likely).is_in_deployment(logger)
+        and suspect.line < line
+        and suspect.places.precedes(places)
+    }
+}
 
 pub fn Referee.new(logger: Logger) -> Referee {
   start = dating.start_of_deployment(logger)
@@ -38,6 +58,16 @@ pub fn Referee.new(logger: Logger) -> Referee {
 }
 
 pub fn Referee.judge(self, logger: Logger, fix: Sighting) -> Verdict {
+  proved require @is_ready_for(logger, fix.line, fix.places)
+
+  claim never panics
+  claim (result is :accepted) == accounts_for(:likely, logger, @anchor, fix)
+  claim if result is :confirms(suspect, cause) {
+    @suspects.has(suspect)
+      and accounts_for(:likely, logger, suspect, fix)
+      and (cause is :restart) == accounts_for(:wary, logger, @anchor, suspect)
+  }
+
   complaint = objection_in(:likely, logger, @anchor, fix) else return :accepted
   suspect =
     @suspects.first_where(each => bears_out(logger, each, fix)) else return :rejected(complaint)
@@ -46,6 +76,12 @@ pub fn Referee.judge(self, logger: Logger, fix: Sighting) -> Verdict {
 
 // Makes `fix` the anchor, which settles the suspects up to it.
 pub fn Referee.believe(edit self, fix: Sighting) {
+  proved require every suspect in @suspects {
+    if suspect.line > fix.line { fix.places.precedes(suspect.places) }
+  }
+
+  claim @anchor == fix and @suspects == (old @suspects).filter(suspect => suspect.line > fix.line)
+
   @anchor = fix
   @suspects.retain(suspect => suspect.line > fix.line)
 }
@@ -53,6 +89,12 @@ pub fn Referee.believe(edit self, fix: Sighting) {
 // Of rejected fixes that agree, the first is kept, so that frequent ones get to be independent.
 // One that agrees with none is kept beside them, since it may be the glitch and they may be right.
 pub fn Referee.remember_rejected(edit self, logger: Logger, fix: Sighting) {
+  proved require @is_ready_for(logger, fix.line, fix.places)
+
+  claim never panics
+  claim @anchor == old @anchor and @is_ready_for(logger, fix.line + 1, fix.places)
+  claim every suspect in @suspects { suspect == fix or (old @suspects).has(suspect) }
+
   if not is_in_deployment(logger, fix.time) { return }
   if @suspects.any(suspect => agree(logger, suspect, fix)) { return }
   if @suspects.size == max_suspects { @suspects.remove(0) }
@@ -62,8 +104,22 @@ pub fn Referee.remember_rejected(edit self, logger: Logger, fix: Sighting) {
 // Whether a rejected fix may yet be right: a hidden restart would explain it, and `next`, which is
 // the fix that has just been accepted, doesn't contradict it.
 pub fn Referee.may_be_right(self, logger: Logger, suspect: Sighting, next: Sighting?) -> Bool {
+  proved require @anchor.places.precedes(suspect.places)
+  proved require if next is some(fix) { suspect.places.precedes(fix.places) }
+
+  claim never panics
+  claim result
+    == (accounts_for(:wary, logger, @anchor, suspect)
+      and if next is some(fix) { accounts_for(:likely, logger, suspect, fix) })
+
   if next is some(fix) and objection_in(:likely, logger, suspect, fix) is not none { return false }
   @restart_explains(logger, suspect)
+}
+
+// Whether the logger's clock, in that view of its counter, can get from one fix to the other.
+pub spec fn accounts_for(view: View, logger: Logger, first: Sighting, second: Sighting) -> Bool {
+  second.in_view(view).is_in_deployment(logger)
+    and dating.can_follow(logger, first.in_view(view), second.in_view(view))
 }
 
 fn Referee.restart_explains(self, logger: Logger, suspect: Sighting) -> Bool {

@@ -1,6 +1,6 @@
 // The holding buffer. Records go in at one end and leave, with their times, at the other.
 import ./counter { Places }
-import ./dating { Basis, Bounds, Dating }
+import ./dating { Basis, Bounds, Dating, Writable }
 
 // However many records a logger may hold, their values get no more than this.
 const max_held_bytes = 8 << 20
@@ -10,7 +10,7 @@ pub data Record { line: Size, reading: Int, values: List<u8> }
 
 pub data Held { record: Record, places: Places }
 
-pub type When = time(ms: Int, uncertainty: Int) | range(earliest: Int, latest: Int)
+pub type When = time(ms: Writable, uncertainty: Size) | range(earliest: Writable, latest: Writable)
 
 pub data Released { record: Record, when: When, basis: Basis }
 
@@ -40,9 +40,9 @@ pub spec fn When.covers(self, bounds: Bounds) -> Bool {
 
 pub type Holding {
   pub readonly waiting: Deque<Held> = Deque(),
-  waiting_bytes: Size = 0,
+  pub readonly waiting_bytes: Size = 0,
   pub readonly outbox: List<Released> = [],
-  floor: Int = 0,  // No record that's released from now on may be earlier.
+  floor: Writable = 0,  // No record that's released from now on may be earlier.
   pub readonly added: ProofOnly<List<Record>> = proof_only([]),
   pub readonly handed_back: ProofOnly<List<Released>> = proof_only([]),
 }
@@ -52,6 +52,9 @@ pub type Holding {
     == @handed_back.map(each => each.record)
       + @outbox.map(each => each.record)
       + @waiting.map(each => each.record)
+
+  claim is_in_line_order(@waiting.items())
+  claim @waiting_bytes == @waiting.items().sum(each => each.record.values.size)
 
   // **Time never runs backward.**
   claim runs_forward(@handed_back + @outbox)
@@ -64,10 +67,21 @@ spec fn runs_forward(released: [Released]) -> Bool {
   }
 }
 
+spec fn is_in_line_order(waiting: [Held]) -> Bool {
+  every later in 0..waiting.size {
+    every earlier in 0..later { waiting[earlier].record.line < waiting[later].record.line }
+  }
+}
+
 pub fn Holding.new() -> Holding { Holding {} }
 
 pub fn Holding.add(edit self, take held: Held) {
+  proved require every each in @waiting { each.record.line < held.record.line }
+  proved require @waiting_bytes <= max_held_bytes
+
+  claim never panics
   claim @added == old @added + [held.record]
+  claim @waiting.items() == old @waiting.items() + [held]
 
   @added = proof_only(@added + [held.record])
   @waiting_bytes += held.record.values.size
@@ -81,7 +95,10 @@ pub fn Holding.is_overfull(self, capacity: Size) -> Bool {
 // `dating` is that of the first record in `waiting`. Its uncertainty or range also takes in
 // `possible`, which has no say in this record's time or a later one's.
 pub fn Holding.release_oldest(edit self, dating: Dating, possible: Bounds) {
-  claim @added == old @added and @waiting.size == old @waiting.size - 1
+  require @waiting.size > 0
+
+  claim never panics
+  claim @added == old @added and @waiting.items() == (old @waiting).items()[1..]
 
   // Even if its time is moved, every time that the record could have is still allowed for.
   claim @outbox.last() is some(released)
@@ -107,7 +124,7 @@ pub fn Holding.take_released(edit self) -> List<Released> {
 
 // An estimate can turn out to have been late, and it can't be taken back. The times after it then
 // stand still until they catch up, and their uncertainty grows by as much as they were moved.
-fn no_earlier_than(floor: Int, best: Int?, bounds: Bounds) -> When {
+fn no_earlier_than(floor: Writable, best: Writable?, bounds: Bounds) -> When {
   Bounds { earliest, latest } = bounds
   wanted = best else return :range(earliest, max(latest, floor))
   ms = max(wanted, floor)

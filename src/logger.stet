@@ -27,7 +27,11 @@ pub data Logger {
 }
 
 // The counter reads 0 again after this many ticks.
-pub fn Logger.period(self) -> Int { 1 << @bits }
+pub fn Logger.period(self) -> Int {
+  claim result == 1 << @bits and 256 <= result <= 1 << 62
+
+  1 << @bits
+}
 
 pub fn Logger.gap_ticks(self) -> Int { @gap_s * @hz }
 

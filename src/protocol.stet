@@ -13,6 +13,8 @@ pub type Request = entry(Entry) | blank | end
 
 // Reads a line such as `LOGGER from=2026-03-01T00:00:00Z until=… bits=16`.
 pub fn parse_logger(line: [u8]) -> Logger fails BadLine {
+  claim if succeeds { result.from < result.until }
+
   (command, rest) = line.cut(' ')
   if command != "LOGGER" { fail BadLine { reason: "the first line must be LOGGER" } }
 

@@ -44,8 +44,12 @@ pub fn handle_connection(edit connection: Connection) {
 // Returns, however the input stops, so that the records that are held can still be sent. The result
 // is the line that tells the client why its stream ended.
 fn mend_stream(edit connection: Connection, edit mender: Mender) -> Text fails EndReason {
+  proved require mender.is_ready_for(2)
+
   var line = 1
   loop {
+    invariant mender.is_ready_for(line + 1)
+
     line += 1
     text = next_line(edit connection) catch reason {
       return if reason is :closed { "DONE" } else { "ERROR {line} {explain_end(reason)}" }

@@ -140,6 +140,15 @@ pub fn date(logger: Logger, place: Place, before: Fix, after: Fix?) -> Dating {
   }
 }
 
+// **An interpolated time is never outside its two fixes,** beyond their own errors.
+pub proof fn stays_between_fixes(logger: Logger, place: Place, before: Fix, after: Fix) {
+  require is_datable(logger, place, before, after)
+  require before.place.run == place.run and after.place.run == place.run
+
+  claim date(logger, place, before, after).best is some(time)
+    and before.time - logger.fix_ms <= time <= after.time + logger.fix_ms
+}
+
 // **The truth is within the bounds,** whatever the drift did and however long the outages were.
 pub proof fn truth_is_within_bounds(
   logger: Logger,

@@ -116,6 +116,7 @@ pub fn Holding.release_oldest(edit self, dating: Dating, possible: Bounds) {
 
 // Returns the records that have been released since the last call.
 pub fn Holding.take_released(edit self) -> List<Released> {
+  claim never panics
   claim @handed_back == old @handed_back + result and @outbox.is_empty()
 
   @handed_back = proof_only(@handed_back + @outbox)

@@ -2,6 +2,8 @@
 //
 // Corrects the timestamps on a field logger's records. README.md describes the protocol.
 
+must only panic explicitly
+
 import cli
 import net
 import tasks

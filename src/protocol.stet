@@ -1,6 +1,6 @@
 // Reads the lines that a client sends, and writes those that it gets back.
 import time
-import ./dating { FixTime }
+import ./dating { FixTime, Writable }
 import ./holding { Released }
 import ./logger { Bits, Capacity, DriftPpm, FixErrorMs, GapSeconds, Hertz, Logger, Time }
 import ./mender { Entry, Notice }
@@ -74,6 +74,19 @@ fn parse_time(text: [u8]) -> Time? { Time.of((try time.parse(text)).ms()) }
 // ## The lines after it
 
 pub fn parse_request(line: [u8]) -> Request fails BadLine {
+  claim never panics
+  claim terminates
+
+  // A record's values are all that follows the space after its counter.
+  claim if succeeds and result is :entry(:record(reading, values)) {
+    (counter, rest) = line[4..].cut(' ')
+    line.starts_with("REC ") and counter.to_int() == reading and values == (rest else [])
+  }
+
+  claim if line.starts_with("REC ") and line[4..].cut(' ').0.to_int() is not none {
+    succeeds and result is :entry(:record(_, _))
+  }
+
   (command, arguments) = line.cut(' ')
   (counter, rest) = (arguments else []).cut(' ')
   if command == "REC" {
@@ -100,6 +113,9 @@ fn parse_fix_time(text: [u8]) -> FixTime? { FixTime.of((try time.parse(text.trim
 // ## Replies
 
 pub fn notice_line(line: Size, notice: Notice) -> Text {
+  claim never panics
+  claim terminates
+
   match notice {
     :rollover => "ROLLOVER {line}\n"
     :restart => "RESTART {line}\n"
@@ -110,6 +126,10 @@ pub fn notice_line(line: Size, notice: Notice) -> Text {
 }
 
 pub fn record_line(released: Released) -> List<u8> {
+  claim never panics
+  claim terminates
+  claim result.ends_with(released.record.values + ['\n'])
+
   record = released.record
   (word, when) = match released.when {
     :time(ms, uncertainty) => ("TIME", "{format_time(ms)} {format_seconds(uncertainty)}")
@@ -120,6 +140,6 @@ pub fn record_line(released: Released) -> List<u8> {
   concat([start, if record.values.is_empty() { "" } else { " " }, record.values, "\n"])
 }
 
-fn format_time(ms: Int) -> Text { time.format(Moment.from_ms(ms)) }
+fn format_time(ms: Writable) -> Text { time.format(Moment.from_ms(ms)) }
 
-fn format_seconds(ms: Int) -> Text { "{ms / 1_000}.{(ms % 1_000).zero_pad(3)}" }
+fn format_seconds(ms: Size) -> Text { "{ms / 1_000}.{(ms % 1_000).zero_pad(3)}" }

@@ -46,7 +46,7 @@ pub fn handle_connection(edit connection: Connection) {
 fn mend_stream(edit connection: Connection, edit mender: Mender) -> Text fails EndReason {
   proved require mender.is_ready_for(2)
 
-  var line = 1
+  var line: Size = 1
   loop {
     invariant mender.is_ready_for(line + 1)
 
@@ -80,8 +80,10 @@ fn next_line(edit connection: Connection) -> List<u8> fails EndReason {
   text = connection.read_line_or(
     max_line_size, shutdown_began, listener.is_draining,
   ) catch :closed {
-    if connection.buffered_size() == 0 { fail EndReason.closed }
-    return connection.read_some(connection.buffered_size())  // A last line needs no line ending.
+    size = connection.buffered_size()
+    if size == 0 { fail EndReason.closed }
+    if size > max_line_size { fail EndReason.too_long }
+    return connection.read_some(size)  // A last line needs no line ending.
   }
 
   text else fail EndReason.draining

@@ -31,6 +31,15 @@ fn main() {
   output = exchange(net.connect("127.0.0.1", port), input)
   check(output, values, estimated: 10_000 - fitting, interpolated: fitting, "DONE")
 
+  // A last line with no line ending has the same limit as any other.
+  longest = "{stream(1, values)}REC 0001 {values}"
+  if not exchange(net.connect("127.0.0.1", port), longest).ends_with("{values}\nDONE\n") {
+    panic("the longest last line was refused")
+  }
+
+  too_long = exchange(net.connect("127.0.0.1", port), "{longest}x")
+  check(too_long, values, estimated: 1, interpolated: 0, "ERROR 4 the line is too long")
+
   // A shutdown sends a full buffer, though the client is partway through a line.
   client = net.connect("127.0.0.1", port)
   client.add("{stream(default_hold, "held")}FIX 100000 garbled\nREC 1".bytes)

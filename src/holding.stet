@@ -45,6 +45,7 @@ pub type Holding {
   floor: Writable = 0,  // No record that's released from now on may be earlier.
   pub readonly added: ProofOnly<List<Record>> = proof_only([]),
   pub readonly handed_back: ProofOnly<List<Released>> = proof_only([]),
+  pub readonly datings: ProofOnly<List<Dating>> = proof_only([]),  // of the released records
 }
   // **Nothing is lost.** Each record that was added has been handed back, is about to be, or is
   // still waiting. They're all as they were, and in the same order.
@@ -59,6 +60,25 @@ pub type Holding {
   // **Time never runs backward.**
   claim runs_forward(@handed_back + @outbox)
   claim every each in @handed_back + @outbox { each.when.start() <= @floor }
+
+  // **A record's time comes from its dating,** and is moved only to keep up with those before it.
+  claim @floor == floor_after(@datings) and @datings.size == @released().size
+  claim every at, each in @released() { each.follows(@datings[at], floor_after(@datings[..at])) }
+
+pub spec fn Holding.released(self) -> [Released] { @handed_back + @outbox }
+
+// The latest of these times, and of the starts of these ranges.
+pub spec fn floor_after(datings: [Dating]) -> Int {
+  last = datings.last() else return 0
+  max(floor_after(datings[..datings.size - 1]), last.best else last.bounds.earliest)
+}
+
+pub spec fn Released.follows(self, dating: Dating, floor: Int) -> Bool {
+  @basis == dating.basis and @when.covers(dating.bounds) and match @when {
+    :time(ms, _) => dating.best is some(best) and ms == max(best, floor)
+    :range(_, _) => dating.best is none
+  }
+}
 
 // No record is dated wholly before an earlier one.
 spec fn runs_forward(released: [Released]) -> Bool {
@@ -88,7 +108,13 @@ pub fn Holding.add(edit self, take held: Held) {
   @waiting.push_back(held)
 }
 
+pub spec fn is_too_much(waiting: [Held], capacity: Int) -> Bool {
+  waiting.size > capacity or waiting.sum(each => each.record.values.size) > 8 * 1_024 * 1_024
+}
+
 pub fn Holding.is_overfull(self, capacity: Size) -> Bool {
+  claim result == is_too_much(@waiting.items(), capacity)
+
   @waiting.size > capacity or @waiting_bytes > max_held_bytes
 }
 
@@ -99,6 +125,7 @@ pub fn Holding.release_oldest(edit self, dating: Dating, possible: Bounds) {
 
   claim never panics
   claim @added == old @added and @waiting.items() == (old @waiting).items()[1..]
+  claim @datings == old @datings + [dating]
 
   // Even if its time is moved, every time that the record could have is still allowed for.
   claim @outbox.last() is some(released)
@@ -110,6 +137,7 @@ pub fn Holding.release_oldest(edit self, dating: Dating, possible: Bounds) {
   Held { record, .. } = @waiting.pop_front() else panic("a record is waiting")
   when = no_earlier_than(@floor, dating.best, dating.bounds.union(possible))
   @floor = max(@floor, dating.best else dating.bounds.earliest)
+  @datings = proof_only(@datings + [dating])
   @waiting_bytes -= record.values.size
   @outbox.push(Released { record, when, basis: dating.basis })
 }
@@ -118,6 +146,7 @@ pub fn Holding.release_oldest(edit self, dating: Dating, possible: Bounds) {
 pub fn Holding.take_released(edit self) -> List<Released> {
   claim never panics
   claim @handed_back == old @handed_back + result and @outbox.is_empty()
+  claim result == old @outbox
 
   @handed_back = proof_only(@handed_back + @outbox)
   replace(edit @outbox, [])

@@ -1,7 +1,9 @@
 // Mends one logger's stream, a line at a time.
-import ./counter { BadReading, Counter, Places, Step, View }
+part proofs/mender
+
+import ./counter { BadReading, Counter, Places, View }
 import ./dating { Bounds, Dating, FixTime }
-import ./fixes { Cause, Objection, Referee, Sighting }
+import ./fixes { Cause, Objection, Referee, Sighting, Verdict }
 import ./holding { Held, Holding, Record, Released }
 import ./logger { Logger }
 
@@ -23,29 +25,8 @@ pub type Notice =
 // What there is to go on, besides the anchor, when a record is released.
 type Evidence = nothing | next_fix(Sighting) | reinstated_fix(Sighting, Cause)
 
-spec fn Evidence.fix(self) -> Sighting? {
-  match self {
-    :nothing => none
-    :next_fix(fix) | :reinstated_fix(fix, _) => fix
-  }
-}
-
-spec fn Evidence.can_follow(self, logger: Logger, anchor: Sighting) -> Bool {
-  match self {
-    :nothing => true
-    :next_fix(fix) => fixes.accounts_for(:likely, logger, anchor, fix)
-    :reinstated_fix(fix, :restart) => fixes.accounts_for(:wary, logger, anchor, fix)
-    :reinstated_fix(fix, :conflict) => fix.in_view(:likely).is_in_deployment(logger)
-  }
-}
-
-// Whether a record's place is between the anchor and the evidence, which can follow that anchor.
-spec fn is_between(logger: Logger, places: Places, anchor: Sighting, evidence: Evidence) -> Bool {
-  anchor.in_view(:likely).is_in_deployment(logger)
-    and anchor.places.precedes(places)
-    and evidence.can_follow(logger, anchor)
-    and if evidence.fix() is some(fix) { places.precedes(fix.places) }
-}
+// What a released record was dated from.
+data Source { held: Held, anchor: Sighting, evidence: Evidence }
 
 pub type Mender {
   logger: Logger,
@@ -53,11 +34,17 @@ pub type Mender {
   referee: Referee,
   holding: Holding = Holding(),
   next_line: ProofOnly<Int> = proof_only(0),
+  sources: ProofOnly<List<Source>> = proof_only([]),  // one for each released record
 }
+  // **Each released record lies between the fixes in its source, and was dated from those alone.**
+  claim @holding.added
+    == @sources.map(source => source.held.record) + @holding.waiting.map(held => held.record)
+  claim @holding.datings.size == @sources.size
+  claim every at, source in @sources { source.gives(@logger, @holding.datings[at]) }
+
+  // All that it keeps is in the order of the lines, so no uptime is counted backward.
   claim @counter.follows(@logger) and @counter.places().wary.run <= @next_line + 1
   claim @referee.is_ready_for(@logger, @next_line, @counter.places())
-
-  // The records that wait come after the anchor, and are in step with the suspects.
   claim every held in @holding.waiting {
     @referee.anchor.places.precedes(held.places)
       and held.places.precedes(@counter.places())
@@ -68,27 +55,8 @@ pub type Mender {
     every suspect in @referee.suspects { is_in_step(held, suspect) }
   }
 
-spec fn is_in_step(held: Held, fix: Sighting) -> Bool {
-  if held.record.line < fix.line {
-    held.places.precedes(fix.places)
-  } else {
-    fix.places.precedes(held.places)
-  }
-}
-
 pub spec fn Mender.is_ready_for(self, line: Int) -> Bool {
   line >= @next_line and not @holding.is_overfull(@logger.hold)
-}
-
-// Whether the referee has found for this evidence, so that the records before it can be released.
-spec fn Mender.can_use(self, evidence: Evidence) -> Bool {
-  evidence.can_follow(@logger, @referee.anchor) and match evidence {
-    :nothing => true
-    :next_fix(fix) => fix.places == @counter.places()
-      and (every held in @holding.waiting { held.record.line < fix.line })
-      and every suspect in @referee.suspects { suspect.line < fix.line }
-    :reinstated_fix(fix, _) => @referee.suspects.has(fix)
-  }
 }
 
 pub fn Mender.new(logger: Logger) -> Mender {
@@ -105,7 +73,7 @@ pub fn Mender.feed(edit self, line: Size, take entry: Entry) -> List<Notice> fai
 
   claim never panics
   claim terminates
-  claim @is_ready_for(line + 1)
+  claim @is_ready_for(line + 1) and @logger == old @logger
 
   // A record is always taken into the buffer, unless its counter is refused.
   claim if succeeds and entry is :record(counter, sent) {
@@ -114,9 +82,32 @@ pub fn Mender.feed(edit self, line: Size, take entry: Entry) -> List<Notice> fai
     @holding.added == old @holding.added
   }
 
+  // Which records each line releases, and which fixes they're dated from.
+  claim if succeeds and entry is :record(counter, sent) {
+    @took_record(old self, Record { line, reading: counter, values: sent })
+  }
+
+  claim if succeeds and entry is :fix(_, some(time)) {
+    fix = Sighting { line, places: @counter.places(), time }
+    verdict = (old @referee).judge(@logger, fix)
+    @took_fix(old self, fix, verdict) and result.last() == notice_of(verdict)
+  }
+
+  claim if fails or entry is :restart | :fix(_, none) {
+    @referee == old @referee and @holding == old @holding and @sources == old @sources
+  }
+
   match take entry {
-    :record(reading, values) => @take_record(Record { line, reading, values })
-    :fix(reading, time) => @take_fix(line, reading, time)
+    :record(reading, values) => {
+      notices = @advance(line, reading)
+      @take_record(Record { line, reading, values })
+      notices
+    }
+    :fix(reading, time) => {
+      var notices = @advance(line, reading)
+      notices.push(if time is some(ms) { @take_fix(line, ms) } else { :rejected(:unreadable) })
+      notices
+    }
     :restart => {
       @counter.note_restart()
       []
@@ -124,13 +115,65 @@ pub fn Mender.feed(edit self, line: Size, take entry: Entry) -> List<Notice> fai
   }
 }
 
+// **A record frees others only as estimates, and only while the buffer is too full.**
+spec fn Mender.took_record(self, earlier: Mender, record: Record) -> Bool {
+  queue = earlier.holding.waiting.items() + [Held { record, places: @counter.places() }]
+  freed = queue.size - @holding.waiting.size
+  freed >= 0
+    and (every first in 0..freed { holding.is_too_much(queue[first..], @logger.hold) })
+    and @holding.waiting.items() == queue[freed..]
+    and @sources == earlier.sources + sources_of(queue[..freed], earlier.referee.anchor, :nothing)
+    and @referee == earlier.referee
+}
+
+// **A fix that's believed frees every record, each dated from the believed fix on either side of
+// it.** One that's rejected frees none, and only the referee's suspects know of it.
+spec fn Mender.took_fix(self, earlier: Mender, fix: Sighting, verdict: Verdict) -> Bool {
+  waited = earlier.holding.waiting.items()
+  anchor = earlier.referee.anchor
+  if verdict is :rejected(_) {
+    return @referee.anchor == anchor and @holding == earlier.holding and @sources == earlier.sources
+  }
+
+  freed = if verdict is :confirms(suspect, cause) {
+    sources_of(above(waited, suspect), anchor, :reinstated_fix(suspect, cause))
+      + sources_of(below(waited, suspect), suspect, :next_fix(fix))
+  } else {
+    sources_of(waited, anchor, :next_fix(fix))
+  }
+
+  @sources == earlier.sources + freed
+    and @holding.waiting.size == 0
+    and @referee.anchor == fix
+    and @referee.suspects.size == 0
+}
+
+spec fn sources_of(records: [Held], anchor: Sighting, evidence: Evidence) -> [Source] {
+  records.map(held => Source { held, anchor, evidence })
+}
+
+// The records on the lines above a fix, and those below it.
+spec fn above(records: [Held], fix: Sighting) -> [Held] {
+  records.filter(held => held.record.line < fix.line)
+}
+
+spec fn below(records: [Held], fix: Sighting) -> [Held] {
+  records.filter(held => held.record.line >= fix.line)
+}
+
 // No more fixes are coming, so the records that still wait are released as estimates.
 pub fn Mender.finish(edit self) {
+  spec waited = (old @holding.waiting).items()
+
   claim never panics
   claim terminates
   claim @holding.waiting.size == 0 and @holding.added == old @holding.added
+  claim @sources == old @sources + sources_of(waited, old @referee.anchor, :nothing)
 
   while not @holding.waiting.is_empty() {
+    invariant @referee == old @referee and @holding.added == old @holding.added
+    invariant @sources + sources_of(@holding.waiting.items(), @referee.anchor, :nothing)
+      == old @sources + sources_of(waited, @referee.anchor, :nothing)
     decreases @holding.waiting.size
 
     @release_oldest(:nothing)
@@ -143,49 +186,15 @@ pub fn Mender.take_released(edit self) -> List<Released> {
   @holding.take_released()
 }
 
-fn Mender.take_record(edit self, take record: Record) -> List<Notice> fails BadReading {
-  proved require @is_ready_for(record.line)
+fn Mender.advance(edit self, line: Size, reading: Int) -> List<Notice> fails BadReading {
+  proved require line >= @next_line
 
-  step = @counter.advance(@logger, record.reading)
-  @next_line = proof_only(record.line + 1)
-  @holding.add(Held { record, places: @counter.places() })
-  while @holding.is_overfull(@logger.hold) {
-    decreases @holding.waiting.size
+  claim never panics
+  claim self == Mender { ..old self, counter: @counter, next_line: @next_line }
+  claim if succeeds { @has_just_read(line) } else { self == old self }
 
-    @release_oldest(:nothing)
-  }
-
-  notices_of(step)
-}
-
-fn Mender.take_fix(edit self, line: Size, reading: Int, time: FixTime?) -> List<Notice>
-    fails BadReading {
-  proved require @is_ready_for(line)
-
-  var notices = notices_of(@counter.advance(@logger, reading))
+  step = @counter.advance(@logger, reading)
   @next_line = proof_only(line + 1)
-  ms = time else return notices + [:rejected(:unreadable)]
-  fix = Sighting { line, places: @counter.places(), time: ms }
-  notices.push(match @referee.judge(@logger, fix) {
-    :accepted => {
-      @settle_up_to(fix, :next_fix(fix))
-      :accepted
-    }
-    :rejected(objection) => {
-      @referee.remember_rejected(@logger, fix)
-      :rejected(objection)
-    }
-    :confirms(suspect, cause) => {
-      @settle_up_to(suspect, :reinstated_fix(suspect, cause))
-      @settle_up_to(fix, :next_fix(fix))
-      :reinstated(suspect.line, cause)
-    }
-  })
-
-  notices
-}
-
-fn notices_of(step: Step) -> List<Notice> {
   match step {
     :onward => []
     :rollover => [:rollover]
@@ -193,21 +202,80 @@ fn notices_of(step: Step) -> List<Notice> {
   }
 }
 
+fn Mender.take_record(edit self, take record: Record) {
+  proved require @has_just_read(record.line) and not @holding.is_overfull(@logger.hold)
+
+  claim never panics
+  claim terminates
+  claim @is_at_same_line(old self) and not @holding.is_overfull(@logger.hold)
+  claim @took_record(old self, record) and @holding.added == old @holding.added + [record]
+
+  spec added = record
+  @holding.add(Held { record, places: @counter.places() })
+  while @holding.is_overfull(@logger.hold) {
+    invariant @is_at_same_line(old self) and @holding.added == old @holding.added + [added]
+    invariant @took_record(old self, added)
+    decreases @holding.waiting.size
+
+    @release_oldest(:nothing)
+  }
+}
+
+fn Mender.take_fix(edit self, line: Size, time: FixTime) -> Notice {
+  proved require @has_just_read(line)
+
+  spec seen = Sighting { line, places: (old @counter).places(), time }
+  spec ruling = (old @referee).judge(old @logger, seen)
+
+  claim never panics
+  claim terminates
+  claim @is_at_same_line(old self) and @holding.added == old @holding.added
+  claim @took_fix(old self, seen, ruling) and result == notice_of(ruling)
+
+  fix = Sighting { line, places: @counter.places(), time }
+  verdict = @referee.judge(@logger, fix)
+  match verdict {
+    :accepted => @settle_up_to(fix, :next_fix(fix))
+    :rejected(_) => @referee.remember_rejected(@logger, fix)
+    :confirms(suspect, cause) => {
+      @settle_up_to(suspect, :reinstated_fix(suspect, cause))
+      @settle_up_to(fix, :next_fix(fix))
+    }
+  }
+
+  notice_of(verdict)
+}
+
+fn notice_of(verdict: Verdict) -> Notice {
+  match verdict {
+    :accepted => :accepted
+    :rejected(objection) => :rejected(objection)
+    :confirms(suspect, cause) => :reinstated(suspect.line, cause)
+  }
+}
+
 // Releases the records that came before a fix, and makes it the anchor for those after it.
 fn Mender.settle_up_to(edit self, fix: Sighting, evidence: Evidence) {
   proved require evidence.fix() == fix and @can_use(evidence)
 
+  spec waited = (old @holding.waiting).items()
+
   claim never panics
   claim terminates
-  claim @referee.anchor == fix
-    and @counter == old @counter
-    and @logger == old @logger
-    and @next_line == old @next_line
-  claim @holding.added == old @holding.added
-  claim @holding.waiting.size <= old @holding.waiting.size
-    and @holding.waiting_bytes <= old @holding.waiting_bytes
+  claim @is_at_same_line(old self) and @holding.added == old @holding.added
+  claim @sources == old @sources + sources_of(above(waited, fix), old @referee.anchor, evidence)
+  claim @holding.waiting.items() == below(waited, fix) and @referee.anchor == fix
+  claim @referee.suspects == (old @referee.suspects).filter(suspect => suspect.line > fix.line)
+  claim if evidence is :next_fix(_) {
+    above(waited, fix) == waited and @holding.waiting.size == 0 and @referee.suspects.size == 0
+  }
 
   while @holding.waiting.first() is some(held) and held.record.line < fix.line {
+    invariant @is_at_same_line(old self) and @holding.added == old @holding.added
+    invariant @referee == old @referee and @can_use(evidence)
+    invariant below(@holding.waiting.items(), fix) == below(waited, fix)
+    invariant @sources + sources_of(above(@holding.waiting.items(), fix), @referee.anchor, evidence)
+      == old @sources + sources_of(above(waited, fix), @referee.anchor, evidence)
     decreases @holding.waiting.size
 
     @release_oldest(evidence)
@@ -220,11 +288,12 @@ fn Mender.release_oldest(edit self, evidence: Evidence) {
   proved require @holding.waiting.size > 0 and @can_use(evidence)
   proved require if evidence.fix() is some(fix) { @holding.waiting[0].record.line < fix.line }
 
+  spec waited = (old @holding.waiting).items()
+
   claim never panics
-  claim self == Mender { ..old self, holding: @holding }
-  claim @holding.added == old @holding.added
-  claim @holding.waiting.items() == (old @holding.waiting).items()[1..]
-  claim @holding.waiting_bytes <= old @holding.waiting_bytes
+  claim @is_at_same_line(old self) and @referee == old @referee
+  claim @holding.added == old @holding.added and @holding.waiting.items() == waited[1..]
+  claim @sources == old @sources + [Source { held: waited[0], anchor: @referee.anchor, evidence }]
 
   held = @holding.waiting[0]
   dated = date(@logger, held.places, @referee.anchor, evidence)
@@ -234,6 +303,7 @@ fn Mender.release_oldest(edit self, evidence: Evidence) {
     :reinstated_fix(_, _) => dated.bounds
   }
 
+  @sources = proof_only(@sources + [Source { held, anchor: @referee.anchor, evidence }])
   @holding.release_oldest(dated, possible)
 }
 

@@ -211,7 +211,7 @@ pub proof fn truth_is_within_dispute(
 }
 
 // Spreads the drift between two fixes evenly.
-fn interpolate(place: Place, before: Fix, after: Fix) -> Int {
+pub fn interpolate(place: Place, before: Fix, after: Fix) -> Int {
   require before.place.run == after.place.run
   require before.place.uptime <= place.uptime <= after.place.uptime
 

@@ -57,3 +57,113 @@ spec fn Mender.can_use(self, evidence: Evidence) -> Bool {
     :reinstated_fix(fix, _) => @referee.suspects.has(fix)
   }
 }
+
+// ## What holds of every record that has been released
+
+// **No drift crosses a restart,** in whichever view of the counter the record was dated.
+pub proof fn basis_fits_source(mender: Mender, at: Size) {
+  require at < mender.holding.released().size
+
+  spec released = mender.holding.released()[at]
+  spec source = mender.sources[at]
+  spec run = source.held.places.likely.run
+  spec is_in_one_run = source.evidence.fix() is some(fix)
+    and source.anchor.places.likely.run == run
+    and fix.places.likely.run == run
+
+  claim at < mender.sources.size and released.record == source.held.record
+  claim if released.basis is :interpolated { is_in_one_run }
+  claim if is_in_one_run and source.evidence is :next_fix(_) { released.basis is :interpolated }
+  claim (released.basis is :estimated) == (source.evidence is :nothing)
+  claim (released.basis is :disputed) == (source.evidence is :reinstated_fix(_, :conflict))
+}
+
+// Whether these could be the true times of a source's anchor, record and later fix, given its view
+// of the counter. In a dispute, either the anchor or the counter may be wrong.
+spec fn Source.could_be(
+  self,
+  logger: Logger,
+  true_before: Int,
+  truth: Int,
+  true_after: Int,
+) -> Bool {
+  view = if @evidence is :reinstated_fix(_, :restart) { View.wary } else { :likely }
+  place = @held.places.in_view(view)
+  before = @anchor.in_view(view)
+  fits_before = before.is_good(logger, true_before)
+    and dating.could_happen(logger, before.place, true_before, place, truth)
+  fix = @evidence.fix() else return fits_before
+  after = fix.in_view(view)
+  fits_after = dating.could_happen(logger, place, truth, after.place, true_after)
+  after.is_good(logger, true_after)
+    and if @evidence is :reinstated_fix(_, :conflict) {
+      truth <= true_after
+        and (fits_after or (before.is_good(logger, true_before) and true_before <= truth))
+    } else {
+      fits_before and fits_after
+    }
+}
+
+// **The true time is within the uncertainty or the range that's released.**
+pub proof fn truth_is_in_reach(
+  mender: Mender,
+  at: Size,
+  true_before: Int,
+  truth: Int,
+  true_after: Int,
+) {
+  require at < mender.sources.size
+  require mender.logger.from <= truth <= mender.logger.until
+  require mender.sources[at].could_be(mender.logger, true_before, truth, true_after)
+
+  claim match mender.holding.released()[at].when {
+    :time(ms, uncertainty) => ms - uncertainty <= truth <= ms + uncertainty
+    :range(earliest, latest) => earliest <= truth <= latest
+  }
+
+  logger = mender.logger
+  Source { held, anchor, evidence } = mender.sources[at]
+  view = if evidence is :reinstated_fix(_, :restart) { View.wary } else { :likely }
+  place = held.places.in_view(view)
+  before = anchor.in_view(view)
+  if evidence is :reinstated_fix(fix, :conflict) {
+    dating.truth_is_within_dispute(
+      logger,
+      place,
+      before,
+      fix.in_view(view),
+      true_before,
+      truth,
+      true_after,
+    )
+  } else {
+    dating.truth_is_within_bounds(
+      logger,
+      place,
+      before,
+      evidence.fix()?.in_view(view),
+      true_before,
+      truth,
+      true_after,
+    )
+  }
+}
+
+// **A record between two fixes in its run gets the time on the line between them,** unless the
+// bounds or an earlier record's time are past that.
+pub proof fn time_is_interpolated(mender: Mender, at: Size, fix: Sighting) {
+  require at < mender.sources.size and mender.sources[at].evidence == :next_fix(fix)
+  require mender.sources[at].anchor.places.likely.run == fix.places.likely.run
+
+  spec source = mender.sources[at]
+  spec on_line = dating.interpolate(
+    source.held.places.likely,
+    source.anchor.in_view(:likely),
+    fix.in_view(:likely),
+  )
+  spec bounds = mender.holding.datings[at].bounds
+  spec floor = holding.floor_after(mender.holding.datings[..at])
+
+  claim mender.holding.released()[at].when is :time(ms, _)
+    and ms == max(floor, max(bounds.earliest, min(on_line, bounds.latest)))
+}

@@ -59,7 +59,11 @@ pub spec fn Counter.follows(self, logger: Logger) -> Bool {
 pub fn Counter.places(self) -> Places { Places { likely: @likely.place, wary: @wary.place } }
 
 // The logger itself says that it restarted, so the next reading begins a run, whatever it is.
-pub fn Counter.note_restart(edit self) { @is_restart_noted = true }
+pub fn Counter.note_restart(edit self) {
+  claim self == Counter { ..old self, is_restart_noted: true }
+
+  @is_restart_noted = true
+}
 
 // Moves on to the next line's reading, and returns how the counter got there.
 pub fn Counter.advance(edit self, logger: Logger, reading: Int) -> Step fails BadReading {

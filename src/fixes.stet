@@ -68,6 +68,16 @@ pub fn Referee.judge(self, logger: Logger, fix: Sighting) -> Verdict {
       and (cause is :restart) == accounts_for(:wary, logger, @anchor, suspect)
   }
 
+  // **A fix that the anchor can't account for is believed only if it bears out a suspect,** and
+  // then it always is. The suspect is the first in its run that's a gap before it and accounts for
+  // it.
+  claim if result is not :accepted {
+    match @suspects.first_where(each => is_borne_out(logger, each, fix)) {
+      some(first) => result is :confirms(suspect, _) and suspect == first
+      none => result is :rejected(_)
+    }
+  }
+
   complaint = objection_in(:likely, logger, @anchor, fix) else return :accepted
   suspect =
     @suspects.first_where(each => bears_out(logger, each, fix)) else return :rejected(complaint)
@@ -94,12 +104,23 @@ pub fn Referee.remember_rejected(edit self, logger: Logger, fix: Sighting) {
   claim never panics
   claim @anchor == old @anchor and @is_ready_for(logger, fix.line + 1, fix.places)
   claim every suspect in @suspects { suspect == fix or (old @suspects).has(suspect) }
+  claim @suspects == (old self).suspects_with(logger, fix)
 
   if not is_in_deployment(logger, fix.time) { return }
   if @suspects.any(suspect => agree(logger, suspect, fix)) { return }
   if @suspects.size == max_suspects { @suspects.remove(0) }
   @suspects.push(fix)
 }
+
+// **A rejected fix never takes another's place,** until there are too many to remember.
+pub spec fn Referee.suspects_with(self, logger: Logger, fix: Sighting) -> [Sighting] {
+  is_new = fix.in_view(:likely).is_in_deployment(logger)
+    and every suspect in @suspects { not is_in_agreement(logger, suspect, fix) }
+  if not is_new { return @suspects }
+  (if @has_room() { @suspects[..] } else { @suspects[1..] }) + [fix]
+}
+
+pub spec fn Referee.has_room(self) -> Bool { @suspects.size < 64 }
 
 // Whether a rejected fix may yet be right: a hidden restart would explain it, and `next`, which is
 // the fix that has just been accepted, doesn't contradict it.
@@ -120,6 +141,16 @@ pub fn Referee.may_be_right(self, logger: Logger, suspect: Sighting, next: Sight
 pub spec fn accounts_for(view: View, logger: Logger, first: Sighting, second: Sighting) -> Bool {
   second.in_view(view).is_in_deployment(logger)
     and dating.can_follow(logger, first.in_view(view), second.in_view(view))
+}
+
+pub spec fn is_in_agreement(logger: Logger, first: Sighting, second: Sighting) -> Bool {
+  first.places.likely.run == second.places.likely.run
+    and accounts_for(:likely, logger, first, second)
+}
+
+pub spec fn is_borne_out(logger: Logger, suspect: Sighting, fix: Sighting) -> Bool {
+  is_in_agreement(logger, suspect, fix)
+    and suspect.places.likely.uptime + logger.gap_s * 1_000 <= fix.places.likely.uptime
 }
 
 fn Referee.restart_explains(self, logger: Logger, suspect: Sighting) -> Bool {

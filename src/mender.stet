@@ -1,7 +1,7 @@
 // Mends one logger's stream, a line at a time.
 part proofs/mender
 
-import ./counter { BadReading, Counter, Places, View }
+import ./counter { BadReading, Counter, Places, Step, View }
 import ./dating { Bounds, Dating, FixTime }
 import ./fixes { Cause, Objection, Referee, Sighting, Verdict }
 import ./holding { Held, Holding, Record, Released }
@@ -82,6 +82,21 @@ pub fn Mender.feed(edit self, line: Size, take entry: Entry) -> List<Notice> fai
     @holding.added == old @holding.added
   }
 
+  // The counter sees every line, and the technician is told what it made of it.
+  claim match entry {
+    :record(counter, _) | :fix(counter, _) => if succeeds {
+      counted_on(old @counter, @logger, counter) is some((moved, step))
+        and @counter == moved
+        and @next_line == line + 1
+        and result.size == notices_of(step).size + (if entry is :fix(_, _) { 1 } else { 0 })
+        and notices_of(step).is_prefix_of(result)
+    } else {
+      counted_on(old @counter, @logger, counter) is none and self == old self
+    }
+    :restart => succeeds
+      and self == Mender { ..old self, counter: with_restart_noted(old @counter) }
+  }
+
   // Which records each line releases, and which fixes they're dated from.
   claim if succeeds and entry is :record(counter, sent) {
     @took_record(old self, Record { line, reading: counter, values: sent })
@@ -132,7 +147,10 @@ spec fn Mender.took_fix(self, earlier: Mender, fix: Sighting, verdict: Verdict) 
   waited = earlier.holding.waiting.items()
   anchor = earlier.referee.anchor
   if verdict is :rejected(_) {
-    return @referee.anchor == anchor and @holding == earlier.holding and @sources == earlier.sources
+    return @referee.suspects == earlier.referee.suspects_with(@logger, fix)
+      and @referee.anchor == anchor
+      and @holding == earlier.holding
+      and @sources == earlier.sources
   }
 
   freed = if verdict is :confirms(suspect, cause) {
@@ -191,10 +209,21 @@ fn Mender.advance(edit self, line: Size, reading: Int) -> List<Notice> fails Bad
 
   claim never panics
   claim self == Mender { ..old self, counter: @counter, next_line: @next_line }
-  claim if succeeds { @has_just_read(line) } else { self == old self }
+  claim if succeeds {
+    counted_on(old @counter, @logger, reading) is some((moved, how))
+      and @counter == moved
+      and result == notices_of(how)
+      and @has_just_read(line)
+  } else {
+    counted_on(old @counter, @logger, reading) is none and self == old self
+  }
 
   step = @counter.advance(@logger, reading)
   @next_line = proof_only(line + 1)
+  notices_of(step)
+}
+
+fn notices_of(step: Step) -> List<Notice> {
   match step {
     :onward => []
     :rollover => [:rollover]

@@ -58,6 +58,21 @@ spec fn Mender.can_use(self, evidence: Evidence) -> Bool {
   }
 }
 
+// A claim can't call a method that edits, so these call the counter's on a copy.
+fn counted_on(counter: Counter, logger: Logger, reading: Int) -> (Counter, Step)? {
+  proved require counter.follows(logger) and counter.places().wary.run < Int.max_value()
+
+  var moved = counter
+  step = moved.advance(logger, reading) catch _ { return none }
+  (moved, step)
+}
+
+fn with_restart_noted(counter: Counter) -> Counter {
+  var noted = counter
+  noted.note_restart()
+  noted
+}
+
 // ## What holds of every record that has been released
 
 // **No drift crosses a restart,** in whichever view of the counter the record was dated.

@@ -1,5 +1,5 @@
 // Mends one logger's stream, a line at a time.
-part proofs/mender
+part proofs/mender, proofs/lone_fix
 
 import ./counter { BadReading, Counter, Places, Step, View }
 import ./dating { Bounds, Dating, FixTime }

@@ -1,0 +1,154 @@
+// **A lone fix that the clock can't account for moves no record's time.**
+//
+// Two menders get the same stream, but for one fix. `shown` is given its time and rejects it, and
+// `spared` can't read it. They're then twins, which they stay for as long as no other fix agrees
+// with that glitch, and twins have given the same times.
+part of mender
+
+spec fn are_twins(shown: Mender, spared: Mender, glitch: Sighting) -> Bool {
+  shown.is_at_same_line(spared)
+    and glitch.line < shown.next_line
+    and shown.sources == spared.sources
+    and shown.holding.waiting.items() == spared.holding.waiting.items()
+    and shown.referee.anchor == spared.referee.anchor
+    and shown.referee.suspects.filter(suspect => suspect != glitch) == spared.referee.suspects
+}
+
+// A claim can't call a method that edits, so these call the mender's on a copy.
+fn fed(mender: Mender, line: Size, entry: Entry) -> (Mender, List<Notice>)? {
+  proved require mender.is_ready_for(line)
+
+  var next = mender
+  notices = next.feed(line, entry) catch _ { return none }
+  (next, notices)
+}
+
+fn finished(mender: Mender) -> Mender {
+  var next = mender
+  next.finish()
+  next
+}
+
+pub proof fn a_glitch_makes_twins(mender: Mender, line: Size, reading: Int, time: FixTime) {
+  require mender.is_ready_for(line) and mender.referee.has_room()
+
+  claim if fed(mender, line, :fix(reading, time)) is some((shown, notices))
+      and notices.last() is some(:rejected(_)) {
+    fed(mender, line, :fix(reading, none)) is some((spared, _))
+      and are_twins(shown, spared, Sighting { line, places: shown.counter.places(), time })
+  }
+}
+
+pub proof fn twins_stay_twins(
+  shown: Mender,
+  spared: Mender,
+  glitch: Sighting,
+  line: Size,
+  entry: Entry,
+) {
+  require are_twins(shown, spared, glitch) and shown.referee.has_room()
+  require shown.is_ready_for(line) and spared.is_ready_for(line)
+
+  claim (fed(shown, line, entry) is none) == (fed(spared, line, entry) is none)
+  claim if fed(shown, line, entry) is some((next_shown, _))
+      and fed(spared, line, entry) is some((next_spared, _)) {
+    backs_glitch = entry is :fix(_, some(time))
+      and shown.referee.suspects.has(glitch)
+      and fixes.is_in_agreement(shown.logger, glitch, Sighting {
+        line,
+        places: next_shown.counter.places(),
+        time,
+      })
+
+    backs_glitch or are_twins(next_shown, next_spared, glitch)
+  }
+
+  some((after_shown, _)) = fed(shown, line, entry) else return
+  some((after_spared, _)) = fed(spared, line, entry) else return
+  prove after_shown.is_at_same_line(after_spared) and glitch.line < after_shown.next_line
+  match entry {
+    :record(reading, values) => twins_take_a_record(
+      shown,
+      spared,
+      after_shown,
+      after_spared,
+      glitch,
+      Record { line, reading, values },
+    )
+    :fix(_, some(time)) => {
+      fix = Sighting { line, places: after_shown.counter.places(), time }
+      if shown.referee.suspects.has(glitch) and fixes.is_in_agreement(shown.logger, glitch, fix) {
+        return
+      }
+
+      twins_judge_alike(shown.logger, shown.referee, spared.referee, glitch, fix)
+      verdict = shown.referee.judge(shown.logger, fix)
+      prove after_shown.took_fix(shown, fix, verdict)
+        and after_spared.took_fix(spared, fix, verdict)
+      prove are_twins(after_shown, after_spared, glitch)
+    }
+    else => prove are_twins(after_shown, after_spared, glitch)
+  }
+}
+
+proof fn twins_take_a_record(
+  shown: Mender,
+  spared: Mender,
+  after_shown: Mender,
+  after_spared: Mender,
+  glitch: Sighting,
+  record: Record,
+) {
+  require are_twins(shown, spared, glitch)
+  require after_shown.is_at_same_line(after_spared) and glitch.line < after_shown.next_line
+  require after_shown.took_record(shown, record) and after_spared.took_record(spared, record)
+  require not after_shown.holding.is_overfull(after_shown.logger.hold)
+  require not after_spared.holding.is_overfull(after_spared.logger.hold)
+
+  claim are_twins(after_shown, after_spared, glitch)
+
+  prove after_shown.holding.waiting.size == after_spared.holding.waiting.size
+}
+
+proof fn twins_judge_alike(
+  logger: Logger,
+  shown: Referee,
+  spared: Referee,
+  glitch: Sighting,
+  fix: Sighting,
+) {
+  require shown.anchor == spared.anchor and shown.has_room() and glitch.line < fix.line
+  require shown.suspects.filter(suspect => suspect != glitch) == spared.suspects
+  require shown.is_ready_for(logger, fix.line, fix.places)
+  require spared.is_ready_for(logger, fix.line, fix.places)
+  require not (shown.suspects.has(glitch) and fixes.is_in_agreement(logger, glitch, fix))
+
+  claim shown.judge(logger, fix) == spared.judge(logger, fix)
+  claim shown.suspects_with(logger, fix).filter(suspect => suspect != glitch)
+    == spared.suspects_with(logger, fix)
+
+  prove shown.suspects.first_where(each => fixes.is_borne_out(logger, each, fix))
+    == spared.suspects.first_where(each => fixes.is_borne_out(logger, each, fix))
+}
+
+pub proof fn twins_finish_alike(shown: Mender, spared: Mender, glitch: Sighting) {
+  require are_twins(shown, spared, glitch)
+
+  claim are_twins(finished(shown), finished(spared), glitch)
+}
+
+// Only the uncertainties and the ends of the ranges may differ.
+pub proof fn twins_give_the_same_times(shown: Mender, spared: Mender, glitch: Sighting, at: Size) {
+  require are_twins(shown, spared, glitch) and at < shown.sources.size
+
+  spec first = shown.holding.released()[at]
+  spec second = spared.holding.released()[at]
+
+  claim first.record == second.record and first.basis == second.basis
+  claim match first.when {
+    :time(ms, _) => second.when is :time(same, _) and same == ms
+    :range(_, _) => second.when is :range(_, _)
+  }
+
+  prove shown.holding.datings == spared.holding.datings
+}

@@ -22,6 +22,11 @@ pub const options: listener.Options = listener.Options {
 }
 
 pub fn handle_connection(edit connection: Connection) {
+  // The records that wait are given up on when the stream has ended, and never before.
+  claim before Mender.finish(_) { mend_stream returned _ }
+  claim after mend_stream(_, _) returned _ { Mender.finish called and send_released called }
+  claim before Mender.feed(_, _, _) { Mender.finish never called }
+
   logger = protocol.parse_logger(next_line(edit connection)) catch BadLine(bad) {
     return connection.send("ERROR 1 {bad.reason}\n")
   }

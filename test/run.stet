@@ -31,6 +31,17 @@ fn main() {
   output = exchange(net.connect("127.0.0.1", port), input)
   check(output, values, estimated: 10_000 - fitting, interpolated: fitting, "DONE")
 
+  // Each record in a full buffer has to allow for as many rejected fixes as can be remembered.
+  var doubted = stream(default_hold, "doubted")
+  for i in 0..64 {
+    doubted.add(
+      "FIX 200000 2026-07-01T{(23 - i / 60).zero_pad(2)}:{(59 - i % 60).zero_pad(2)}:00Z\n"
+    )
+  }
+
+  widened = exchange(net.connect("127.0.0.1", port), doubted)
+  check(widened, "doubted", estimated: default_hold, interpolated: 0, "DONE")
+
   // A last line with no line ending has the same limit as any other.
   longest = "{stream(1, values)}REC 0001 {values}"
   if not exchange(net.connect("127.0.0.1", port), longest).ends_with("{values}\nDONE\n") {

@@ -189,7 +189,6 @@ pub fn Mender.finish(edit self) {
   claim @sources == old @sources + sources_of(waited, old @referee.anchor, :nothing)
 
   while not @holding.waiting.is_empty() {
-    invariant @referee == old @referee and @holding.added == old @holding.added
     invariant @sources + sources_of(@holding.waiting.items(), @referee.anchor, :nothing)
       == old @sources + sources_of(waited, @referee.anchor, :nothing)
     decreases @holding.waiting.size
@@ -239,11 +238,8 @@ fn Mender.take_record(edit self, take record: Record) {
   claim @is_at_same_line(old self) and not @holding.is_overfull(@logger.hold)
   claim @took_record(old self, record) and @holding.added == old @holding.added + [record]
 
-  spec added = record
   @holding.add(Held { record, places: @counter.places() })
   while @holding.is_overfull(@logger.hold) {
-    invariant @is_at_same_line(old self) and @holding.added == old @holding.added + [added]
-    invariant @took_record(old self, added)
     decreases @holding.waiting.size
 
     @release_oldest(:nothing)

@@ -53,8 +53,6 @@ fn mend_stream(edit connection: Connection, edit mender: Mender) -> Text fails E
 
   var line: Size = 1
   loop {
-    invariant mender.is_ready_for(line + 1)
-
     line += 1
     text = next_line(edit connection) catch reason {
       return if reason is :closed { "DONE" } else { "ERROR {line} {explain_end(reason)}" }

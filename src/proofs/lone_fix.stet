@@ -82,10 +82,6 @@ pub proof fn twins_stay_twins(
       }
 
       twins_judge_alike(shown.logger, shown.referee, spared.referee, glitch, fix)
-      verdict = shown.referee.judge(shown.logger, fix)
-      prove after_shown.took_fix(shown, fix, verdict)
-        and after_spared.took_fix(spared, fix, verdict)
-      prove are_twins(after_shown, after_spared, glitch)
     }
     else => prove are_twins(after_shown, after_spared, glitch)
   }
@@ -106,8 +102,6 @@ proof fn twins_take_a_record(
   require not after_spared.holding.is_overfull(after_spared.logger.hold)
 
   claim are_twins(after_shown, after_spared, glitch)
-
-  prove after_shown.holding.waiting.size == after_spared.holding.waiting.size
 }
 
 proof fn twins_judge_alike(
@@ -126,9 +120,6 @@ proof fn twins_judge_alike(
   claim shown.judge(logger, fix) == spared.judge(logger, fix)
   claim shown.suspects_with(logger, fix).filter(suspect => suspect != glitch)
     == spared.suspects_with(logger, fix)
-
-  prove shown.suspects.first_where(each => fixes.is_borne_out(logger, each, fix))
-    == spared.suspects.first_where(each => fixes.is_borne_out(logger, each, fix))
 }
 
 pub proof fn twins_finish_alike(shown: Mender, spared: Mender, glitch: Sighting) {

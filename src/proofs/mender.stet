@@ -142,6 +142,7 @@ pub proof fn truth_is_in_reach(
   place = held.places.in_view(view)
   before = anchor.in_view(view)
   if evidence is :reinstated_fix(fix, :conflict) {
+    // What's released covers its dating's bounds, and each kind of dating has its own lemma.
     dating.truth_is_within_dispute(
       logger,
       place,

@@ -188,7 +188,9 @@ test "a rejected fix that no restart explains widens nothing" {
 }
 
 test "a glitch doesn't narrow what an earlier rejected fix widened" {
-  expect final_times(hidden_restart() + [fix(510, 1_000)]) == final_times(hidden_restart())
+  // No restart explains the first of these, and a shorter outage explains the second.
+  glitch = each(fix(510, 1_000), fix(510, 7_000))
+  expect final_times(hidden_restart() + [glitch]) == final_times(hidden_restart())
 }
 
 test "of two rejected fixes that a third bears out, the first is reinstated" {

@@ -192,6 +192,7 @@ pub proof fn good_fixes_pass(logger: Logger, anchor: Fix, fix: Fix, true_anchor:
   require dating.could_happen(logger, anchor.place, true_anchor, fix.place, truth)
 
   claim objection(logger, anchor, fix) is none
+  claim fix.is_in_deployment(logger) and dating.can_follow(logger, anchor, fix)
 }
 
 fn is_in_deployment(logger: Logger, time: Int) -> Bool {

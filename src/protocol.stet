@@ -13,6 +13,8 @@ pub type Request = entry(Entry) | blank | end
 
 // Reads a line such as `LOGGER from=2026-03-01T00:00:00Z until=… bits=16`.
 pub fn parse_logger(line: [u8]) -> Logger fails BadLine {
+  claim never panics
+  claim terminates
   claim if succeeds { result.from < result.until }
 
   (command, rest) = line.cut(' ')

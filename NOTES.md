@@ -4,7 +4,12 @@
 
 - **Should the first fix after a restart wait for a second one?** Nothing can check it closely, since
   the outage could have lasted any time. The spec releases records at "the next fix", so it's believed
-  at once if it's possible at all. If it was wrong, so are the records that it released.
+  at once if it's possible at all. If it was wrong, so are the records that are dated from it. That
+  can include later ones, when the fixes that outvote it could be explained by a hidden restart.
+- **Is 64 enough rejected fixes to remember?** Rule 5 needs each one kept until a later fix settles it,
+  and memory needs a limit. If 64 more that all disagree come first, a good one is forgotten.
+- **Should a `disputed` range hold the truth when the two fixes that agree are the wrong ones?** Here
+  it may not: it ends at the later fix, since two outvote one.
 - **May a range begin before the corrected time of the record above it?** Here it may, because that
   time is itself uncertain, and a range that was cut to fit could leave out the truth.
 - **Should held records outlive a broken connection?** Here they don't. The technician still has the
@@ -27,7 +32,7 @@
 - A rejected fix is reinstated when a later one agrees with it and not with the last accepted one.
   They must be at least `gap_s` apart, with no restart between. One outside the deployment never is.
   If it agrees with several, the first is reinstated.
-- The last 64 rejected fixes that disagree with each other are remembered, until a later fix is accepted.
+- The last 64 rejected fixes that disagree with each other are remembered, until a later one is believed.
 - A rejected fix's counter still counts, as any line's does. Rule 5 is about its time.
 - When a hidden restart is found, a record that could be on either side of it gets an `enclosed` range.
 - While a hidden restart could explain a rejected fix, uncertainties and ranges allow for it.

@@ -88,21 +88,46 @@ line is `LOGGER` and its settings:
 
 ## What's proved, and what's only tested
 
-Proved, for calls that return:
-- Each record that's taken in is handed back by the holding buffer once, in order and unchanged, and
-  none is left in it when the stream ends.
-- No corrected time is before an earlier record's time, and no range ends before one.
-- A record is interpolated exactly when both of the fixes that it's dated from have no known restart
-  between them and it. It has only a range exactly when neither does, apart from disputes.
-- If those fixes and the clock are as good as the settings say, the bounds worked out from them hold
-  the true time. The uncertainty or range that's released covers the bounds that it's made from.
-- A good fix that follows a good one draws no objection.
+The numbers are those of the rules in NOTES.md. These are proved, for any stream:
 
-The last three take it as given that the counter was read rightly. Telling rollovers from restarts,
-choosing the fixes to date a record from, rejecting bad fixes and reinstating good ones are only
-tested, by examples and against simulated loggers whose true times are known (src/winter.tests). The
-wire format, the buffer's limits and the ways a connection ends are only tested too, and
-test/run.stet tries them at full size.
+- **No record is lost (1).** Each one that's taken in is handed back once, in order and unchanged, and
+  none is left when the stream ends. Its values are read from its line, and written at the end of its
+  reply, byte for byte. It's refused only if its line is bad, or its counter is too wide or has
+  outlasted the deployment.
+- **No line causes a panic or an endless loop (1),** from parsing it to wording its replies. Every
+  released time is one that RFC 3339 can write.
+- **Estimates are a last resort.** A record leaves as one only while the buffer is over its limits, or
+  once the stream has ended. The buffer is within them after every line.
+- **Time never runs backward (2).** No time is before an earlier record's, and no range ends before one.
+- **Restarts (3).** A fall of the counter is a restart exactly when it couldn't have rolled over within
+  `gap_s`. A logger that runs on and keeps to `gap_s` is counted exactly, and is taken to have
+  restarted only if you say so.
+- **The right fixes (3).** A fix that's believed releases every waiting record, and each is dated from
+  the nearest believed fix on either side. It's interpolated only if no known restart is between them.
+- **The drift is spread evenly.** An interpolated time is on the straight line between its fixes, to
+  the nearest millisecond, unless its bounds or an earlier record are past that.
+- **The truth is in reach (4)** of the uncertainty or the range, if the fixes that the record was dated
+  from are as good as the settings say, and so is the count between them. A `disputed` range needs the
+  later fix to be good, and either the count or the earlier fix.
+- **Which fixes are believed.** A good fix that follows a good one is accepted, if the count between
+  them is right. One that the count can't account for is believed only along with a second that agrees.
+- **A lone rejected fix moves no time (5),** wherever it comes. If no later fix agrees with it, every
+  record gets the time and the basis that it would if that fix were unreadable. Only uncertainties and
+  ranges may differ. This needs fewer than 64 rejected fixes to be waiting at once. It's proved a line
+  at a time, in src/proofs/lone_fix.stet.
+
+Only tested:
+- That a real clock's ticks make the count that rule 4's proof takes as given, and that the truth stays
+  in reach when a restart hides and a good fix is rejected. src/winter.tests checks these against
+  simulated loggers whose true times are known, with glitches and spells of wrong fixes.
+- That uncertainties and ranges are no wider than they need to be, and the reason for a rejection.
+- The rest of the wire format, including how times are read and written, and the `LOGGER` settings.
+- That each line gets from the socket to the mender, and each released record back to the socket,
+  however a connection ends. test/run.stet tries that at full size.
+
+The proofs don't cover the listener library, or running out of memory or processor time. Any of those
+ending a connection would cost its held records. The one guard that's only checked at run time is that
+a connection has fewer than 2^56 lines.
 
 **What can't be known.** A restart can leave the counter looking as if it ran on. The server finds one
 only from fixes on both sides of it, and only if the outage was longer than the drift could hide.
@@ -112,4 +137,4 @@ Otherwise it's missed, and the times around it can be wrong. Send `RESTART` if t
 
 In src/, `talk` runs a connection and `protocol` reads and writes its lines. `mender` takes each line
 through `counter` (rollovers and restarts), `fixes` (which to believe), `dating` (times and bounds) and
-`holding` (the buffer). `logger` has the settings.
+`holding` (the buffer). `logger` has the settings. src/proofs/ has the mender's lemmas.

@@ -222,3 +222,10 @@ test "a rejected fix that widens a range doesn't move the time after it" {
   expect final_times([fix(4_000, 5_000), fix(100, 5_100)] + rest)
     == [:range(5_196_988, 5_291_100), :time(5_291_028, 1_928)]
 }
+
+// In 100,000 true seconds, a clock that's 9.5% slow counts 90,500.
+test "a clock that's nearly as slow as it may be has its good fixes accepted" {
+  sluggish = Logger { from: 0, until: 999_000_000, gap_s: 50_000, drift_ppm: 100_000 }
+  expect transcript(sluggish, [fix(60_000, 5_000), rec(105_250), fix(150_500, 105_000)])
+    == ["accepted", "accepted", "105250: 55000 interpolated"]
+}

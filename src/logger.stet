@@ -47,6 +47,16 @@ pub spec fn Logger.is_short_enough(self, passed: Int, counted: Int) -> Bool {
   passed * 1_000_000 <= (counted + 1_000.ceil_div(@hz) + 1) * (1_000_000 + @drift_ppm)
 }
 
+// **A clock that keeps to its rating is allowed for.** In `passed` true milliseconds it runs for
+// `ticked` of its own, which the counter shows as `counted`.
+pub proof fn a_rated_clock_fits(logger: Logger, passed: Int, ticked: Int, counted: Uptime) {
+  require passed >= 0 and (ticked - passed).abs() * 1_000_000 <= passed * logger.drift_ppm
+  require (counted - ticked).abs() <= 1_000.ceil_div(logger.hz) + 1
+
+  claim logger.is_long_enough(passed, counted) and logger.is_short_enough(passed, counted)
+  claim logger.shortest(counted) <= passed <= logger.longest(counted)
+}
+
 // The least true time that can pass between two lines that are `counted` apart, in milliseconds.
 pub fn Logger.shortest(self, counted: Uptime) -> Int {
   claim every passed: Int {

@@ -11,6 +11,9 @@ const cold: Logger = Logger { from: day, until: 400 * day, bits: 12, gap_s: 200,
 const crystal: Logger = Logger { ..cold, bits: 25, hz: 32_768, fix_ms: 20 }
 const exact: Logger = Logger { ..cold, bits: 20, hz: 1_000, drift_ppm: 0, fix_ms: 0 }
 
+// An oscillator that's as bad as any may be.
+const crude: Logger = Logger { ..cold, drift_ppm: 100_000 }
+
 // A line, with what really happened. `boots` counts the logger's restarts.
 data Written { entry: Entry, true_ms: Int, boots: Int }
 
@@ -44,7 +47,10 @@ fn Instrument.pause(edit self) {
   if @rng.below(20) == 0 { @ppm = @up_to(@logger.drift_ppm) }  // The weather changes.
   pause_us = @rng.below(@logger.gap_s * 1_000) * 1_000
   @clock_us += pause_us
-  @true_us += pause_us + pause_us * @ppm / 1_000_000
+
+  // A slow clock loses a share of each true second, and a fast one gains a share of each of its
+  // own. Those are the furthest that a rating can be stretched.
+  @true_us += pause_us + pause_us * @ppm / (1_000_000 - max(@ppm, 0))
 }
 
 fn Instrument.write_record(edit self) { @write(:record(@reading(), copy "v{@lines.size}".bytes)) }
@@ -140,7 +146,7 @@ test "every record comes back with its true time in reach, whatever the buffer's
   seed: u64,
   hold: Hold,
 ) {
-  logger = Logger { ..each(cold, crystal, exact), hold }
+  logger = Logger { ..each(cold, crystal, exact, crude), hold }
   lines = winter(logger, seed, may_hide: false)
   entries = lines.map(line => line.entry)
   released = mend(logger, entries)

@@ -1,4 +1,4 @@
-// A span of 100,000 ms has a margin of 1,003 ms, and one of 300,000 ms has 3,003.
+// A count of 100,000 ms took 98,997 to 101,013, and one of 300,000 took 296,997 to 303,033.
 const cold: Logger = Logger { from: 0, until: 9_000_000, hz: 1_000, drift_ppm: 10_000, fix_ms: 10 }
 
 const first: Fix = Fix { place: Place { run: 1, uptime: 0 }, time: 1_000_000 }
@@ -12,9 +12,9 @@ fn dated(best: Int?, earliest: Int, latest: Int, basis: Basis) -> Dating {
 test "drift is spread evenly between two fixes" {
   next = Fix { place: at(1, 400_000), time: 1_400_800 }
   expect date(cold, at(1, 100_000), first, next)
-    == dated(1_100_200, 1_098_987, 1_101_013, :interpolated)
+    == dated(1_100_200, 1_098_987, 1_101_023, :interpolated)
   expect date(cold, at(1, 300_000), first, next)
-    == dated(1_300_600, 1_299_787, 1_301_813, :interpolated)
+    == dated(1_300_600, 1_299_777, 1_301_813, :interpolated)
 }
 
 test "two fixes on one tick leave nothing to spread" {
@@ -24,9 +24,9 @@ test "two fixes on one tick leave nothing to spread" {
 test "beside a restart, a record is counted from the fix on its own side" {
   next = Fix { place: at(2, 400_000), time: 5_000_000 }
   expect date(cold, at(1, 100_000), first, next)
-    == dated(1_100_000, 1_098_987, 1_101_013, :extrapolated)
+    == dated(1_100_000, 1_098_987, 1_101_023, :extrapolated)
   expect date(cold, at(2, 300_000), first, next)
-    == dated(4_900_000, 4_898_987, 4_901_013, :extrapolated)
+    == dated(4_900_000, 4_898_977, 4_901_013, :extrapolated)
 }
 
 test "between two restarts there's only a range, which leaves room for what the logger counted" {
@@ -36,7 +36,7 @@ test "between two restarts there's only a range, which leaves room for what the 
 
 test "with no later fix, a record is an estimate" {
   expect date(cold, at(1, 100_000), first, none)
-    == dated(1_100_000, 1_098_987, 1_101_013, :estimated)
+    == dated(1_100_000, 1_098_987, 1_101_023, :estimated)
   expect date(cold, at(2, 100_000), first, none) == dated(none, 1_098_987, 9_000_000, :estimated)
 }
 
@@ -59,7 +59,7 @@ test "a disputed range reaches back to the earlier fix, or as far as the later o
   expect date_in_dispute(cold, place, first, Fix { place: at(1, 200_000), time: 5_000_000 })
     == dated(none, 999_990, 5_000_010, :disputed)
   expect date_in_dispute(cold, place, first, Fix { place: at(1, 200_000), time: 500_000 })
-    == dated(none, 398_987, 500_010, :disputed)
+    == dated(none, 398_977, 500_010, :disputed)
   expect date_in_dispute(cold, place, first, Fix { place: at(2, 200_000), time: 500_000 })
     == dated(none, 0, 500_010, :disputed)
 }

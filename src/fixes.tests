@@ -1,6 +1,6 @@
 import ./counter { Place }
 
-// A span of 100,000 ms has a margin of 1,003 ms.
+// A count of 100,000 ms took 98,997 to 101,013.
 const cold: Logger = Logger {
   from: 500,
   until: 9_000_000,
@@ -18,8 +18,8 @@ fn objection_to(run: Size, time: Int) -> Objection? {
 test "in one run, a fix has to be within the drift and both fixes' errors" {
   expect objection_to(1, 1_098_976) == :early
   expect objection_to(1, 1_098_977) is none
-  expect objection_to(1, 1_101_023) is none
-  expect objection_to(1, 1_101_024) == :late
+  expect objection_to(1, 1_101_033) is none
+  expect objection_to(1, 1_101_034) == :late
 }
 
 test "after a restart, a fix can be late but not early" {

@@ -44,7 +44,7 @@ pub spec fn Logger.is_long_enough(self, passed: Int, counted: Int) -> Bool {
 
 // Whether it could count as little as `counted` in that time, without restarting.
 pub spec fn Logger.is_short_enough(self, passed: Int, counted: Int) -> Bool {
-  passed * 1_000_000 <= (counted + 1_000.ceil_div(@hz) + 1) * (1_000_000 + @drift_ppm)
+  passed * (1_000_000 - @drift_ppm) <= (counted + 1_000.ceil_div(@hz) + 1) * 1_000_000
 }
 
 // **A clock that keeps to its rating is allowed for.** In `passed` true milliseconds it runs for
@@ -63,7 +63,7 @@ pub fn Logger.shortest(self, counted: Uptime) -> Int {
     if @is_long_enough(passed, counted) { result <= passed }
   }
 
-  max(counted - @margin(counted), 0)
+  max(counted - @grain() - ((counted + @grain()) * @drift_ppm).ceil_div(1_000_000), 0)
 }
 
 // The most true time that can pass between them, if the logger didn't restart.
@@ -72,11 +72,10 @@ pub fn Logger.longest(self, counted: Uptime) -> Int {
     if @is_short_enough(passed, counted) { passed <= result }
   }
 
-  counted + @margin(counted)
+  // A slow clock loses a share of the true time, which is a larger share of what it counted.
+  most = counted + @grain()
+  most + (most * @drift_ppm).ceil_div(1_000_000 - @drift_ppm)
 }
 
-fn Logger.margin(self, counted: Uptime) -> Int {
-  // A reading hides up to a tick, and turning it into milliseconds drops up to one more of those.
-  grain = 1_000.ceil_div(@hz) + 1
-  grain + ((counted + grain) * @drift_ppm).ceil_div(1_000_000)
-}
+// A reading hides up to a tick, and turning it into milliseconds drops up to one more of those.
+fn Logger.grain(self) -> Int { 1_000.ceil_div(@hz) + 1 }

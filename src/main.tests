@@ -149,15 +149,15 @@ test "the README's example" {
     ROLLOVER 4
     REJECTED 5 outside
     ACCEPTED 6
-    TIME 3 63600 2026-06-01T01:00:01.000Z 3.602 interpolated temp=-41.5
-    TIME 4 1664 2026-06-01T02:00:02.000Z 3.602 interpolated temp=-42.0
+    TIME 3 63600 2026-06-01T01:00:01.000Z 3.604 interpolated temp=-41.5
+    TIME 4 1664 2026-06-01T02:00:02.000Z 3.604 interpolated temp=-42.0
     RESTART 8
     RESTART 9
     ACCEPTED 10
-    TIME 7 8864 2026-06-01T04:00:03.000Z 3.802 extrapolated temp=-44.1
+    TIME 7 8864 2026-06-01T04:00:03.000Z 3.803 extrapolated temp=-44.1
     RANGE 8 3600 2026-06-01T04:59:57.398Z 2026-06-09T10:59:03.832Z enclosed temp=-51.3
-    TIME 9 60 2026-06-09T11:00:00.000Z 3.802 extrapolated temp=-38.0
-    TIME 11 7260 2026-06-09T13:00:00.000Z 3.802 estimated temp=-37.2
+    TIME 9 60 2026-06-09T11:00:00.000Z 3.803 extrapolated temp=-38.0
+    TIME 11 7260 2026-06-09T13:00:00.000Z 3.803 estimated temp=-37.2
     DONE
     """
   with_server(() => { expect send("a", "{winter}\n") == "{mended}\n" })

@@ -175,16 +175,16 @@ fn final_times(entries: [Entry]) -> List<holding.When> {
 
 test "a lone fix that hints at a hidden restart widens the uncertainty after it could have been" {
   expect final_times(hidden_restart()) == [
-    :time(5_200_000, 4_012),
+    :time(5_200_000, 4_032),
     :time(5_346_000, 3_309_512),
     :time(5_546_000, 3_307_512),
-    :time(5_796_000, 3_307_012),
+    :time(5_796_000, 3_307_022),
   ]
 }
 
 test "a rejected fix that no restart explains widens nothing" {
   expect final_times([fix(1_000, 5_000), fix(1_100, 9_000), rec(1_200)])
-    == [:time(5_200_000, 4_012)]
+    == [:time(5_200_000, 4_032)]
 }
 
 test "a glitch doesn't narrow what an earlier rejected fix widened" {

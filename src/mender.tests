@@ -229,3 +229,9 @@ test "a clock that's nearly as slow as it may be has its good fixes accepted" {
   expect transcript(sluggish, [fix(60_000, 5_000), rec(105_250), fix(150_500, 105_000)])
     == ["accepted", "accepted", "105250: 55000 interpolated"]
 }
+
+// It was switched on 150 seconds before its first line, which came as the deployment began.
+test "a boot that's noted above the first line may have come before the deployment" {
+  expect transcript(cold, [:restart, rec(150), fix(200, 50)])
+    == ["restart", "accepted", "150: 0 extrapolated"]
+}

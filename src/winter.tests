@@ -165,6 +165,24 @@ test "the same holds when restarts hide in the counter" (seed: u64) {
   expect_no_interpolation_across_restarts(lines, released)
 }
 
+// The lines from the first boot after `start`, with that boot noted above them.
+fn from_next_boot(lines: [Written], start: Int) -> List<Written> {
+  rest = lines.filter(line => line.boots > lines[start].boots)
+  first = rest.first() else return []
+  if first.entry is :restart { rest } else { [Written { ..first, entry: :restart }] + rest }
+}
+
+test "a stream may start anywhere, with dates that only just hold it" (seed: u64, start: u8) {
+  rated = each(cold, crystal, exact)
+  whole = winter(rated, seed, may_hide: false)
+  lines = if each(false, true) { from_next_boot(whole, start) } else { copy whole[Int(start)..] }
+  [first, .., last] = lines else return
+  logger = Logger { ..rated, from: first.true_ms, until: last.true_ms + 1 }
+  entries = lines.map(line => line.entry)
+  expect_true(lines, mend(logger, entries))
+  expect believed_lines(logger, entries).size == entries.count(entry => entry is :fix(_, _))
+}
+
 fn times_of(released: [Released]) -> List<Int?> {
   released.map(each => if each.when is :time(ms, _) { some(ms) } else { none })
 }

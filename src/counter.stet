@@ -79,7 +79,9 @@ pub fn Counter.advance(edit self, logger: Logger, reading: Int) -> Step fails Ba
   // **A restart is one that's noted, or a fall that a gap is too short to explain.** The counter
   // then reads what the new run has counted.
   spec is_restart = is_noted or (reading < previous and ticks_on > logger.gap_ticks())
-  spec ticks = old @likely.ticks + if is_restart { reading } else { ticks_on }
+  spec is_first = (old @last_reading) is none
+  spec ticks = old @likely.ticks
+    + if is_first { 0 } else if is_restart { reading } else { ticks_on }
 
   claim if succeeds {
     (result is :restart) == is_restart
@@ -119,7 +121,8 @@ pub fn Counter.advance(edit self, logger: Logger, reading: Int) -> Step fails Ba
   counted = match step {
     :onward => reading - last
     :rollover => ticks_by_rollover(logger, last, reading)
-    :restart => reading
+    // What was counted before the first line may have been before the deployment.
+    :restart => if @last_reading is none { 0 } else { reading }
   }
 
   may_have_restarted =

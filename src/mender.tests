@@ -235,3 +235,17 @@ test "a boot that's noted above the first line may have come before the deployme
   expect transcript(cold, [:restart, rec(150), fix(200, 50)])
     == ["restart", "accepted", "150: 0 extrapolated"]
 }
+
+// The receiver has lost its lock, and gives its last time again each second.
+fn stuck_receiver() -> List<Entry> { List.filled_by(101, i => fix(1_000 + i, 5_000)) }
+
+test "a receiver that's stuck is believed only while the fixes' errors could explain it" {
+  logger = Logger { ..cold, gap_s: each(200, 2) }
+  expect transcript(logger, stuck_receiver())
+    == List<Text>.filled(4, "accepted") + List<Text>.filled(97, "early")
+}
+
+test "a receiver that's stuck doesn't drag a record back to its time" {
+  entries = stuck_receiver() + [rec(1_100), fix(1_200, 5_200)]
+  expect transcript(cold, entries).last_items(2) == ["accepted", "1100: 5098 interpolated"]
+}

@@ -327,3 +327,47 @@ test "in a stream of nonsense, records still keep their order and times don't ru
 
   expect_all_back_in_order(entries, mend(logger, entries))
 }
+
+data Heard { clock_ms: Int, time: Int }
+
+// The receiver gives a fix every second or so. Its time has spells of moving `pace` tenths of a
+// second each second, so it may stand still, run backward or race, without ever jumping far.
+fn wandering_fixes(logger: Logger, seed: u64) -> List<Heard> {
+  var rng = random.new(seed), fixes = List<Heard>(), clock_ms = 500_000, time = 2 * day, pace = 10
+  for _ in 0..150 {
+    if rng.below(20) == 0 { pace = [0, 10, rng.below(41) - 10][rng.below(3)] }
+    pause_ms = 1_000 * (1 + rng.below(min(logger.gap_s, 3)))
+    clock_ms += pause_ms
+    time += pause_ms * pace / 10
+    fixes.push(Heard { clock_ms, time })
+  }
+
+  fixes
+}
+
+// Besides its drift, a count may be off by a tick, and by a few milliseconds of rounding.
+fn could_both_be_good(logger: Logger, first: Heard, second: Heard) -> Bool {
+  counted = second.clock_ms - first.clock_ms
+  drift = (counted + 1_000) * logger.drift_ppm / (1_000_000 - logger.drift_ppm)
+  (second.time - first.time - counted).abs() <= drift + 2 * logger.fix_ms + 1_005
+}
+
+test "fixes that can't both be good aren't both believed, unless a reinstatement parts them" (
+  seed: u64,
+) {
+  logger = Logger { ..each(cold, crude), gap_s: each(2, 200), fix_ms: each(0, 1_000, 60_000) }
+  fixes = wandering_fixes(logger, seed)
+  var mender = Mender(logger), believed = List<Heard>()
+  for line, fix in fixes {
+    verdict = mender.feed(line, :fix(fix.clock_ms / 1_000, fix.time)).last()
+    if verdict is some(:rejected(_)) { continue }
+    if verdict is some(:reinstated(earlier, cause)) {
+      expect fixes[earlier].time < fix.time  // A time that's only repeated is no second opinion.
+      expect cause is :conflict  // The counter is too far from both its ends to hide a restart.
+      believed = [fixes[earlier]]
+    }
+
+    for other in believed { expect could_both_be_good(logger, other, fix) }
+    believed.push(fix)
+  }
+}

@@ -9,7 +9,7 @@ const max_suspects = 64
 pub type Objection =
   | unreadable  // It isn't a time.
   | outside     // It's outside the deployment.
-  | early       // The logger has counted more time than that since the last good fix.
+  | early       // The logger has counted more time than that since a believed fix.
   | late        // The logger has counted less, and hasn't restarted.
 
 // A fix as it came in the stream, before a view of the counter has been chosen.
@@ -23,6 +23,41 @@ pub spec fn Sighting.precedes(self, later: Sighting) -> Bool {
   @line < later.line and @places.precedes(later.places)
 }
 
+// Each fix may be a little off, so a receiver whose time crept away could pass for ever if it were
+// only checked against the last one. Of the believed fixes since the last reinstatement, these two
+// leave a later one the least room to be early, and to be late.
+pub data Witnesses { early: Sighting, late: Sighting }
+
+pub fn Witnesses.new(fix: Sighting) -> Witnesses { Witnesses { early: fix, late: fix } }
+
+pub spec fn Witnesses.precede(self, fix: Sighting) -> Bool {
+  @early.places.precedes(fix.places) and @late.places.precedes(fix.places)
+}
+
+// A fix takes a witness's place if it's at least as strict, as it is unless it came sooner or later
+// than the drift alone can explain. An outage frees the fixes after it to be late.
+pub fn Witnesses.joined_by(self, logger: Logger, fix: Sighting) -> Witnesses {
+  claim never panics
+  claim result.early == @early or result.early == fix
+  claim result.late == @late or result.late == fix
+
+  million: i128 = 1_000_000
+  slowest = million - logger.drift_ppm
+  is_soon = time_between(@early, fix) * million < count_between(@early, fix) * slowest
+  is_overdue = fix.places.likely.run == @late.places.likely.run
+    and time_between(@late, fix) * slowest > count_between(@late, fix) * million
+  Witnesses {
+    early: if is_soon { @early } else { fix },
+    late: if is_overdue { @late } else { fix },
+  }
+}
+
+fn time_between(first: Sighting, second: Sighting) -> i128 { second.time - first.time }
+
+fn count_between(first: Sighting, second: Sighting) -> i128 {
+  second.places.likely.uptime - first.places.likely.uptime
+}
+
 // Why a good fix had been rejected.
 pub type Cause =
   | restart   // The logger had restarted where the counter didn't show it.
@@ -31,9 +66,15 @@ pub type Cause =
 // A fix that `confirms` a rejected one is accepted along with it.
 pub type Verdict = accepted | rejected(Objection) | confirms(Sighting, Cause)
 
-// One fix that disagrees with the anchor is taken for a glitch. It's kept as a suspect, though,
-// since a second one that agrees with it outvotes the anchor. The suspects are oldest first.
-pub type Referee { pub readonly anchor: Sighting, pub readonly suspects: List<Sighting> = [] }
+// One fix that disagrees with the anchor or a witness is taken for a glitch. It's kept as a
+// suspect, though, since a second one that agrees with it outvotes them. The suspects are oldest
+// first.
+pub type Referee {
+  pub readonly anchor: Sighting,
+  pub readonly witnesses: Witnesses,
+  pub readonly suspects: List<Sighting> = [],
+}
+  claim @witnesses.precede(@anchor)
   claim @suspects.size <= max_suspects
   claim every suspect in @suspects { @anchor.places.precedes(suspect.places) }
   claim every later in 0..@suspects.size {
@@ -54,21 +95,30 @@ pub spec fn Referee.is_ready_for(self, logger: Logger, line: Int, places: Places
 pub fn Referee.new(logger: Logger) -> Referee {
   start = dating.start_of_deployment(logger)
   places = Places { likely: start.place, wary: start.place }
-  Referee { anchor: Sighting { line: 0, places, time: start.time } }
+  anchor = Sighting { line: 0, places, time: start.time }
+  Referee { anchor, witnesses: Witnesses(anchor) }
+}
+
+// Whether the clock, in that view of its counter, can get to `fix` from the anchor and the
+// witnesses.
+pub spec fn Referee.admits(self, view: View, logger: Logger, fix: Sighting) -> Bool {
+  accounts_for(view, logger, @anchor, fix)
+    and accounts_for(view, logger, @witnesses.early, fix)
+    and accounts_for(view, logger, @witnesses.late, fix)
 }
 
 pub fn Referee.judge(self, logger: Logger, fix: Sighting) -> Verdict {
   proved require @is_ready_for(logger, fix.line, fix.places)
 
   claim never panics
-  claim (result is :accepted) == accounts_for(:likely, logger, @anchor, fix)
+  claim (result is :accepted) == @admits(:likely, logger, fix)
   claim if result is :confirms(suspect, cause) {
     @suspects.has(suspect)
       and accounts_for(:likely, logger, suspect, fix)
-      and (cause is :restart) == accounts_for(:wary, logger, @anchor, suspect)
+      and (cause is :restart) == @admits(:wary, logger, suspect)
   }
 
-  // **A fix that the anchor can't account for is believed only if it bears out a suspect,** and
+  // **A fix that isn't admitted is believed only if it bears out a suspect,** and
   // then it always is. The suspect is the first in its run that's a gap before it and accounts for
   // it.
   claim if result is not :accepted {
@@ -78,21 +128,24 @@ pub fn Referee.judge(self, logger: Logger, fix: Sighting) -> Verdict {
     }
   }
 
-  complaint = objection_in(:likely, logger, @anchor, fix) else return :accepted
+  complaint = @objection_to(:likely, logger, fix) else return :accepted
   suspect =
     @suspects.first_where(each => bears_out(logger, each, fix)) else return :rejected(complaint)
   :confirms(suspect, if @restart_explains(logger, suspect) { :restart } else { :conflict })
 }
 
 // Makes `fix` the anchor, which settles the suspects up to it.
-pub fn Referee.believe(edit self, fix: Sighting) {
+pub fn Referee.believe(edit self, fix: Sighting, witnesses: Witnesses) {
+  proved require witnesses.precede(fix)
   proved require every suspect in @suspects {
     if suspect.line > fix.line { fix.places.precedes(suspect.places) }
   }
 
   claim @anchor == fix and @suspects == (old @suspects).filter(suspect => suspect.line > fix.line)
+  claim @witnesses == witnesses
 
   @anchor = fix
+  @witnesses = witnesses
   @suspects.retain(suspect => suspect.line > fix.line)
 }
 
@@ -102,7 +155,8 @@ pub fn Referee.remember_rejected(edit self, logger: Logger, fix: Sighting) {
   proved require @is_ready_for(logger, fix.line, fix.places)
 
   claim never panics
-  claim @anchor == old @anchor and @is_ready_for(logger, fix.line + 1, fix.places)
+  claim @anchor == old @anchor and @witnesses == old @witnesses
+  claim @is_ready_for(logger, fix.line + 1, fix.places)
   claim every suspect in @suspects { suspect == fix or (old @suspects).has(suspect) }
   claim @suspects == (old self).suspects_with(logger, fix)
 
@@ -130,7 +184,7 @@ pub fn Referee.may_be_right(self, logger: Logger, suspect: Sighting, next: Sight
 
   claim never panics
   claim result
-    == (accounts_for(:wary, logger, @anchor, suspect)
+    == (@admits(:wary, logger, suspect)
       and if next is some(fix) { accounts_for(:likely, logger, suspect, fix) })
 
   if next is some(fix) and objection_in(:likely, logger, suspect, fix) is not none { return false }
@@ -151,15 +205,23 @@ pub spec fn is_in_agreement(logger: Logger, first: Sighting, second: Sighting) -
 pub spec fn is_borne_out(logger: Logger, suspect: Sighting, fix: Sighting) -> Bool {
   is_in_agreement(logger, suspect, fix)
     and suspect.places.likely.uptime + logger.gap_s * 1_000 <= fix.places.likely.uptime
+    and suspect.time < fix.time
 }
 
 fn Referee.restart_explains(self, logger: Logger, suspect: Sighting) -> Bool {
-  objection_in(:wary, logger, @anchor, suspect) is none
+  @objection_to(:wary, logger, suspect) is none
 }
 
-// Fixes that are close together may come from one glitch.
+fn Referee.objection_to(self, view: View, logger: Logger, fix: Sighting) -> Objection? {
+  objection_in(view, logger, @anchor, fix)
+    else objection_in(view, logger, @witnesses.early, fix)
+    else objection_in(view, logger, @witnesses.late, fix)
+}
+
+// Fixes that are close together may come from one glitch, and so may a time that hasn't moved on.
 fn bears_out(logger: Logger, suspect: Sighting, fix: Sighting) -> Bool {
   fix.places.likely.uptime - suspect.places.likely.uptime >= logger.gap_s * 1_000
+    and fix.time > suspect.time
     and agree(logger, suspect, fix)
 }
 

@@ -3,7 +3,7 @@ part proofs/mender, proofs/lone_fix
 
 import ./counter { BadReading, Counter, Places, Step, View }
 import ./dating { Bounds, Dating, FixTime }
-import ./fixes { Cause, Objection, Referee, Sighting, Verdict }
+import ./fixes { Cause, Objection, Referee, Sighting, Verdict, Witnesses }
 import ./holding { Held, Holding, Record, Released }
 import ./logger { Logger }
 
@@ -149,6 +149,7 @@ spec fn Mender.took_fix(self, earlier: Mender, fix: Sighting, verdict: Verdict) 
   if verdict is :rejected(_) {
     return @referee.suspects == earlier.referee.suspects_with(@logger, fix)
       and @referee.anchor == anchor
+      and @referee.witnesses == earlier.referee.witnesses
       and @holding == earlier.holding
       and @sources == earlier.sources
   }
@@ -160,9 +161,16 @@ spec fn Mender.took_fix(self, earlier: Mender, fix: Sighting, verdict: Verdict) 
     sources_of(waited, anchor, :next_fix(fix))
   }
 
+  witnesses = if verdict is :confirms(suspect, _) {
+    Witnesses(suspect)
+  } else {
+    earlier.referee.witnesses
+  }
+
   @sources == earlier.sources + freed
     and @holding.waiting.size == 0
     and @referee.anchor == fix
+    and @referee.witnesses == witnesses.joined_by(@logger, fix)
     and @referee.suspects.size == 0
 }
 
@@ -291,6 +299,7 @@ fn Mender.settle_up_to(edit self, fix: Sighting, evidence: Evidence) {
   claim @sources == old @sources + sources_of(above(waited, fix), old @referee.anchor, evidence)
   claim @holding.waiting.items() == below(waited, fix) and @referee.anchor == fix
   claim @referee.suspects == (old @referee.suspects).filter(suspect => suspect.line > fix.line)
+  claim @referee.witnesses == witnesses_after(@logger, old @referee.witnesses, fix, evidence)
   claim if evidence is :next_fix(_) {
     above(waited, fix) == waited and @holding.waiting.size == 0 and @referee.suspects.size == 0
   }
@@ -306,7 +315,17 @@ fn Mender.settle_up_to(edit self, fix: Sighting, evidence: Evidence) {
     @release_oldest(evidence)
   }
 
-  @referee.believe(fix)
+  @referee.believe(fix, witnesses_after(@logger, @referee.witnesses, fix, evidence))
+}
+
+// A reinstated fix has outvoted the witnesses.
+fn witnesses_after(
+  logger: Logger,
+  earlier: Witnesses,
+  fix: Sighting,
+  evidence: Evidence,
+) -> Witnesses {
+  if evidence is :reinstated_fix(_, _) { Witnesses(fix) } else { earlier.joined_by(logger, fix) }
 }
 
 fn Mender.release_oldest(edit self, evidence: Evidence) {

@@ -11,6 +11,7 @@ spec fn are_twins(shown: Mender, spared: Mender, glitch: Sighting) -> Bool {
     and shown.sources == spared.sources
     and shown.holding.waiting.items() == spared.holding.waiting.items()
     and shown.referee.anchor == spared.referee.anchor
+    and shown.referee.witnesses == spared.referee.witnesses
     and shown.referee.suspects.filter(suspect => suspect != glitch) == spared.referee.suspects
 }
 
@@ -111,7 +112,8 @@ proof fn twins_judge_alike(
   glitch: Sighting,
   fix: Sighting,
 ) {
-  require shown.anchor == spared.anchor and shown.has_room() and glitch.line < fix.line
+  require shown.anchor == spared.anchor and shown.witnesses == spared.witnesses
+  require shown.has_room() and glitch.line < fix.line
   require shown.suspects.filter(suspect => suspect != glitch) == spared.suspects
   require shown.is_ready_for(logger, fix.line, fix.places)
   require spared.is_ready_for(logger, fix.line, fix.places)

@@ -245,6 +245,7 @@ fn bounds_between(logger: Logger, place: Place, before: Fix, after: Fix?) -> Bou
   if after is some(next) {
     left = next.place.uptime - place.uptime
     latest = min(latest, next.time + logger.fix_ms - logger.shortest(left))
+    proof logger.longest_adds_up(since, left, next.place.uptime - before.place.uptime)
     if next.place.run == place.run {
       earliest = max(earliest, next.time - logger.fix_ms - logger.longest(left))
     }

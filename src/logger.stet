@@ -77,5 +77,12 @@ pub fn Logger.longest(self, counted: Uptime) -> Int {
   most + (most * @drift_ppm).ceil_div(1_000_000 - @drift_ppm)
 }
 
+// Counting a span in two parts never makes it shorter at its longest.
+pub proof fn Logger.longest_adds_up(self, first: Uptime, second: Uptime, whole: Uptime) {
+  require whole == first + second
+
+  claim @longest(whole) <= @longest(first) + @longest(second)
+}
+
 // A reading hides up to a tick, and turning it into milliseconds drops up to one more of those.
 fn Logger.grain(self) -> Int { 1_000.ceil_div(@hz) + 1 }

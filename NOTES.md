@@ -5,7 +5,17 @@
 - **Should the first fix after a restart wait for a second one?** Nothing can check it closely, since
   the outage could have lasted any time. The spec releases records at "the next fix", so it's believed
   at once if it's possible at all. If it was wrong, so are the records that are dated from it. That
-  can include later ones, when the fixes that outvote it could be explained by a hidden restart.
+  can include later ones, when the fixes that outvote it could be explained by a hidden restart. One
+  that's five months late also holds every later time still for five months (rule 2), however many
+  good fixes follow. Waiting for a second fix would prevent that, and would delay those records.
+- **Should an uncertainty allow for a restart that nothing shows?** Here it doesn't, so rule 4 fails
+  for a logger that boots, writes one record and dies, day after day: each record has the same counter,
+  and all get the last one's time. It fails too for an estimate after a restart that looked like a
+  rollover. Allowing for these would turn most times beside a boot or a rollover into ranges.
+- **Should a counter that leaps by more than `gap_s` be believed?** Here it is, with no notice, in case
+  lines are missing. So one flipped bit can date a record days late, and get the next good fix rejected.
+- **Should a torn line end the stream?** A failing battery may leave one. Here it does, with an `ERROR`
+  that names it, and the technician mends the file and sends it again.
 - **Is 64 enough rejected fixes to remember?** Rule 5 needs each one kept until a later fix settles it,
   and memory needs a limit. If 64 more that all disagree come first, a good one is forgotten.
 - **Should a `disputed` range hold the truth when the two fixes that agree are the wrong ones?** Here
@@ -22,16 +32,18 @@
 2. Corrected times never run backward.
 3. Drift is never interpolated across a restart.
 4. If my logger and its fixes are as good as I said, the true time is within the uncertainty or the
-   range that I'm given.
+   range that I'm given. The one exception is a restart that's missed, which is an open question above.
 5. A lone fix that my logger's clock can't account for doesn't move any record's time.
 
 ## Other rules
 
 - A counter that falls has rolled over if it could have passed its top within `gap_s`. Otherwise the
   logger restarted. One that stays the same or rises has run on, however far it rose.
-- A rejected fix is reinstated when a later one agrees with it and not with the last accepted one.
-  They must be at least `gap_s` apart, with no restart between. One outside the deployment never is.
-  If it agrees with several, the first is reinstated.
+- A fix has to fit all the fixes believed since the last reinstatement, and not just the last one.
+- A rejected fix is reinstated when a later one agrees with it and not with the believed ones. They
+  must be at least `gap_s` apart, with no restart between, and the second must give a later time. One
+  outside the deployment never is. If it agrees with several, the first is reinstated.
+- A boot that's noted above the first record or fix may have come before `from`.
 - The last 64 rejected fixes that disagree with each other are remembered, until a later one is believed.
 - A rejected fix's counter still counts, as any line's does. Rule 5 is about its time.
 - When a hidden restart is found, a record that could be on either side of it gets an `enclosed` range.
@@ -43,7 +55,7 @@
 - A range with no later fix ends at `until`, or in the year 9999 if it begins after `until`.
 - A line that's malformed or too long ends the stream, as does a counter that's too wide or has run for
   longer than the deployment. A fix whose time is garbled is only rejected.
-- Blank lines are skipped but numbered. The last line needs no line ending.
+- Blank lines after the first line are skipped but numbered. The last line needs no line ending.
 - A shutdown, or a day of silence after `READY`, ends the stream with its estimates and an `ERROR`. In a
   shutdown, a client has about three seconds to read them.
 - A client that reads nothing for a minute while replies wait is disconnected.

@@ -49,15 +49,15 @@ The reply is:
 
 ## The protocol
 
-A connection carries one logger's lines, of up to 4,096 bytes each. Times are RFC 3339. The first
-line is `LOGGER` and its settings:
+A connection carries one logger's lines, of up to 4,096 bytes each, which end in LF or CR LF. Times
+are RFC 3339. The first line is `LOGGER` and its settings:
 
 | Setting | Default | Meaning |
 |-|-|-|
 | `from`, `until` | required | Every line was written between these times. Be generous |
 | `bits` | 32 | The counter's width, from 8 to 62 |
 | `hz` | 1 | Its ticks a second, up to 1,000,000 |
-| `gap_s` | 3600 | The longest that a running logger goes without a line, up to a quarter of the counter's period. The tighter it is, the fewer restarts can look like rollovers |
+| `gap_s` | 3600 | The longest that the logger goes without a line after a boot or another line, by its own clock, up to a quarter of the counter's period. The tighter it is, the fewer restarts can look like rollovers |
 | `drift_ppm` | 200 | How far the clock's rate can be off in the cold, up to 100,000 |
 | `fix_ms` | 1000 | How far a good fix can be off, up to 3,600,000 |
 | `hold` | 100000 | How many records may wait, up to the default. Their values may take 8 MiB |
@@ -75,7 +75,7 @@ line is `LOGGER` and its settings:
 | `RANGE line counter earliest latest basis values` | A record that no fix can date more closely |
 | `ROLLOVER line`, `RESTART line` | What the counter seems to have done just before that line |
 | `ACCEPTED line`, `REJECTED line why` | A fix's fate. It's `unreadable`, `outside` the deployment, or too `early` or `late` for the counter |
-| `REINSTATED line why` | A later fix bore out that rejected one. There was a hidden `restart`, or a `conflict` with the fix before it |
+| `REINSTATED line why` | A later fix bore out that rejected one. There was a hidden `restart`, or a `conflict` with the fixes before it |
 | `DONE`, `ERROR line message` | The last reply. Every record on an earlier line has come back before it |
 
 | Basis | The record |
@@ -107,19 +107,22 @@ The numbers are those of the rules in NOTES.md. These are proved, for any stream
 - **The drift is spread evenly.** An interpolated time is on the straight line between its fixes, to
   the nearest millisecond, unless its bounds or an earlier record are past that.
 - **The truth is in reach (4)** of the uncertainty or the range, if the fixes that the record was dated
-  from are as good as the settings say, and so is the count between them. A `disputed` range needs the
-  later fix to be good, and either the count or the earlier fix.
-- **Which fixes are believed.** A good fix that follows a good one is accepted, if the count between
-  them is right. One that the count can't account for is believed only along with a second that agrees.
+  from and the clock's rate are as good as the settings say, and no restart was missed between them.
+  A `disputed` range needs the later fix to be good, and either the count or the earlier fix.
+- **Which fixes are believed.** A good fix is accepted if those believed before it were good, and the
+  count between them is right. One that the count can't reach from the last believed fix is believed
+  only along with a second that agrees.
 - **A lone rejected fix moves no time (5),** wherever it comes. If no later fix agrees with it, every
   record gets the time and the basis that it would if that fix were unreadable. Only uncertainties and
   ranges may differ. This needs fewer than 64 rejected fixes to be waiting at once. It's proved a line
   at a time, in src/proofs/lone_fix.stet.
 
 Only tested:
-- That a real clock's ticks make the count that rule 4's proof takes as given, and that the truth stays
-  in reach when a restart hides and a good fix is rejected. src/winter.tests checks these against
-  simulated loggers whose true times are known, with glitches and spells of wrong fixes.
+- That rounding a real clock's ticks loses no more than rule 4's proof allows, and that the truth stays
+  in reach of the records still held when a restart hides and a good fix is rejected. src/winter.tests
+  checks these against simulated loggers whose true times are known, with glitches and wrong spells.
+- That a receiver whose time sticks or creeps is found out. A fix has to fit the earlier believed
+  fixes as well as the last, and choosing which of those to keep is only tested.
 - That uncertainties and ranges are no wider than they need to be, and the reason for a rejection.
 - The rest of the wire format, including how times are read and written, and the `LOGGER` settings.
 - That each line gets from the socket to the mender, and each released record back to the socket,
@@ -130,8 +133,14 @@ ending a connection would cost its held records. The one guard that's only check
 a connection has fewer than 2^56 lines.
 
 **What can't be known.** A restart can leave the counter looking as if it ran on. The server finds one
-only from fixes on both sides of it, and only if the outage was longer than the drift could hide.
-Otherwise it's missed, and the times around it can be wrong. Send `RESTART` if the logger notes its boots.
+only from fixes on both sides of it with no other restart between, and only if the outage was longer
+than the drift and the fixes' errors could hide. Otherwise it's missed, and the times around it can be
+wrong by the whole outage while their uncertainty is a few seconds. So can estimates that left a full
+buffer before the later fix came. Send `RESTART` if the logger notes its boots.
+
+Nor can the first fix of a stream, or the first after a restart, be checked closely. If it's far too
+late, the times after it stand still until the truth catches up. A later `REINSTATED … conflict` is
+the sign of that. Remove the wrong fix and send the file again.
 
 ## The code
 

@@ -77,7 +77,7 @@ pub fn Counter.advance(edit self, logger: Logger, reading: Int) -> Step fails Ba
   spec ticks_on = reading - previous + if reading < previous { logger.period() } else { 0 }
 
   // **A restart is one that's noted, or a fall that a gap is too short to explain.** The counter
-  // then reads what the new run has counted.
+  // then reads what the new run has counted. Counting begins at the first line.
   spec is_restart = is_noted or (reading < previous and ticks_on > logger.gap_ticks())
   spec is_first = (old @last_reading) is none
   spec ticks = old @likely.ticks

@@ -34,8 +34,9 @@ pub spec fn Witnesses.precede(self, fix: Sighting) -> Bool {
   @early.places.precedes(fix.places) and @late.places.precedes(fix.places)
 }
 
-// A fix takes a witness's place if it's at least as strict, as it is unless it came sooner or later
-// than the drift alone can explain. An outage frees the fixes after it to be late.
+// A newly believed fix replaces a witness, unless it came sooner or later after it than the drift
+// alone explains. It always replaces the late one after a restart, since an outage can be any
+// length.
 pub fn Witnesses.joined_by(self, logger: Logger, fix: Sighting) -> Witnesses {
   claim never panics
   claim result.early == @early or result.early == fix
@@ -118,9 +119,8 @@ pub fn Referee.judge(self, logger: Logger, fix: Sighting) -> Verdict {
       and (cause is :restart) == @admits(:wary, logger, suspect)
   }
 
-  // **A fix that isn't admitted is believed only if it bears out a suspect,** and
-  // then it always is. The suspect is the first in its run that's a gap before it and accounts for
-  // it.
+  // **A fix that isn't admitted is believed only if it bears out a suspect,** and then it always
+  // is. The suspect is the first in its run that's a gap before it, is earlier and accounts for it.
   claim if result is not :accepted {
     match @suspects.first_where(each => is_borne_out(logger, each, fix)) {
       some(first) => result is :confirms(suspect, _) and suspect == first

@@ -309,6 +309,49 @@ test "wrong spells lead to many disputes, and leave many records with good fixes
   expect checked.count(each => each.basis is :interpolated) >= 100
 }
 
+// Puts a run's first fix out by hours or months, wherever later ones in that run can outvote it.
+// It's made early only if no restart could hide before the next, since that would explain it.
+fn with_wrong_first_fixes(logger: Logger, lines: [Written], seed: u64) -> List<Written> {
+  var rng = random.new(seed), spoiled = copy lines
+  fix_lines = List.filled_by(lines.size, at => at).filter(at => lines[at].entry is :fix(_, _))
+  for run in fix_lines.chunks_by(at => lines[at].boots) {
+    [first, second, .., last] = run else continue
+    if lines[last].true_ms - lines[second].true_ms < 2 * logger.gap_s * 1_000 { continue }
+    could_hide = lines[first + 1..second + 1].any(line => match line.entry {
+      :record(reading, _) | :fix(reading, _) => reading <= logger.gap_ticks()
+      :restart => true
+    })
+
+    is_late = could_hide or rng.below(2) == 0
+    error_ms = if is_late { day / 4 + rng.below(200 * day) } else { -day / 4 - rng.below(day / 2) }
+    :fix(reading, some(ms)) = lines[first].entry else continue
+    spoiled[first].entry = :fix(reading, ms + error_ms)
+  }
+
+  spoiled
+}
+
+test "a wrong first fix that's outvoted leaves every answer as the good fixes alone give it" (
+  seed: u64,
+) {
+  logger = each(cold, crystal, exact, crude)
+  lines = with_wrong_first_fixes(logger, winter(logger, seed, may_hide: false), seed)
+  entries = lines.map(line => line.entry)
+
+  // A good fix that was rejected on the wrong one's word stays rejected.
+  believed = believed_lines(logger, entries)
+  var good_only = garbled(logger, lines)
+  for line, entry in entries {
+    if entry is :fix(reading, _) and not believed.has(line) {
+      good_only[line] = :fix(reading, none)
+    }
+  }
+
+  released = mend(logger, entries)
+  expect_true(lines, released)
+  for at, wanted in mend(logger, good_only) { expect released[at] == wanted }
+}
+
 test "in a stream of nonsense, records still keep their order and times don't run backward" (
   seed: u64,
   hold: Hold,

@@ -2,12 +2,6 @@
 
 ## Open questions about the spec
 
-- **Should the first fix after a restart wait for a second one?** Nothing can check it closely, since
-  the outage could have lasted any time. The spec releases records at "the next fix", so it's believed
-  at once if it's possible at all. If it was wrong, so are the records that are dated from it. That
-  can include later ones, when the fixes that outvote it could be explained by a hidden restart. One
-  that's five months late also holds every later time still for five months (rule 2), however many
-  good fixes follow. Waiting for a second fix would prevent that, and would delay those records.
 - **Should an uncertainty allow for a restart that nothing shows?** Here it doesn't, so rule 4 fails
   for a logger that boots, writes one record and dies, day after day: each record has the same counter,
   and all get the last one's time. It fails too for an estimate after a restart that looked like a
@@ -34,6 +28,8 @@
 4. If my logger and its fixes are as good as I said, the true time is within the uncertainty or the
    range that I'm given. The one exception is a restart that's missed, which is an open question above.
 5. A lone fix that my logger's clock can't account for doesn't move any record's time.
+6. No record is dated from a fix that's withdrawn.
+7. Unless a fix is withdrawn, a trial changes when a record comes back, and never its answer.
 
 ## Other rules
 
@@ -43,6 +39,10 @@
 - A rejected fix is reinstated when a later one agrees with it and not with the believed ones. They
   must be at least `gap_s` apart, with no restart between, and the second must give a later time. One
   outside the deployment never is. If it agrees with several, the first is reinstated.
+- After a withdrawal, the reinstated fix is checked against what was believed before the trial. If only
+  a hidden restart reconciles them, the records are dated as for one. If it's too early even for
+  `from`, they're `disputed`. Uncertainties still allow for fixes that were rejected above the
+  withdrawn one.
 - A boot that's noted above the first record or fix may have come before `from`.
 - The last 64 rejected fixes that disagree with each other are remembered, until a later one is believed.
 - A rejected fix's counter still counts, as any line's does. Rule 5 is about its time.

@@ -76,6 +76,7 @@ are RFC 3339. The first line is `LOGGER` and its settings:
 | `ROLLOVER line`, `RESTART line` | What the counter seems to have done just before that line |
 | `ACCEPTED line`, `REJECTED line why` | A fix's fate. It's `unreadable`, `outside` the deployment, or too `early` or `late` for the counter |
 | `REINSTATED line why` | A later fix bore out that rejected one. There was a hidden `restart`, or a `conflict` with the fixes before it |
+| `WITHDRAWN line` | That fix was on trial, and the two fixes in the `REINSTATED … conflict` that follows have outvoted it |
 | `DONE`, `ERROR line message` | The last reply. Every record on an earlier line has come back before it |
 
 | Basis | The record |
@@ -85,6 +86,18 @@ are RFC 3339. The first line is `LOGGER` and its settings:
 | `enclosed` | has a restart on each side, or a restart and the start of the stream, with no fix between |
 | `disputed` | lies between fixes that conflict |
 | `estimated` | couldn't wait for a fix, since the buffer filled or the stream ended. It has only a range if there was no fix since the last restart |
+
+### A run's first fix is on trial
+
+A run begins at the start of the stream, or at a `RESTART` reply. Nothing can check its first accepted
+fix closely, so that one is on trial, unless it came with a reinstatement. Later fixes are judged
+against it, but the records above it go on waiting, and count toward the buffer's limits.
+
+- It **stands** when a later fix is accepted in any run, alone or with `REINSTATED … restart`, when the
+  buffer goes over its limits, or when the stream ends. The records above it then come back.
+- It's **withdrawn** if a `REINSTATED … conflict` comes first. It then counts for nothing but its
+  counter. The waiting records are dated from the believed fix before it, if any, and the two that
+  outvoted it, and are `disputed` only if those conflict too. Other rejected fixes stay rejected.
 
 ## What's proved, and what's only tested
 
@@ -138,9 +151,10 @@ than the drift and the fixes' errors could hide. Otherwise it's missed, and the 
 wrong by the whole outage while their uncertainty is a few seconds. So can estimates that left a full
 buffer before the later fix came. Send `RESTART` if the logger notes its boots.
 
-Nor can the first fix of a stream, or the first after a restart, be checked closely. If it's far too
-late, the times after it stand still until the truth catches up. A later `REINSTATED … conflict` is
-the sign of that. Remove the wrong fix and send the file again.
+A wrong fix is still believed once it has stood, or if a hidden restart explains the fixes that
+disagree with it. If it's far too late, the times after it stand still until the truth catches up. A
+`REINSTATED … conflict` with no `WITHDRAWN` is the sign of that. Remove the wrong fix and send the file
+again.
 
 ## The code
 

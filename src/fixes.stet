@@ -134,6 +134,18 @@ pub fn Referee.judge(self, logger: Logger, fix: Sighting) -> Verdict {
   :confirms(suspect, if @restart_explains(logger, suspect) { :restart } else { :conflict })
 }
 
+// Returns none if `fix` fits the believed fixes, and otherwise why it wouldn't if it were right.
+pub fn Referee.disagreement_with(self, logger: Logger, fix: Sighting) -> Cause? {
+  proved require @anchor.places.precedes(fix.places)
+
+  claim never panics
+  claim (result is none) == @admits(:likely, logger, fix)
+  claim if result is some(cause) { (cause is :restart) == @admits(:wary, logger, fix) }
+
+  if @objection_to(:likely, logger, fix) is none { return none }
+  if @restart_explains(logger, fix) { :restart } else { :conflict }
+}
+
 // Makes `fix` the anchor, which settles the suspects up to it.
 pub fn Referee.believe(edit self, fix: Sighting, witnesses: Witnesses) {
   proved require witnesses.precede(fix)

@@ -19,6 +19,8 @@ pub type Notice =
   | restart
   | accepted
   | rejected(Objection)
+  // The fix on that line was on trial, and is no longer believed.
+  | withdrawn(line: Size)
   // This fix is accepted, and so is the rejected one on that line.
   | reinstated(line: Size, cause: Cause)
 
@@ -32,6 +34,9 @@ pub type Mender {
   logger: Logger,
   counter: Counter = Counter(),
   referee: Referee,
+  // A run's first fix can't be checked closely, so it's on trial, and dates nothing until it
+  // stands. It's the referee's anchor meanwhile, and this is the referee as it was before that fix.
+  before_trial: Referee? = none,
   holding: Holding = Holding(),
   next_line: ProofOnly<Int> = proof_only(0),
   sources: ProofOnly<List<Source>> = proof_only([]),  // one for each released record
@@ -46,7 +51,7 @@ pub type Mender {
   claim @counter.follows(@logger) and @counter.places().wary.run <= @next_line + 1
   claim @referee.is_ready_for(@logger, @next_line, @counter.places())
   claim every held in @holding.waiting {
-    @referee.anchor.places.precedes(held.places)
+    @settled().anchor.places.precedes(held.places)
       and held.places.precedes(@counter.places())
       and held.record.line < @next_line
   }
@@ -54,6 +59,21 @@ pub type Mender {
   claim every held in @holding.waiting {
     every suspect in @referee.suspects { is_in_step(held, suspect) }
   }
+
+  claim if @before_trial is some(earlier) {
+    can_try(@logger, earlier, @referee.anchor)
+      and @referee.anchor.line < @next_line
+      and (every suspect in @referee.suspects { @referee.anchor.line < suspect.line })
+      and (every held in @holding.waiting { is_in_step(held, @referee.anchor) })
+      and every held in @holding.waiting {
+        every suspect in earlier.suspects { is_in_step(held, suspect) }
+      }
+  }
+
+// The referee that the oldest waiting record is dated by, whose anchor isn't on trial.
+fn Mender.settled(self) -> read Referee {
+  if @before_trial is some(earlier) { earlier } else { @referee }
+}
 
 pub spec fn Mender.is_ready_for(self, line: Int) -> Bool {
   line >= @next_line and not @holding.is_overfull(@logger.hold)
@@ -88,8 +108,7 @@ pub fn Mender.feed(edit self, line: Size, take entry: Entry) -> List<Notice> fai
       counted_on(old @counter, @logger, counter) is some((moved, step))
         and @counter == moved
         and @next_line == line + 1
-        and result.size == notices_of(step).size + (if entry is :fix(_, _) { 1 } else { 0 })
-        and notices_of(step).is_prefix_of(result)
+        and result == notices_of(step) + (old self).ruling_on(line, moved.places(), entry)
     } else {
       counted_on(old @counter, @logger, counter) is none and self == old self
     }
@@ -104,12 +123,11 @@ pub fn Mender.feed(edit self, line: Size, take entry: Entry) -> List<Notice> fai
 
   claim if succeeds and entry is :fix(_, some(time)) {
     fix = Sighting { line, places: @counter.places(), time }
-    verdict = (old @referee).judge(@logger, fix)
-    @took_fix(old self, fix, verdict) and result.last() == notice_of(verdict)
+    @took_fix(old self, fix, (old @referee).judge(@logger, fix))
   }
 
   claim if fails or entry is :restart | :fix(_, none) {
-    @referee == old @referee and @holding == old @holding and @sources == old @sources
+    self == Mender { ..old self, counter: @counter, next_line: @next_line }
   }
 
   match take entry {
@@ -120,7 +138,12 @@ pub fn Mender.feed(edit self, line: Size, take entry: Entry) -> List<Notice> fai
     }
     :fix(reading, time) => {
       var notices = @advance(line, reading)
-      notices.push(if time is some(ms) { @take_fix(line, ms) } else { :rejected(:unreadable) })
+      if time is some(ms) {
+        notices.append(@take_fix(line, ms))
+      } else {
+        notices.push(:rejected(:unreadable))
+      }
+
       notices
     }
     :restart => {
@@ -130,35 +153,62 @@ pub fn Mender.feed(edit self, line: Size, take entry: Entry) -> List<Notice> fai
   }
 }
 
-// **A record frees others only as estimates, and only while the buffer is too full.**
+// What the technician is told of a line, after what its counter did.
+spec fn Mender.ruling_on(self, line: Size, places: Places, entry: Entry) -> [Notice] {
+  match entry {
+    :fix(_, some(time)) => @notices_for(@referee.judge(@logger, Sighting { line, places, time }))
+    :fix(_, none) => [:rejected(:unreadable)]
+    :record(_, _) | :restart => []
+  }
+}
+
+// The sources that there would be if the fix on trial stood now, and the records left waiting.
+// **A trial changes when a record leaves, and not what it's dated from,** since the rules below are
+// given in terms of these two, unless a fix is withdrawn.
+spec fn Mender.promised(self) -> [Source] {
+  earlier = @before_trial else return @sources
+  fix = @referee.anchor
+  @sources + sources_of(above(@holding.waiting.items(), fix), earlier.anchor, :next_fix(fix))
+}
+
+spec fn Mender.undecided(self) -> [Held] {
+  waiting = @holding.waiting.items()
+  if @before_trial is none { waiting } else { below(waiting, @referee.anchor) }
+}
+
+// **A record frees others only if it overfills the buffer.** A fix on trial then stands, and the
+// rest leave as estimates, only while the buffer is still too full.
 spec fn Mender.took_record(self, earlier: Mender, record: Record) -> Bool {
-  queue = earlier.holding.waiting.items() + [Held { record, places: @counter.places() }]
+  held = Held { record, places: @counter.places() }
+  if not holding.is_too_much(earlier.holding.waiting.items() + [held], @logger.hold) {
+    return @holding.waiting.items() == earlier.holding.waiting.items() + [held]
+      and @sources == earlier.sources
+      and @referee == earlier.referee
+      and @before_trial == earlier.before_trial
+  }
+
+  queue = earlier.undecided() + [held]
   freed = queue.size - @holding.waiting.size
   freed >= 0
     and (every first in 0..freed { holding.is_too_much(queue[first..], @logger.hold) })
     and @holding.waiting.items() == queue[freed..]
-    and @sources == earlier.sources + sources_of(queue[..freed], earlier.referee.anchor, :nothing)
+    and @sources == earlier.promised() + sources_of(queue[..freed], @referee.anchor, :nothing)
     and @referee == earlier.referee
+    and @before_trial is none
 }
 
-// **A fix that's believed frees every record, each dated from the believed fix on either side of
-// it.** One that's rejected frees none, and only the referee's suspects know of it.
+// **A fix that's believed decides every record, each dated from the believed fix on either side of
+// it,** and frees them unless it goes on trial. One that's rejected frees none, and only the
+// referee's suspects know of it.
 spec fn Mender.took_fix(self, earlier: Mender, fix: Sighting, verdict: Verdict) -> Bool {
-  waited = earlier.holding.waiting.items()
   anchor = earlier.referee.anchor
   if verdict is :rejected(_) {
     return @referee.suspects == earlier.referee.suspects_with(@logger, fix)
       and @referee.anchor == anchor
       and @referee.witnesses == earlier.referee.witnesses
+      and @before_trial == earlier.before_trial
       and @holding == earlier.holding
       and @sources == earlier.sources
-  }
-
-  freed = if verdict is :confirms(suspect, cause) {
-    sources_of(above(waited, suspect), anchor, :reinstated_fix(suspect, cause))
-      + sources_of(below(waited, suspect), suspect, :next_fix(fix))
-  } else {
-    sources_of(waited, anchor, :next_fix(fix))
   }
 
   witnesses = if verdict is :confirms(suspect, _) {
@@ -167,11 +217,31 @@ spec fn Mender.took_fix(self, earlier: Mender, fix: Sighting, verdict: Verdict) 
     earlier.referee.witnesses
   }
 
-  @sources == earlier.sources + freed
-    and @holding.waiting.size == 0
+  is_on_trial = verdict is :accepted and fix.places.likely.run != anchor.places.likely.run
+  @promised() == earlier.sources_given(fix, verdict)
+    and @undecided().size == 0
+    and @before_trial == (if is_on_trial { some(earlier.referee) } else { none })
+    and (if is_on_trial { @sources == earlier.promised() })
+    and (if is_on_trial { @holding.waiting.items() == earlier.undecided() })
     and @referee.anchor == fix
     and @referee.witnesses == witnesses.joined_by(@logger, fix)
     and @referee.suspects.size == 0
+}
+
+// What every record so far is dated from, once `fix` is believed.
+spec fn Mender.sources_given(self, fix: Sighting, verdict: Verdict) -> [Source] {
+  :confirms(suspect, cause) =
+    verdict else return @promised() + sources_of(@undecided(), @referee.anchor, :next_fix(fix))
+
+  waiting = @holding.waiting.items()
+  up_to_suspect = if cause is :conflict and @before_trial is some(earlier) {
+    @sources + sources_of(above(waiting, suspect), earlier.anchor, weigh(@logger, earlier, suspect))
+  } else {
+    @promised()
+      + sources_of(above(@undecided(), suspect), @referee.anchor, :reinstated_fix(suspect, cause))
+  }
+
+  up_to_suspect + sources_of(below(waiting, suspect), suspect, :next_fix(fix))
 }
 
 spec fn sources_of(records: [Held], anchor: Sighting, evidence: Evidence) -> [Source] {
@@ -187,18 +257,21 @@ spec fn below(records: [Held], fix: Sighting) -> [Held] {
   records.filter(held => held.record.line >= fix.line)
 }
 
-// No more fixes are coming, so the records that still wait are released as estimates.
+// No more fixes are coming, so one on trial stands, and the records after it leave as estimates.
 pub fn Mender.finish(edit self) {
-  spec waited = (old @holding.waiting).items()
+  spec all_sources =
+    (old self).promised() + sources_of((old self).undecided(), old @referee.anchor, :nothing)
 
   claim never panics
   claim terminates
   claim @holding.waiting.size == 0 and @holding.added == old @holding.added
-  claim @sources == old @sources + sources_of(waited, old @referee.anchor, :nothing)
+  claim @sources == all_sources and @before_trial is none
 
+  @let_fix_stand()
   while not @holding.waiting.is_empty() {
+    invariant @before_trial is none
     invariant @sources + sources_of(@holding.waiting.items(), @referee.anchor, :nothing)
-      == old @sources + sources_of(waited, @referee.anchor, :nothing)
+      == all_sources
     decreases @holding.waiting.size
 
     @release_oldest(:nothing)
@@ -247,6 +320,9 @@ fn Mender.take_record(edit self, take record: Record) {
   claim @took_record(old self, record) and @holding.added == old @holding.added + [record]
 
   @holding.add(Held { record, places: @counter.places() })
+  if not @holding.is_overfull(@logger.hold) { return }
+
+  @let_fix_stand()
   while @holding.is_overfull(@logger.hold) {
     decreases @holding.waiting.size
 
@@ -254,7 +330,7 @@ fn Mender.take_record(edit self, take record: Record) {
   }
 }
 
-fn Mender.take_fix(edit self, line: Size, time: FixTime) -> Notice {
+fn Mender.take_fix(edit self, line: Size, time: FixTime) -> List<Notice> {
   proved require @has_just_read(line)
 
   spec seen = Sighting { line, places: (old @counter).places(), time }
@@ -263,69 +339,107 @@ fn Mender.take_fix(edit self, line: Size, time: FixTime) -> Notice {
   claim never panics
   claim terminates
   claim @is_at_same_line(old self) and @holding.added == old @holding.added
-  claim @took_fix(old self, seen, ruling) and result == notice_of(ruling)
+  claim @took_fix(old self, seen, ruling) and result == (old self).notices_for(ruling)
 
   fix = Sighting { line, places: @counter.places(), time }
   verdict = @referee.judge(@logger, fix)
+  notices = @notices_for(verdict)
   match verdict {
-    :accepted => @settle_up_to(fix, :next_fix(fix))
+    :accepted => {
+      @let_fix_stand()
+      is_first_in_run = fix.places.likely.run != @referee.anchor.places.likely.run
+      if is_first_in_run { @put_on_trial(fix) } else { @accept(fix) }
+    }
     :rejected(_) => @referee.remember_rejected(@logger, fix)
     :confirms(suspect, cause) => {
-      @settle_up_to(suspect, :reinstated_fix(suspect, cause))
-      @settle_up_to(fix, :next_fix(fix))
+      @reinstate(suspect, cause)
+      @accept(fix)
     }
   }
 
-  notice_of(verdict)
+  notices
 }
 
-fn notice_of(verdict: Verdict) -> Notice {
+fn Mender.notices_for(self, verdict: Verdict) -> List<Notice> {
   match verdict {
-    :accepted => :accepted
-    :rejected(objection) => :rejected(objection)
-    :confirms(suspect, cause) => :reinstated(suspect.line, cause)
+    :accepted => [:accepted]
+    :rejected(objection) => [:rejected(objection)]
+    :confirms(suspect, :conflict) if @before_trial is not none => [
+      :withdrawn(@referee.anchor.line),
+      :reinstated(suspect.line, :conflict),
+    ]
+    :confirms(suspect, cause) => [:reinstated(suspect.line, cause)]
   }
 }
 
-// Releases the records that came before a fix, and makes it the anchor for those after it.
-fn Mender.settle_up_to(edit self, fix: Sighting, evidence: Evidence) {
+// Releases the records that wait, and makes this line's fix the anchor for those after it.
+fn Mender.accept(edit self, fix: Sighting) {
+  @release_above(fix, :next_fix(fix))
+  @referee.believe(fix, @referee.witnesses.joined_by(@logger, fix))
+}
+
+// Makes this line's fix the anchor that later ones are judged against, but releases nothing.
+fn Mender.put_on_trial(edit self, fix: Sighting) {
+  @before_trial = @referee
+  @referee.believe(fix, @referee.witnesses.joined_by(@logger, fix))
+}
+
+// Releases the records above the fix on trial, if there is one.
+fn Mender.let_fix_stand(edit self) {
+  if @before_trial is none { return }
+
+  fix = @referee.anchor
+  @release_above(fix, :next_fix(fix))
+  @before_trial = none
+}
+
+// Releases the records above a rejected fix that has been borne out, and makes it the anchor. It
+// has outvoted the witnesses. If it conflicts with a fix on trial, that one is withdrawn, and the
+// records are dated by the referee that never saw it.
+fn Mender.reinstate(edit self, suspect: Sighting, cause: Cause) {
+  if cause is :restart { @let_fix_stand() }
+
+  evidence = if @before_trial is some(earlier) {
+    weigh(@logger, earlier, suspect)
+  } else {
+    :reinstated_fix(suspect, cause)
+  }
+
+  @release_above(suspect, evidence)
+  @before_trial = none
+  @referee.believe(suspect, Witnesses(suspect))
+}
+
+// What a reinstated fix shows to a referee that hasn't judged it.
+fn weigh(logger: Logger, referee: Referee, fix: Sighting) -> Evidence {
+  if referee.disagreement_with(logger, fix) is some(cause) {
+    :reinstated_fix(fix, cause)
+  } else {
+    :next_fix(fix)
+  }
+}
+
+fn Mender.release_above(edit self, fix: Sighting, evidence: Evidence) {
   proved require evidence.fix() == fix and @can_use(evidence)
 
   spec waited = (old @holding.waiting).items()
+  spec anchor = (old self).settled().anchor
 
   claim never panics
   claim terminates
-  claim @is_at_same_line(old self) and @holding.added == old @holding.added
-  claim @sources == old @sources + sources_of(above(waited, fix), old @referee.anchor, evidence)
-  claim @holding.waiting.items() == below(waited, fix) and @referee.anchor == fix
-  claim @referee.suspects == (old @referee.suspects).filter(suspect => suspect.line > fix.line)
-  claim @referee.witnesses == witnesses_after(@logger, old @referee.witnesses, fix, evidence)
-  claim if evidence is :next_fix(_) {
-    above(waited, fix) == waited and @holding.waiting.size == 0 and @referee.suspects.size == 0
-  }
+  claim @has_only_released(old self)
+  claim @sources == old @sources + sources_of(above(waited, fix), anchor, evidence)
+  claim @holding.waiting.items() == below(waited, fix)
 
   while @holding.waiting.first() is some(held) and held.record.line < fix.line {
-    invariant @is_at_same_line(old self) and @holding.added == old @holding.added
-    invariant @referee == old @referee and @can_use(evidence)
+    invariant @has_only_released(old self) and @can_use(evidence)
     invariant below(@holding.waiting.items(), fix) == below(waited, fix)
-    invariant @sources + sources_of(above(@holding.waiting.items(), fix), @referee.anchor, evidence)
-      == old @sources + sources_of(above(waited, fix), @referee.anchor, evidence)
+    invariant @sources + sources_of(above(@holding.waiting.items(), fix), anchor, evidence)
+      == old @sources + sources_of(above(waited, fix), anchor, evidence)
     decreases @holding.waiting.size
 
     @release_oldest(evidence)
   }
-
-  @referee.believe(fix, witnesses_after(@logger, @referee.witnesses, fix, evidence))
-}
-
-// A reinstated fix has outvoted the witnesses.
-fn witnesses_after(
-  logger: Logger,
-  earlier: Witnesses,
-  fix: Sighting,
-  evidence: Evidence,
-) -> Witnesses {
-  if evidence is :reinstated_fix(_, _) { Witnesses(fix) } else { earlier.joined_by(logger, fix) }
 }
 
 fn Mender.release_oldest(edit self, evidence: Evidence) {
@@ -335,34 +449,35 @@ fn Mender.release_oldest(edit self, evidence: Evidence) {
   spec waited = (old @holding.waiting).items()
 
   claim never panics
-  claim @is_at_same_line(old self) and @referee == old @referee
-  claim @holding.added == old @holding.added and @holding.waiting.items() == waited[1..]
-  claim @sources == old @sources + [Source { held: waited[0], anchor: @referee.anchor, evidence }]
+  claim @has_only_released(old self) and @holding.waiting.items() == waited[1..]
+  claim @sources == old @sources + [Source { held: waited[0], anchor: @settled().anchor, evidence }]
 
   held = @holding.waiting[0]
-  dated = date(@logger, held.places, @referee.anchor, evidence)
+  anchor = @settled().anchor
+  dated = date(@logger, held.places, anchor, evidence)
   possible = match evidence {
     :nothing => @allow_for_suspects(dated.bounds, held, none)
     :next_fix(fix) => @allow_for_suspects(dated.bounds, held, fix)
     :reinstated_fix(_, _) => dated.bounds
   }
 
-  @sources = proof_only(@sources + [Source { held, anchor: @referee.anchor, evidence }])
+  @sources = proof_only(@sources + [Source { held, anchor, evidence }])
   @holding.release_oldest(dated, possible)
 }
 
 // A rejected fix never moves a time. But while it may be right, the bounds have to allow for that.
 fn Mender.allow_for_suspects(self, bounds: Bounds, held: Held, next: Sighting?) -> Bounds {
   proved require @holding.waiting.has(held)
-  proved require if next is some(fix) { fix.places == @counter.places() }
+  proved require if next is some(fix) { @can_use(:next_fix(fix)) and held.record.line < fix.line }
 
   claim never panics
 
+  referee = @settled()
   var widened = bounds
-  for suspect in @referee.suspects {
-    if not @referee.may_be_right(@logger, suspect, next) { continue }
+  for suspect in referee.suspects {
+    if not referee.may_be_right(@logger, suspect, next) { continue }
     if_right = if held.record.line < suspect.line {
-      date_in(:wary, @logger, held.places, @referee.anchor, suspect)
+      date_in(:wary, @logger, held.places, referee.anchor, suspect)
     } else {
       date_in(:likely, @logger, held.places, suspect, next)
     }

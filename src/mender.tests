@@ -1,3 +1,5 @@
+import random
+
 // A clock that may be 1% off, and that rolls over every 4,096 seconds.
 const cold: Logger = Logger { from: 0, until: 99_000_000, bits: 12, gap_s: 200, drift_ppm: 10_000 }
 
@@ -29,9 +31,16 @@ fn summary(released: Released) -> Text {
   "{released.record.reading}: {when} {released.basis.name}"
 }
 
-test "records wait for the next fix" {
-  expect transcript(cold, [rec(1_000), fix(1_100, 5_000), rec(1_200), rec(1_300)])
-    == ["accepted", "1000: 4900 extrapolated"]
+test "records wait for the next fix, and for one more if that's the first in its run" {
+  entries = [rec(1_000), fix(1_100, 5_000), rec(1_200), rec(1_300)]
+  expect transcript(cold, entries) == ["accepted"]
+  expect transcript(cold, entries + [fix(1_400, 5_300), rec(1_500)]) == [
+    "accepted",
+    "accepted",
+    "1000: 4900 extrapolated",
+    "1200: 5100 interpolated",
+    "1300: 5200 interpolated",
+  ]
 }
 
 test "drift is spread across a rollover" {
@@ -46,13 +55,20 @@ test "drift is spread across a rollover" {
 }
 
 test "drift isn't spread across a restart, even one with no outage to speak of" {
-  expect transcript(cold, [fix(1_000, 5_000), rec(1_200), rec(100), fix(200, 5_404)])
-    == ["accepted", "restart", "accepted", "1200: 5200 extrapolated", "100: 5304 extrapolated"]
+  entries = [fix(1_000, 5_000), rec(1_200), rec(100), fix(200, 5_404), fix(300, 5_504)]
+  expect transcript(cold, entries) == [
+    "accepted",
+    "restart",
+    "accepted",
+    "accepted",
+    "1200: 5200 extrapolated",
+    "100: 5304 extrapolated",
+  ]
 }
 
 test "records between two restarts get a range" {
-  expect transcript(cold, [fix(1_000, 5_000), rec(100), :restart, fix(200, 9_000)])
-    == ["accepted", "restart", "restart", "accepted", "100: 5096..8804 enclosed"]
+  expect transcript(cold, [fix(1_000, 5_000), rec(100), :restart, fix(200, 9_000), fix(300, 9_100)])
+    == ["accepted", "restart", "restart", "accepted", "accepted", "100: 5096..8804 enclosed"]
 }
 
 test "an implausible fix is passed over, and the records go on waiting" {
@@ -135,16 +151,28 @@ test "two fixes that agree outvote a first one that was early" {
   expect transcript(cold, entries) == [
     "accepted",
     "late",
+    "withdrawn(0)",
     "reinstated(2, conflict)",
+    "1100: 5100 extrapolated",
+    "1300: 5300 interpolated",
+  ]
+
+  // Once it has stood, it can only be disputed.
+  expect transcript(cold, [fix(900, 1_900)] + entries) == [
+    "accepted",
+    "accepted",
+    "late",
+    "reinstated(3, conflict)",
     "1100: 1999..5201 disputed",
     "1300: 5300 interpolated",
   ]
 }
 
-test "after a first fix that was late, times stand still until the truth catches up" {
+test "after a late fix has stood, times stand still until the truth catches up" {
   entries = [
     rec(900),
     fix(1_000, 5_500),
+    fix(1_100, 5_600),
     fix(1_200, 5_200),
     rec(1_300),
     rec(1_500),
@@ -152,11 +180,50 @@ test "after a first fix that was late, times stand still until the truth catches
   ]
   expect transcript(cold, entries) == [
     "accepted",
+    "accepted",
     "900: 5400 extrapolated",
     "early",
-    "reinstated(2, conflict)",
+    "reinstated(3, conflict)",
     "1300: 5400 interpolated",
     "1500: 5500 interpolated",
+  ]
+}
+
+test "a first fix that comes with a reinstatement isn't on trial" {
+  entries = [fix(1_000, 5_000), rec(100), fix(200, 2_000), fix(400, 2_200), fix(600, 900)]
+  expect transcript(cold, entries + [fix(800, 1_100)]) == [
+    "accepted",
+    "restart",
+    "early",
+    "withdrawn(0)",
+    "reinstated(2, conflict)",
+    "100: 1900 extrapolated",
+    "early",
+    "reinstated(4, conflict)",
+  ]
+}
+
+test "after a withdrawal, records are disputed if the fix before it conflicts too" {
+  entries = [fix(1_000, 5_000), rec(100), fix(200, 9_000), fix(300, 2_000), fix(500, 2_200)]
+  expect transcript(cold, entries).last_items(3)
+    == ["withdrawn(2)", "reinstated(3, conflict)", "100: 1795..2001 disputed"]
+}
+
+// The counter has run for 1,100 seconds by the first of the two fixes, so it can't be 500.
+test "after a withdrawal, records are disputed if the start of the deployment conflicts" {
+  entries = [rec(100), fix(1_000, 9_000), fix(1_200, 500), fix(1_400, 700)]
+  expect transcript(cold, entries).last_items(3)
+    == ["withdrawn(1)", "reinstated(2, conflict)", "100: 0..501 disputed"]
+}
+
+// The two good fixes are too early if the counter rolled over, but not if the logger restarted.
+test "after a withdrawal, a hidden restart may reconcile the fixes on either side" {
+  entries = [fix(3_950, 5_000), rec(50), :restart, fix(300, 9_000), rec(350), fix(400, 5_460)]
+  expect transcript(cold, entries + [fix(600, 5_660)]).last_items(4) == [
+    "withdrawn(3)",
+    "reinstated(5, conflict)",
+    "50: 5047..5066 enclosed",
+    "350: 5410 extrapolated",
   ]
 }
 
@@ -206,6 +273,14 @@ test "a rejected fix after the reinstated one still widens the uncertainty" {
   expect final_times(start + [fix(800, 9_420)] + end).last() == :time(9_401_667, 19_333)
 }
 
+test "a rejected fix above a withdrawn one still widens the uncertainty" {
+  start = hidden_restart() + [:restart]
+  end = [rec(400), fix(500, 20_000), fix(700, 20_200)]
+  expect final_times(start + [fix(300, 90_000)] + end)
+    == final_times(start + [:fix(300, none)] + end)
+  expect final_times(start + [fix(300, 90_000)] + end)[1] == :time(5_346_000, 3_309_512)
+}
+
 test "a rejected fix is remembered through 63 glitches, and no more" {
   count = each(63, 64)
   glitches = List.filled_by(count, i => fix(500, 1_000 - 10 * i))
@@ -232,8 +307,8 @@ test "a clock that's nearly as slow as it may be has its good fixes accepted" {
 
 // It was switched on 150 seconds before its first line, which came as the deployment began.
 test "a boot that's noted above the first line may have come before the deployment" {
-  expect transcript(cold, [:restart, rec(150), fix(200, 50)])
-    == ["restart", "accepted", "150: 0 extrapolated"]
+  expect transcript(cold, [:restart, rec(150), fix(200, 50), fix(300, 150)])
+    == ["restart", "accepted", "accepted", "150: 0 extrapolated"]
 }
 
 // The receiver has lost its lock, and gives its last time again each second.
@@ -248,4 +323,46 @@ test "a receiver that's stuck is believed only while the fixes' errors could exp
 test "a receiver that's stuck doesn't drag a record back to its time" {
   entries = stuck_receiver() + [rec(1_100), fix(1_200, 5_200)]
   expect transcript(cold, entries).last_items(2) == ["accepted", "1100: 5098 interpolated"]
+}
+
+test "a fix stands when the values that wait go over their limit" {
+  large = Entry.record(1_000, List.filled(8 << 20, u8('x')))
+  expect transcript(cold, [large, fix(1_100, 5_000)]) == ["accepted"]
+  expect transcript(cold, [large, fix(1_100, 5_000), rec(1_200)])
+    == ["accepted", "1000: 4900 extrapolated"]
+}
+
+// Short runs and hidden restarts, with a receiver whose time often jumps.
+fn unsteady_lines(seed: u64) -> List<Entry> {
+  var rng = random.new(seed), reading = 3_500, seconds = 5_000
+  List.filled_by(40, _ => {
+    pause = rng.below(3) * 100
+    reading = if rng.below(8) == 0 {
+      [pause, 3_900][rng.below(2)]
+    } else {
+      (reading + pause) % 4_096
+    }
+
+    seconds += pause + if rng.below(8) == 0 { rng.below(9_000) - 1_000 } else { 0 }
+    if rng.below(3) == 0 { fix(reading, seconds) } else { rec(reading) }
+  })
+}
+
+test "until a fix is withdrawn, trials change when records come back, and never their answers" (
+  seed: u64,
+) {
+  logger = Logger { ..cold, until: 999_000_000, hold: each(1, 3, 100) }
+  var patient = Mender(logger), hasty = Mender(logger)
+  for line, entry in unsteady_lines(seed) {
+    var next = copy patient
+    notices = next.feed(line, entry)
+    if notices.any(notice => notice is :withdrawn(_)) { break }
+    patient = next
+    expect hasty.feed(line, entry) == notices
+    hasty.let_fix_stand()
+  }
+
+  patient.finish()
+  hasty.finish()
+  expect patient.take_released() == hasty.take_released()
 }

@@ -123,6 +123,7 @@ pub fn notice_line(line: Size, notice: Notice) -> Text {
     :restart => "RESTART {line}\n"
     :accepted => "ACCEPTED {line}\n"
     :rejected(objection) => "REJECTED {line} {objection.name}\n"
+    :withdrawn(earlier) => "WITHDRAWN {earlier}\n"
     :reinstated(earlier, cause) => "REINSTATED {earlier} {cause.name}\nACCEPTED {line}\n"
   }
 }

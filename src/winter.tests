@@ -265,12 +265,14 @@ fn with_wrong_spells(lines: [Written], seed: u64) -> List<Written> {
   spoiled
 }
 
-// Returns the lines of the fixes that the technician is told were accepted or reinstated.
+// Returns the lines of the fixes that the technician is told were accepted or reinstated, and
+// weren't withdrawn.
 fn believed_lines(logger: Logger, entries: [Entry]) -> List<Int> {
   var mender = Mender(logger), believed = List<Int>()
   for line, entry in entries {
     for notice in mender.feed(line, entry) {
       if notice is :accepted { believed.push(line) }
+      if notice is :withdrawn(earlier) { expect believed.pop() == earlier }
       if notice is :reinstated(earlier, _) { believed.extend([earlier, line]) }
     }
   }

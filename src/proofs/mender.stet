@@ -42,20 +42,37 @@ spec fn is_in_step(held: Held, fix: Sighting) -> Bool {
 spec fn Mender.has_just_read(self, line: Int) -> Bool {
   @next_line == line + 1
     and (every held in @holding.waiting { held.record.line < line })
-    and every suspect in @referee.suspects { suspect.line < line }
+    and (every suspect in @referee.suspects { suspect.line < line })
+    and if @before_trial is not none { @referee.anchor.line < line }
 }
 
 spec fn Mender.is_at_same_line(self, earlier: Mender) -> Bool {
   @logger == earlier.logger and @counter == earlier.counter and @next_line == earlier.next_line
 }
 
-// Whether the referee has found for this evidence, so that the records before it can be released.
+// Whether nothing has changed, but that records may have left the buffer.
+spec fn Mender.has_only_released(self, earlier: Mender) -> Bool {
+  @is_at_same_line(earlier)
+    and @referee == earlier.referee
+    and @before_trial == earlier.before_trial
+    and @holding.added == earlier.holding.added
+}
+
+// Whether `fix` is the first in its run, and the referee would accept it.
+spec fn can_try(logger: Logger, referee: Referee, fix: Sighting) -> Bool {
+  referee.is_ready_for(logger, fix.line, fix.places)
+    and referee.anchor.places.likely.run < fix.places.likely.run
+    and fixes.accounts_for(:likely, logger, referee.anchor, fix)
+}
+
+// Whether the waiting records above this evidence can be dated from it.
 spec fn Mender.can_use(self, evidence: Evidence) -> Bool {
-  evidence.can_follow(@logger, @referee.anchor) and match evidence {
-    :nothing => true
-    :next_fix(fix) => fix.places == @counter.places() and @has_just_read(fix.line)
-    :reinstated_fix(fix, _) => @referee.suspects.has(fix)
-  }
+  fix = evidence.fix() else return true
+  evidence.can_follow(@logger, @settled().anchor)
+    and (every held in @holding.waiting { is_in_step(held, fix) })
+    and if evidence is :next_fix(_) {
+      every suspect in @settled().suspects { suspect.places.precedes(fix.places) }
+    }
 }
 
 // A claim can't call a method that edits, so these call the counter's on a copy.

@@ -275,3 +275,26 @@ test "a hidden restart withdraws nothing" {
     """
   expect_replies(lines, replies)
 }
+
+test "boots of one record each get ranges, unlike a repeat that doesn't open its run" {
+  lines = """
+    FIX 5000 2026-04-01T00:00:00Z
+    REC 600 a
+    REC 600 b
+    REC 600 c
+    REC 1200 d
+    REC 1200 e
+    FIX 1800 2026-04-04T00:00:00Z
+    """
+  replies = """
+    ACCEPTED 2
+    RESTART 3
+    ACCEPTED 8
+    RANGE 3 600 2026-04-01T00:09:57.878Z 2026-04-03T23:40:02.242Z enclosed a
+    RANGE 4 600 2026-04-01T00:09:57.878Z 2026-04-03T23:40:02.242Z enclosed b
+    TIME 5 600 2026-04-03T23:40:00.000Z 2.242 extrapolated c
+    TIME 6 1200 2026-04-03T23:50:00.000Z 2.122 extrapolated d
+    TIME 7 1200 2026-04-03T23:50:00.000Z 2.122 extrapolated e
+    """
+  expect_replies(lines, replies)
+}

@@ -354,6 +354,50 @@ test "a wrong first fix that's outvoted leaves every answer as the good fixes al
   for at, wanted in mend(logger, good_only) { expect released[at] == wanted }
 }
 
+// A weak battery lasts for one record, so the logger may boot several times before it keeps going.
+// It writes at the same count each time, and notes none of the boots after the first.
+fn with_false_starts(logger: Logger, lines: [Written], seed: u64) -> List<Written> {
+  var rng = random.new(seed), spread = List<Written>(), delay_ms = 0, last_boots = -1
+  for line in lines {
+    if line.entry is :record(reading, _) and line.boots != last_boots {
+      for _ in 0..rng.below(4) {
+        false_start = Written { ..line, true_ms: line.true_ms + delay_ms }
+        spread.push(false_start)
+        if rng.below(4) == 0 {
+          spread.push(Written { ..false_start, entry: :fix(reading, none) })
+        }
+
+        delay_ms += 2 * logger.gap_s * 1_000 + rng.below(day)
+      }
+    }
+
+    if line.entry is not :restart { last_boots = line.boots }
+    entry = match line.entry {
+      :fix(reading, some(ms)) => Entry.fix(reading, ms + delay_ms)
+      else => line.entry
+    }
+
+    spread.push(Written { ..line, entry, true_ms: line.true_ms + delay_ms })
+  }
+
+  spread
+}
+
+test "boots of one record each leave the true time in reach" (seed: u64, hold: Hold) {
+  logger = Logger { ..each(cold, crystal, exact), hold }
+  lines = with_false_starts(logger, winter(logger, seed, may_hide: false), seed)
+  entries = lines.map(line => line.entry)
+  released = mend(logger, entries)
+  expect_all_back_in_order(entries, released)
+  expect_true(lines, released)
+}
+
+test "they do so when the fix below them is withdrawn, too" (seed: u64) {
+  spoiled = with_wrong_first_fixes(cold, winter(cold, seed, may_hide: false), seed)
+  lines = with_false_starts(cold, spoiled, seed)
+  expect_true(lines, mend(cold, lines.map(line => line.entry)))
+}
+
 test "in a stream of nonsense, records still keep their order and times don't run backward" (
   seed: u64,
   hold: Hold,

@@ -2,10 +2,6 @@
 
 ## Open questions about the spec
 
-- **Should an uncertainty allow for a restart that nothing shows?** Here it doesn't, so rule 4 fails
-  for a logger that boots, writes one record and dies, day after day: each record has the same counter,
-  and all get the last one's time. It fails too for an estimate after a restart that looked like a
-  rollover. Allowing for these would turn most times beside a boot or a rollover into ranges.
 - **Should a counter that leaps by more than `gap_s` be believed?** Here it is, with no notice, in case
   lines are missing. So one flipped bit can date a record days late, and get the next good fix rejected.
 - **Should a torn line end the stream?** A failing battery may leave one. Here it does, with an `ERROR`
@@ -26,15 +22,18 @@
 2. Corrected times never run backward.
 3. Drift is never interpolated across a restart.
 4. If my logger and its fixes are as good as I said, the true time is within the uncertainty or the
-   range that I'm given. The one exception is a restart that's missed, which is an open question above.
+   range that I'm given. The only exceptions are the restarts that README.md says can be missed.
 5. A lone fix that my logger's clock can't account for doesn't move any record's time.
 6. No record is dated from a fix that's withdrawn.
 7. Unless a fix is withdrawn, a trial changes when a record comes back, and never its answer.
+8. No record is extrapolated back across a repeat of its run's opening counter.
 
 ## Other rules
 
 - A counter that falls has rolled over if it could have passed its top within `gap_s`. Otherwise the
   logger restarted. One that stays the same or rises has run on, however far it rose.
+- Only records repeat a run's opening counter. A fix above or among them neither counts as a repeat nor
+  stops one.
 - A fix has to fit all the fixes believed since the last reinstatement, and not just the last one.
 - A rejected fix is reinstated when a later one agrees with it and not with the believed ones. They
   must be at least `gap_s` apart, with no restart between, and the second must give a later time. One

@@ -83,7 +83,7 @@ are RFC 3339. The first line is `LOGGER` and its settings:
 |-|-|
 | `interpolated` | lies between two fixes, with no restart between them |
 | `extrapolated` | is counted from the one fix on its side of a restart |
-| `enclosed` | has a restart on each side, or a restart and the start of the stream, with no fix between |
+| `enclosed` | has a restart on each side, or a restart and the start of the stream, with no fix between. A repeat may stand for the later restart |
 | `disputed` | lies between fixes that conflict |
 | `estimated` | couldn't wait for a fix, since the buffer filled or the stream ended. It has only a range if there was no fix since the last restart |
 
@@ -98,6 +98,14 @@ against it, but the records above it go on waiting, and count toward the buffer'
 - It's **withdrawn** if a `REINSTATED … conflict` comes first. It then counts for nothing but its
   counter. The waiting records are dated from the believed fix before it, if any, and the two that
   outvoted it, and are `disputed` only if those conflict too. Other rejected fixes stay rejected.
+
+### Boots of one record each
+
+When a run's first records all have the same counter, of at most `gap_s` in ticks and before any
+rollover, each *repeat* may be a boot of its own. A record that would be `extrapolated` back across
+one gets an `enclosed` range instead. That begins as early as the believed fix above it, or `from`,
+allows, and ends as late as the fix below allows. A repeat gets no `RESTART` and adds nothing to the
+count, and records are still interpolated across it.
 
 ## What's proved, and what's only tested
 
@@ -145,13 +153,21 @@ The proofs don't cover the listener library, or running out of memory or process
 ending a connection would cost its held records. The one guard that's only checked at run time is that
 a connection has fewer than 2^56 lines.
 
-**What can't be known.** A restart can leave the counter looking as if it ran on. The server finds one
-only from fixes on both sides of it with no other restart between, and only if the outage was longer
-than the drift and the fixes' errors could hide. Otherwise it's missed, and the times around it can be
-wrong by the whole outage while their uncertainty is a few seconds. So can estimates that left a full
-buffer before the later fix came. Send `RESTART` if the logger notes its boots.
+## Limits
 
-A wrong fix is still believed once it has stood, or if a hidden restart explains the fixes that
+**Restarts that can be missed.** A restart is hidden if you don't note it, and the counter then rises,
+stays the same or seems to roll over. The times that are counted across a missed one can be wrong by
+the whole outage, while their uncertainty is a few seconds. A hidden restart is missed only if:
+
+- **Its run has no believed fix above it,** and it isn't a repeat. So boots whose counters read 600 and
+  then 601 are missed, as are two alike later in the run, and a boot whose first line is a fix.
+- **Its run has no fix below it,** or the record left a full buffer before that fix came. This goes for
+  a repeat too, since those records are counted on from the fix above.
+- **The fixes on both sides don't show it,** since the drift and their errors could hide the outage.
+
+Send `RESTART` if the logger notes its boots.
+
+**Wrong fixes that are believed.** A wrong fix is still believed once it has stood, or if a hidden restart explains the fixes that
 disagree with it. If it's far too late, the times after it stand still until the truth catches up. A
 `REINSTATED … conflict` with no `WITHDRAWN` is the sign of that. Remove the wrong fix and send the file
 again.

@@ -3,11 +3,13 @@ import ./logger { Logger, Uptime }
 
 // Where a line falls in the logger's life. A run lasts from one restart to the next, and `uptime`
 // adds up what the counter has counted in all of them since the first line. Outages aren't in it.
-pub data Place { run: Int, uptime: Uptime }
+// `repeats` counts the records so far that repeated the counter of their run's first record, each
+// of which may have been a boot of its own.
+pub data Place { run: Int, uptime: Uptime, repeats: Int = 0 }
 
 // A restart can hide. One that's near the top of the counter looks like a rollover, and one that's
 // near the bottom, or in a long silence, may not make it fall. The likely view assumes that none
-// did. The wary view begins a new run wherever one could have.
+// did. The wary view begins a new run wherever one could have, so it has no repeats.
 pub type View = likely | wary
 
 pub data Places { likely: Place, wary: Place }
@@ -20,14 +22,15 @@ pub fn Places.in_view(self, view: View) -> Place {
 }
 
 pub spec fn Place.precedes(self, later: Place) -> Bool {
-  @run <= later.run and @uptime <= later.uptime
+  @run <= later.run and @uptime <= later.uptime and @repeats <= later.repeats
 }
 
-// The wary view sees every restart that the likely one does.
+// The wary view sees every restart that the likely one does, and one at every repeat.
 pub spec fn Places.precedes(self, later: Places) -> Bool {
   @likely.precedes(later.likely)
     and @wary.precedes(later.wary)
-    and later.likely.run - @likely.run <= later.wary.run - @wary.run
+    and later.likely.run - @likely.run + later.likely.repeats - @likely.repeats
+      <= later.wary.run - @wary.run
 }
 
 pub type Step = onward | rollover | restart
@@ -35,9 +38,13 @@ pub type Step = onward | rollover | restart
 // A reading that this logger can't have written.
 pub type BadReading = too_wide | outlasts_deployment
 
+// The counter of the run's first record. After a rollover, the same reading is no repeat of it.
+type Opening = awaited | at(Int) | rolled_over
+
 pub type Counter {
   last_reading: Int? = none,
   is_restart_noted: Bool = false,
+  opening: Opening = :awaited,
   likely: Tally = Tally {},
   wary: Tally = Tally {},
 }
@@ -51,7 +58,8 @@ pub fn Counter.new() -> Counter { Counter {} }
 pub spec fn Counter.follows(self, logger: Logger) -> Bool {
   (if @last_reading is some(last) { 0 <= last < logger.period() })
     and @wary.ticks <= @likely.ticks
-    and 1 <= @likely.place.run <= @wary.place.run
+    and @likely.place.run >= 1
+    and 0 <= @likely.place.repeats <= @wary.place.run - @likely.place.run
     and @likely.place.uptime == @likely.ticks * 1_000 / logger.hz
     and @wary.place.uptime == @wary.ticks * 1_000 / logger.hz
 }
@@ -66,7 +74,8 @@ pub fn Counter.note_restart(edit self) {
 }
 
 // Moves on to the next line's reading, and returns how the counter got there.
-pub fn Counter.advance(edit self, logger: Logger, reading: Int) -> Step fails BadReading {
+pub fn Counter.advance(edit self, logger: Logger, reading: Int, is_record: Bool) -> Step
+    fails BadReading {
   proved require @follows(logger) and @wary.place.run < Int.max_value()
 
   claim never panics
@@ -106,6 +115,16 @@ pub fn Counter.advance(edit self, logger: Logger, reading: Int) -> Step fails Ba
     @wary.ticks == old @wary.ticks + min(reading, @likely.ticks - old @likely.ticks)
   }
 
+  // A repeat is a record with the counter of its run's first one, within a gap of a boot.
+  spec is_repeated = is_record
+    and not is_restart
+    and previous <= reading <= logger.gap_ticks()
+    and old @opening == :at(reading)
+
+  claim if succeeds {
+    @likely.place.repeats == old @likely.place.repeats + (if is_repeated { 1 } else { 0 })
+  }
+
   // A reading is refused only if it's too wide, or the deployment was too short for it.
   claim if 0 <= reading < logger.period()
       and logger.is_long_enough(logger.until - logger.from, ticks * 1_000 / logger.hz) {
@@ -130,6 +149,13 @@ pub fn Counter.advance(edit self, logger: Logger, reading: Int) -> Step fails Ba
   likely = @likely.plus(logger, counted, step is :restart)
   @wary = @wary.plus(logger, min(counted, reading), may_have_restarted)
   @likely = likely
+  if is_record and step is :onward and @opening == :at(reading) and reading <= logger.gap_ticks() {
+    @likely.place.repeats += 1
+  }
+
+  if step is :restart { @opening = :awaited }
+  if step is :rollover { @opening = :rolled_over }
+  if is_record and @opening is :awaited { @opening = :at(reading) }
   @last_reading = reading
   @is_restart_noted = false
   step
@@ -153,7 +179,7 @@ fn ticks_by_rollover(logger: Logger, last: Int, reading: Int) -> Int {
 fn Tally.plus(self, logger: Logger, ticks: Int, is_new_run: Bool) -> Tally fails BadReading {
   uptime = uptime_after(logger, i128(@ticks) + ticks) else fail BadReading.outlasts_deployment
   run = if is_new_run { @place.run + 1 } else { @place.run }
-  Tally { ticks: @ticks + ticks, place: Place { run, uptime } }
+  Tally { ticks: @ticks + ticks, place: Place { ..@place, run, uptime } }
 }
 
 // Returns none if the deployment was too short for the logger to count that many ticks.

@@ -4,7 +4,7 @@ const small: Logger = Logger { from: 0, until: day, bits: 8, gap_s: 10 }
 // Returns the last step, and where it led.
 fn follow(logger: Logger, readings: [Int]) -> (Step, Place) {
   var counter = Counter(), step = Step.onward
-  for reading in readings { step = counter.advance(logger, reading) }
+  for reading in readings { step = counter.advance(logger, reading, is_record: true) }
   (step, counter.places().likely)
 }
 
@@ -22,10 +22,10 @@ test "a fall is a rollover if it fits in one gap, and otherwise a restart" {
 
 test "a restart that the logger notes is believed, once" {
   var counter = Counter()
-  _ = counter.advance(small, 3)
+  _ = counter.advance(small, 3, is_record: true)
   counter.note_restart()
-  expect counter.advance(small, 3) == :restart
-  expect counter.advance(small, 4) == :onward
+  expect counter.advance(small, 3, is_record: true) == :restart
+  expect counter.advance(small, 4, is_record: true) == :onward
   expect counter.places().likely == Place { run: 2, uptime: 4_000 }
 }
 
@@ -47,9 +47,9 @@ test "an impossible reading is refused" {
 // Returns how far one step moves the wary place, in runs and in milliseconds.
 fn wary_step(last: Int, reading: Int) -> (Int, Int) {
   var counter = Counter()
-  _ = counter.advance(small, last)
+  _ = counter.advance(small, last, is_record: true)
   before = counter.places().wary
-  _ = counter.advance(small, reading)
+  _ = counter.advance(small, reading, is_record: true)
   after = counter.places().wary
   (after.run - before.run, after.uptime - before.uptime)
 }
@@ -60,4 +60,39 @@ test "the wary view begins a run wherever a restart could hide, and counts only 
   expect wary_step(4, 11) == (0, 7_000)
   expect wary_step(100, 110) == (0, 10_000)
   expect wary_step(100, 111) == (1, 11_000)
+}
+
+type Line = rec(Int) | fix(Int) | boot
+
+fn repeats_in(lines: [Line]) -> Int {
+  var counter = Counter()
+  for line in lines {
+    match line {
+      :rec(reading) | :fix(reading) => _ = counter.advance(small, reading, line is :rec(_))
+      :boot => counter.note_restart()
+    }
+  }
+
+  counter.places().likely.repeats
+}
+
+test "a repeat is one of a run's first records, within a gap of the boot" {
+  expect repeats_in([:rec(10), :rec(10), :rec(10)]) == 2
+  expect repeats_in([:rec(11), :rec(11)]) == 0
+  expect repeats_in([:rec(4), :rec(5), :rec(5)]) == 0
+  expect repeats_in([:rec(100), :rec(5), :rec(5)]) == 1
+  expect repeats_in([:rec(4), :boot, :rec(5), :rec(5)]) == 1
+  expect repeats_in([:rec(5), :boot, :rec(5)]) == 0
+}
+
+test "a fix is no repeat, and doesn't stop one" {
+  expect repeats_in([:rec(5), :fix(5)]) == 0
+  expect repeats_in([:fix(5), :rec(5)]) == 0
+  expect repeats_in([:fix(3), :rec(5), :fix(5), :rec(5)]) == 1
+}
+
+test "there are no repeats after a rollover, until a restart" {
+  expect repeats_in([:fix(255), :rec(5), :rec(5)]) == 0
+  expect repeats_in([:rec(5), :fix(255), :fix(2), :rec(5), :rec(5)]) == 0
+  expect repeats_in([:fix(255), :rec(5), :rec(4), :rec(4)]) == 1
 }

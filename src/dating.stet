@@ -30,7 +30,7 @@ fn Bounds.nearest(self, time: Int) -> Writable {
 pub type Basis =
   | interpolated  // between two fixes in the record's own run
   | extrapolated  // from one fix, since a restart cuts the record off from the other
-  | enclosed      // no fix in the record's run
+  | enclosed      // no fix in the record's run, or only one past a repeat
   | disputed      // between fixes that contradict each other
   | estimated     // released before the next fix came
 
@@ -49,6 +49,23 @@ pub spec fn could_happen(
   counted = to.uptime - from.uptime
   logger.is_long_enough(passed, counted)
     and (from.run != to.run or logger.is_short_enough(passed, counted))
+}
+
+// The same, from a record to the fix below it. If that's the first fix in its run, there may have
+// been an outage at any repeat on the way.
+pub spec fn could_lead_to(
+  logger: Logger,
+  before: Fix,
+  place: Place,
+  truth: Int,
+  after: Fix,
+  true_after: Int,
+) -> Bool {
+  if before.place.run != place.run and place.repeats != after.place.repeats {
+    logger.is_long_enough(true_after - truth, after.place.uptime - place.uptime)
+  } else {
+    could_happen(logger, place, truth, after.place, true_after)
+  }
 }
 
 pub spec fn Fix.is_good(self, logger: Logger, true_time: Int) -> Bool {
@@ -95,8 +112,9 @@ pub fn date(logger: Logger, place: Place, before: Fix, after: Fix?) -> Dating {
 
   spec is_with_both =
     before.place.run == place.run and after is some(fix) and fix.place.run == place.run
-  spec is_with_neither =
-    before.place.run != place.run and not (after is some(fix) and fix.place.run == place.run)
+  spec is_with_after =
+    after is some(fix) and fix.place.run == place.run and fix.place.repeats == place.repeats
+  spec is_with_neither = before.place.run != place.run and not is_with_after
 
   // **No drift crosses a restart.** It's spread only between fixes in the record's own run. With a
   // fix on just one side, a second counts as a second, as far as the bounds allow.
@@ -105,7 +123,7 @@ pub fn date(logger: Logger, place: Place, before: Fix, after: Fix?) -> Dating {
     result.best == result.bounds.nearest(before.time + place.uptime - before.place.uptime)
   }
 
-  claim if not is_with_both and after is some(fix) and fix.place.run == place.run {
+  claim if not is_with_both and is_with_after and after is some(fix) {
     result.best == result.bounds.nearest(fix.time + place.uptime - fix.place.uptime)
   }
 
@@ -116,7 +134,8 @@ pub fn date(logger: Logger, place: Place, before: Fix, after: Fix?) -> Dating {
 
   claim (result.basis is :estimated) == (after is none) and result.basis is not :disputed
 
-  // A record gets only a range exactly when neither fix is in its run.
+  // A record gets only a range exactly when neither fix is in its run, or a repeat parts it from
+  // the only one that is.
   claim (result.best is none) == is_with_neither
 
   bounds = bounds_between(logger, place, before, after)
@@ -128,7 +147,7 @@ pub fn date(logger: Logger, place: Place, before: Fix, after: Fix?) -> Dating {
   }
 
   counted_back = bounds.nearest(next.time - (next.place.uptime - place.uptime))
-  match (is_with_before, next.place.run == place.run) {
+  match (is_with_before, is_unbroken(place, before, next)) {
     (true, true) => Dating {
       best: bounds.nearest(interpolate(place, before, next)),
       bounds,
@@ -138,6 +157,13 @@ pub fn date(logger: Logger, place: Place, before: Fix, after: Fix?) -> Dating {
     (false, true) => Dating { best: counted_back, bounds, basis: :extrapolated }
     (false, false) => Dating { best: none, bounds, basis: :enclosed }
   }
+}
+
+// Whether the logger is taken to have run on from `place` to `after`. A repeat between them may
+// have been a boot, unless there's an earlier fix in the run to show that no time was lost.
+fn is_unbroken(place: Place, before: Fix, after: Fix) -> Bool {
+  after.place.run == place.run
+    and (after.place.repeats == place.repeats or before.place.run == place.run)
 }
 
 // **An interpolated time is never outside its two fixes,** beyond their own errors.
@@ -164,7 +190,7 @@ pub proof fn truth_is_within_bounds(
   require before.is_good(logger, true_before)
   require could_happen(logger, before.place, true_before, place, truth)
   require if after is some(fix) {
-    fix.is_good(logger, true_after) and could_happen(logger, place, truth, fix.place, true_after)
+    fix.is_good(logger, true_after) and could_lead_to(logger, before, place, truth, fix, true_after)
   }
 
   claim date(logger, place, before, after).bounds.earliest <= truth
@@ -246,7 +272,7 @@ fn bounds_between(logger: Logger, place: Place, before: Fix, after: Fix?) -> Bou
     left = next.place.uptime - place.uptime
     latest = min(latest, next.time + logger.fix_ms - logger.shortest(left))
     proof logger.longest_adds_up(since, left, next.place.uptime - before.place.uptime)
-    if next.place.run == place.run {
+    if is_unbroken(place, before, next) {
       earliest = max(earliest, next.time - logger.fix_ms - logger.longest(left))
     }
   }

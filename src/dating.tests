@@ -34,6 +34,16 @@ test "between two restarts there's only a range, which leaves room for what the 
   expect date(cold, at(2, 100_000), first, next) == dated(none, 1_098_987, 4_703_013, :enclosed)
 }
 
+test "a record isn't counted back across a repeat, but it's interpolated across one" {
+  after_repeat = Fix { place: Place { ..at(2, 400_000), repeats: 1 }, time: 5_000_000 }
+  expect date(cold, at(2, 100_000), first, after_repeat)
+    == dated(none, 1_098_987, 4_703_013, :enclosed)
+
+  in_one_run = Fix { place: Place { ..at(1, 400_000), repeats: 1 }, time: 1_400_800 }
+  expect date(cold, at(1, 300_000), first, in_one_run)
+    == dated(1_300_600, 1_299_777, 1_301_813, :interpolated)
+}
+
 test "with no later fix, a record is an estimate" {
   expect date(cold, at(1, 100_000), first, none)
     == dated(1_100_000, 1_098_987, 1_101_023, :estimated)

@@ -105,12 +105,13 @@ pub fn Mender.feed(edit self, line: Size, take entry: Entry) -> List<Notice> fai
   // The counter sees every line, and the technician is told what it made of it.
   claim match entry {
     :record(counter, _) | :fix(counter, _) => if succeeds {
-      counted_on(old @counter, @logger, counter) is some((moved, step))
+      counted_on(old @counter, @logger, counter, entry is :record(_, _)) is some((moved, step))
         and @counter == moved
         and @next_line == line + 1
         and result == notices_of(step) + (old self).ruling_on(line, moved.places(), entry)
     } else {
-      counted_on(old @counter, @logger, counter) is none and self == old self
+      counted_on(old @counter, @logger, counter, entry is :record(_, _)) is none
+        and self == old self
     }
     :restart => succeeds
       and self == Mender { ..old self, counter: with_restart_noted(old @counter) }
@@ -132,12 +133,12 @@ pub fn Mender.feed(edit self, line: Size, take entry: Entry) -> List<Notice> fai
 
   match take entry {
     :record(reading, values) => {
-      notices = @advance(line, reading)
+      notices = @advance(line, reading, is_record: true)
       @take_record(Record { line, reading, values })
       notices
     }
     :fix(reading, time) => {
-      var notices = @advance(line, reading)
+      var notices = @advance(line, reading, is_record: false)
       if time is some(ms) {
         notices.append(@take_fix(line, ms))
       } else {
@@ -284,21 +285,22 @@ pub fn Mender.take_released(edit self) -> List<Released> {
   @holding.take_released()
 }
 
-fn Mender.advance(edit self, line: Size, reading: Int) -> List<Notice> fails BadReading {
+fn Mender.advance(edit self, line: Size, reading: Int, is_record: Bool) -> List<Notice>
+    fails BadReading {
   proved require line >= @next_line
 
   claim never panics
   claim self == Mender { ..old self, counter: @counter, next_line: @next_line }
   claim if succeeds {
-    counted_on(old @counter, @logger, reading) is some((moved, how))
+    counted_on(old @counter, @logger, reading, is_record) is some((moved, how))
       and @counter == moved
       and result == notices_of(how)
       and @has_just_read(line)
   } else {
-    counted_on(old @counter, @logger, reading) is none and self == old self
+    counted_on(old @counter, @logger, reading, is_record) is none and self == old self
   }
 
-  step = @counter.advance(@logger, reading)
+  step = @counter.advance(@logger, reading, is_record)
   @next_line = proof_only(line + 1)
   notices_of(step)
 }

@@ -71,6 +71,16 @@ test "records between two restarts get a range" {
     == ["accepted", "restart", "restart", "accepted", "accepted", "100: 5096..8804 enclosed"]
 }
 
+test "only a repeat above the fix cuts a record off from it" {
+  entries = [rec(100), rec(100), fix(100, 5_000), rec(100), rec(100), fix(200, 5_100)]
+  expect transcript(cold, entries).last_items(4) == [
+    "100: 0..5001 enclosed",
+    "100: 5000 extrapolated",
+    "100: 5000 interpolated",
+    "100: 5000 interpolated",
+  ]
+}
+
 test "an implausible fix is passed over, and the records go on waiting" {
   entries = [
     fix(1_000, 5_000),

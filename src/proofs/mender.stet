@@ -76,11 +76,11 @@ spec fn Mender.can_use(self, evidence: Evidence) -> Bool {
 }
 
 // A claim can't call a method that edits, so these call the counter's on a copy.
-fn counted_on(counter: Counter, logger: Logger, reading: Int) -> (Counter, Step)? {
+fn counted_on(counter: Counter, logger: Logger, reading: Int, is_record: Bool) -> (Counter, Step)? {
   proved require counter.follows(logger) and counter.places().wary.run < Int.max_value()
 
   var moved = counter
-  step = moved.advance(logger, reading) catch _ { return none }
+  step = moved.advance(logger, reading, is_record) catch _ { return none }
   (moved, step)
 }
 
@@ -110,6 +110,21 @@ pub proof fn basis_fits_source(mender: Mender, at: Size) {
   claim (released.basis is :disputed) == (source.evidence is :reinstated_fix(_, :conflict))
 }
 
+// **No record is extrapolated back across a repeat,** in either view. One that's extrapolated is in
+// the run of the fix above it, or has no restart or repeat before the fix below.
+pub proof fn no_time_crosses_a_repeat(mender: Mender, at: Size) {
+  require at < mender.sources.size and mender.holding.released()[at].basis is :extrapolated
+
+  spec source = mender.sources[at]
+  spec view = if source.evidence is :reinstated_fix(_, :restart) { View.wary } else { :likely }
+  spec place = source.held.places.likely
+
+  claim source.anchor.in_view(view).place.run == source.held.places.in_view(view).run
+    or (source.evidence.fix() is some(fix)
+      and fix.places.likely.run == place.run
+      and fix.places.likely.repeats == place.repeats)
+}
+
 // Whether these could be the true times of a source's anchor, record and later fix, given its view
 // of the counter. In a dispute, either the anchor or the counter may be wrong.
 spec fn Source.could_be(
@@ -126,13 +141,13 @@ spec fn Source.could_be(
     and dating.could_happen(logger, before.place, true_before, place, truth)
   fix = @evidence.fix() else return fits_before
   after = fix.in_view(view)
-  fits_after = dating.could_happen(logger, place, truth, after.place, true_after)
   after.is_good(logger, true_after)
     and if @evidence is :reinstated_fix(_, :conflict) {
       truth <= true_after
-        and (fits_after or (before.is_good(logger, true_before) and true_before <= truth))
+        and (dating.could_happen(logger, place, truth, after.place, true_after)
+          or (before.is_good(logger, true_before) and true_before <= truth))
     } else {
-      fits_before and fits_after
+      fits_before and dating.could_lead_to(logger, before, place, truth, after, true_after)
     }
 }
 

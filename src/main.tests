@@ -298,3 +298,25 @@ test "boots of one record each get ranges, unlike a repeat that doesn't open its
     """
   expect_replies(lines, replies)
 }
+
+test "a counter that leaps is believed, and pointed out" {
+  lines = """
+    FIX 5000 2026-04-01T00:00:00Z
+    REC 6200 a
+    REC 268944 b
+    REC 7400 c
+    REC 1200 d
+    """
+  replies = """
+    ACCEPTED 2
+    LEAP 4
+    RESTART 5
+    LEAP 5
+    RESTART 6
+    TIME 3 6200 2026-04-01T00:20:00.000Z 2.242 estimated a
+    TIME 4 268944 2026-04-04T01:19:04.000Z 54.801 estimated b
+    RANGE 5 7400 2026-04-04T03:21:27.729Z 2026-12-01T00:00:00.000Z estimated c
+    RANGE 6 1200 2026-04-04T03:41:27.489Z 2026-12-01T00:00:00.000Z estimated d
+    """
+  expect_replies(lines, replies)
+}

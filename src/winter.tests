@@ -3,6 +3,7 @@ import random
 import ./holding { Released }
 import ./logger { Logger }
 import ./mender { Entry, Mender }
+import ./protocol
 
 const day = 86_400_000
 const cold: Logger = Logger { from: day, until: 400 * day, bits: 12, gap_s: 200, drift_ppm: 5_000 }
@@ -415,6 +416,46 @@ test "in a stream of nonsense, records still keep their order and times don't ru
   }
 
   expect_all_back_in_order(entries, mend(logger, entries))
+}
+
+// Loses some of a winter's lines, and flips a bit in some of the counters that are left.
+fn damaged(logger: Logger, lines: [Written], seed: u64) -> List<Entry> {
+  var rng = random.new(seed), entries = List<Entry>()
+  for line in lines {
+    if rng.below(5) == 0 { continue }
+    flip = if rng.below(10) == 0 { 1 << rng.below(logger.bits) } else { 0 }
+    entries.push(match line.entry {
+      :record(reading, values) => :record(reading ^ flip, values)
+      :fix(reading, time) => :fix(reading ^ flip, time)
+      :restart => :restart
+    })
+  }
+
+  entries
+}
+
+test "the technician is told of every step that's longer than the gap, and of no other" (
+  seed: u64,
+) {
+  logger = each(cold, crystal, exact)
+  var mender = Mender(logger), previous: Int? = none
+  for line, entry in damaged(logger, winter(logger, seed, may_hide: true), seed) {
+    replies = mender.feed(line, entry).map(notice => protocol.notice_line(line, notice))
+    (:record(reading, _) | :fix(reading, _)) = entry else continue
+    has_restarted = replies.has("RESTART {line}\n")
+    step = if previous is some(last) {
+      reading - (if has_restarted { 0 } else { last })
+    } else {
+      0
+    }
+
+    previous = reading
+
+    // It follows the line's RESTART, and precedes its other replies.
+    position = if has_restarted { 1 } else { 0 }
+    expect replies.find("LEAP {line}\n")
+      == if step > logger.gap_s * logger.hz { some(position) } else { none }
+  }
 }
 
 data Heard { clock_ms: Int, time: Int }

@@ -2,8 +2,6 @@
 
 ## Open questions about the spec
 
-- **Should a counter that leaps by more than `gap_s` be believed?** Here it is, with no notice, in case
-  lines are missing. So one flipped bit can date a record days late, and get the next good fix rejected.
 - **Should a torn line end the stream?** A failing battery may leave one. Here it does, with an `ERROR`
   that names it, and the technician mends the file and sends it again.
 - **Is 64 enough rejected fixes to remember?** Rule 5 needs each one kept until a later fix settles it,

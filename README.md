@@ -74,6 +74,7 @@ are RFC 3339. The first line is `LOGGER` and its settings:
 | `TIME line counter time seconds basis values` | A record, which was written within that many seconds of that time |
 | `RANGE line counter earliest latest basis values` | A record that no fix can date more closely |
 | `ROLLOVER line`, `RESTART line` | What the counter seems to have done just before that line |
+| `LEAP line` | The counter has risen by more than `gap_s` since the record or fix before, or reads more than that just after a restart. It's believed, since lines may be missing, but check it for a flipped bit. This follows the line's `RESTART`, and precedes its other replies. The first record or fix never gets one |
 | `ACCEPTED line`, `REJECTED line why` | A fix's fate. It's `unreadable`, `outside` the deployment, or too `early` or `late` for the counter |
 | `REINSTATED line why` | A later fix bore out that rejected one. There was a hidden `restart`, or a `conflict` with the fixes before it |
 | `WITHDRAWN line` | That fix was on trial, and the two fixes in the `REINSTATED … conflict` that follows have outvoted it |

@@ -35,6 +35,9 @@ pub spec fn Places.precedes(self, later: Places) -> Bool {
 
 pub type Step = onward | rollover | restart
 
+// How the counter got to a line. It leaps if it counts more than a gap on the way.
+pub data Move { step: Step, is_leap: Bool }
+
 // A reading that this logger can't have written.
 pub type BadReading = too_wide | outlasts_deployment
 
@@ -74,7 +77,7 @@ pub fn Counter.note_restart(edit self) {
 }
 
 // Moves on to the next line's reading, and returns how the counter got there.
-pub fn Counter.advance(edit self, logger: Logger, reading: Int, is_record: Bool) -> Step
+pub fn Counter.advance(edit self, logger: Logger, reading: Int, is_record: Bool) -> Move
     fails BadReading {
   proved require @follows(logger) and @wary.place.run < Int.max_value()
 
@@ -93,17 +96,24 @@ pub fn Counter.advance(edit self, logger: Logger, reading: Int, is_record: Bool)
     + if is_first { 0 } else if is_restart { reading } else { ticks_on }
 
   claim if succeeds {
-    (result is :restart) == is_restart
-      and (result is :rollover) == (not is_restart and reading < previous)
+    (result.step is :restart) == is_restart
+      and (result.step is :rollover) == (not is_restart and reading < previous)
       and @likely.place.run == old @likely.place.run + (if is_restart { 1 } else { 0 })
       and @likely.ticks == ticks
   }
 
-  // A logger that runs on within its gap is never taken to have restarted, and is counted exactly.
+  // **Whatever is counted beyond a gap is a leap.**
+  claim if succeeds {
+    result.is_leap == (@likely.ticks - old @likely.ticks > logger.gap_ticks())
+  }
+
+  // A logger that runs on within its gap is never taken to restart or leap, and is counted exactly.
   claim if succeeds and not is_noted {
     every passed in 0..=logger.gap_ticks() {
       if passed < logger.period() and (previous + passed) % logger.period() == reading {
-        result is not :restart and @likely.ticks == old @likely.ticks + passed
+        result.step is not :restart
+          and not result.is_leap
+          and @likely.ticks == old @likely.ticks + passed
       }
     }
   }
@@ -144,8 +154,8 @@ pub fn Counter.advance(edit self, logger: Logger, reading: Int, is_record: Bool)
     :restart => if @last_reading is none { 0 } else { reading }
   }
 
-  may_have_restarted =
-    step is :restart or reading <= logger.gap_ticks() or counted > logger.gap_ticks()
+  is_leap = counted > logger.gap_ticks()
+  may_have_restarted = step is :restart or reading <= logger.gap_ticks() or is_leap
   likely = @likely.plus(logger, counted, step is :restart)
   @wary = @wary.plus(logger, min(counted, reading), may_have_restarted)
   @likely = likely
@@ -158,7 +168,7 @@ pub fn Counter.advance(edit self, logger: Logger, reading: Int, is_record: Bool)
   if is_record and @opening is :awaited { @opening = :at(reading) }
   @last_reading = reading
   @is_restart_noted = false
-  step
+  Move { step, is_leap }
 }
 
 // A counter that has fallen rolled over if it could have gone past its top within one gap.

@@ -4,7 +4,10 @@ const small: Logger = Logger { from: 0, until: day, bits: 8, gap_s: 10 }
 // Returns the last step, and where it led.
 fn follow(logger: Logger, readings: [Int]) -> (Step, Place) {
   var counter = Counter(), step = Step.onward
-  for reading in readings { step = counter.advance(logger, reading, is_record: true) }
+  for reading in readings {
+    step = counter.advance(logger, reading, is_record: true).step
+  }
+
   (step, counter.places().likely)
 }
 
@@ -24,8 +27,8 @@ test "a restart that the logger notes is believed, once" {
   var counter = Counter()
   _ = counter.advance(small, 3, is_record: true)
   counter.note_restart()
-  expect counter.advance(small, 3, is_record: true) == :restart
-  expect counter.advance(small, 4, is_record: true) == :onward
+  expect counter.advance(small, 3, is_record: true).step == :restart
+  expect counter.advance(small, 4, is_record: true).step == :onward
   expect counter.places().likely == Place { run: 2, uptime: 4_000 }
 }
 

@@ -1,7 +1,7 @@
 // Mends one logger's stream, a line at a time.
 part proofs/mender, proofs/lone_fix
 
-import ./counter { BadReading, Counter, Places, Step, View }
+import ./counter { BadReading, Counter, Move, Places, View }
 import ./dating { Bounds, Dating, FixTime }
 import ./fixes { Cause, Objection, Referee, Sighting, Verdict, Witnesses }
 import ./holding { Held, Holding, Record, Released }
@@ -17,6 +17,7 @@ pub type Entry =
 pub type Notice =
   | rollover
   | restart
+  | leap
   | accepted
   | rejected(Objection)
   // The fix on that line was on trial, and is no longer believed.
@@ -105,10 +106,10 @@ pub fn Mender.feed(edit self, line: Size, take entry: Entry) -> List<Notice> fai
   // The counter sees every line, and the technician is told what it made of it.
   claim match entry {
     :record(counter, _) | :fix(counter, _) => if succeeds {
-      counted_on(old @counter, @logger, counter, entry is :record(_, _)) is some((moved, step))
+      counted_on(old @counter, @logger, counter, entry is :record(_, _)) is some((moved, how))
         and @counter == moved
         and @next_line == line + 1
-        and result == notices_of(step) + (old self).ruling_on(line, moved.places(), entry)
+        and result == notices_of(how) + (old self).ruling_on(line, moved.places(), entry)
     } else {
       counted_on(old @counter, @logger, counter, entry is :record(_, _)) is none
         and self == old self
@@ -300,17 +301,20 @@ fn Mender.advance(edit self, line: Size, reading: Int, is_record: Bool) -> List<
     counted_on(old @counter, @logger, reading, is_record) is none and self == old self
   }
 
-  step = @counter.advance(@logger, reading, is_record)
+  move = @counter.advance(@logger, reading, is_record)
   @next_line = proof_only(line + 1)
-  notices_of(step)
+  notices_of(move)
 }
 
-fn notices_of(step: Step) -> List<Notice> {
-  match step {
+fn notices_of(move: Move) -> List<Notice> {
+  var notices: List<Notice> = match move.step {
     :onward => []
     :rollover => [:rollover]
     :restart => [:restart]
   }
+
+  if move.is_leap { notices.push(:leap) }
+  notices
 }
 
 fn Mender.take_record(edit self, take record: Record) {

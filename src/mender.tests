@@ -81,6 +81,12 @@ test "only a repeat above the fix cuts a record off from it" {
   ]
 }
 
+test "a leap is a count of more than the gap, which the first line never has" {
+  expect transcript(cold, [:restart, rec(1_000), rec(1_200), rec(200)]) == ["restart", "restart"]
+  expect transcript(cold, [rec(1_000), :fix(1_201, none)]) == ["leap", "unreadable"]
+  expect transcript(cold, [rec(200), :restart, fix(201, 5_000)]) == ["restart", "leap", "accepted"]
+}
+
 test "an implausible fix is passed over, and the records go on waiting" {
   entries = [
     fix(1_000, 5_000),

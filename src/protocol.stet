@@ -121,6 +121,7 @@ pub fn notice_line(line: Size, notice: Notice) -> Text {
   match notice {
     :rollover => "ROLLOVER {line}\n"
     :restart => "RESTART {line}\n"
+    :leap => "LEAP {line}\n"
     :accepted => "ACCEPTED {line}\n"
     :rejected(objection) => "REJECTED {line} {objection.name}\n"
     :withdrawn(earlier) => "WITHDRAWN {earlier}\n"

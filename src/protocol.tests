@@ -75,6 +75,7 @@ test "a released record is written with its values last" {
 test "each notice names its line" {
   expect notice_line(9, :rollover) == "ROLLOVER 9\n"
   expect notice_line(9, :restart) == "RESTART 9\n"
+  expect notice_line(9, :leap) == "LEAP 9\n"
   expect notice_line(9, :rejected(:late)) == "REJECTED 9 late\n"
   expect notice_line(9, :withdrawn(3)) == "WITHDRAWN 3\n"
   expect notice_line(9, :reinstated(5, :conflict)) == "REINSTATED 5 conflict\nACCEPTED 9\n"

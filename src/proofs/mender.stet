@@ -76,12 +76,12 @@ spec fn Mender.can_use(self, evidence: Evidence) -> Bool {
 }
 
 // A claim can't call a method that edits, so these call the counter's on a copy.
-fn counted_on(counter: Counter, logger: Logger, reading: Int, is_record: Bool) -> (Counter, Step)? {
+fn counted_on(counter: Counter, logger: Logger, reading: Int, is_record: Bool) -> (Counter, Move)? {
   proved require counter.follows(logger) and counter.places().wary.run < Int.max_value()
 
   var moved = counter
-  step = moved.advance(logger, reading, is_record) catch _ { return none }
-  (moved, step)
+  move = moved.advance(logger, reading, is_record) catch _ { return none }
+  (moved, move)
 }
 
 fn with_restart_noted(counter: Counter) -> Counter {

@@ -52,7 +52,7 @@ pub type Mender {
   claim @counter.follows(@logger) and @counter.places().wary.run <= @next_line + 1
   claim @referee.is_ready_for(@logger, @next_line, @counter.places())
   claim every held in @holding.waiting {
-    @settled().anchor.places.precedes(held.places)
+    (@before_trial?.anchor else @referee.anchor).places.precedes(held.places)
       and held.places.precedes(@counter.places())
       and held.record.line < @next_line
   }
@@ -232,18 +232,23 @@ spec fn Mender.took_fix(self, earlier: Mender, fix: Sighting, verdict: Verdict) 
 
 // What every record so far is dated from, once `fix` is believed.
 spec fn Mender.sources_given(self, fix: Sighting, verdict: Verdict) -> [Source] {
-  :confirms(suspect, cause) =
-    verdict else return @promised() + sources_of(@undecided(), @referee.anchor, :next_fix(fix))
+  if verdict is :confirms(suspect, cause) {
+    @sources_above(suspect, cause)
+      + sources_of(below(@holding.waiting.items(), suspect), suspect, :next_fix(fix))
+  } else {
+    @promised() + sources_of(@undecided(), @referee.anchor, :next_fix(fix))
+  }
+}
 
-  waiting = @holding.waiting.items()
-  up_to_suspect = if cause is :conflict and @before_trial is some(earlier) {
-    @sources + sources_of(above(waiting, suspect), earlier.anchor, weigh(@logger, earlier, suspect))
+// **A conflict withdraws a fix on trial,** so the records are dated from the fix before it.
+spec fn Mender.sources_above(self, suspect: Sighting, cause: Cause) -> [Source] {
+  if cause is :conflict and @before_trial is some(earlier) {
+    evidence = weigh(@logger, earlier, suspect)
+    @sources + sources_of(above(@holding.waiting.items(), suspect), earlier.anchor, evidence)
   } else {
     @promised()
       + sources_of(above(@undecided(), suspect), @referee.anchor, :reinstated_fix(suspect, cause))
   }
-
-  up_to_suspect + sources_of(below(waiting, suspect), suspect, :next_fix(fix))
 }
 
 spec fn sources_of(records: [Held], anchor: Sighting, evidence: Evidence) -> [Source] {
@@ -380,18 +385,42 @@ fn Mender.notices_for(self, verdict: Verdict) -> List<Notice> {
 
 // Releases the records that wait, and makes this line's fix the anchor for those after it.
 fn Mender.accept(edit self, fix: Sighting) {
+  proved require @can_accept(fix)
+
+  spec waited = (old @holding.waiting).items()
+
+  claim never panics
+  claim terminates
+  claim @has_accepted(old self, fix) and @before_trial is none and @holding.waiting.size == 0
+  claim @sources == old @sources + sources_of(waited, old @referee.anchor, :next_fix(fix))
+
   @release_above(fix, :next_fix(fix))
   @referee.believe(fix, @referee.witnesses.joined_by(@logger, fix))
 }
 
 // Makes this line's fix the anchor that later ones are judged against, but releases nothing.
 fn Mender.put_on_trial(edit self, fix: Sighting) {
+  proved require @can_accept(fix) and fix.places.likely.run != @referee.anchor.places.likely.run
+
+  spec waited = (old @holding.waiting).items()
+
+  claim never panics
+  claim @has_accepted(old self, fix) and @before_trial == old @referee
+  claim @sources == old @sources and @holding == old @holding
+  claim above(waited, fix) == waited and @undecided().size == 0
+
   @before_trial = @referee
   @referee.believe(fix, @referee.witnesses.joined_by(@logger, fix))
 }
 
 // Releases the records above the fix on trial, if there is one.
 fn Mender.let_fix_stand(edit self) {
+  claim never panics
+  claim terminates
+  claim @is_at_same_line(old self) and @holding.added == old @holding.added
+  claim @referee == old @referee and @before_trial is none
+  claim @sources == (old self).promised() and @holding.waiting.items() == (old self).undecided()
+
   if @before_trial is none { return }
 
   fix = @referee.anchor
@@ -403,6 +432,18 @@ fn Mender.let_fix_stand(edit self) {
 // has outvoted the witnesses. If it conflicts with a fix on trial, that one is withdrawn, and the
 // records are dated by the referee that never saw it.
 fn Mender.reinstate(edit self, suspect: Sighting, cause: Cause) {
+  proved require @referee.suspects.has(suspect)
+  proved require Evidence.reinstated_fix(suspect, cause).can_follow(@logger, @referee.anchor)
+
+  claim never panics
+  claim terminates
+  claim @is_at_same_line(old self) and @holding.added == old @holding.added
+  claim @sources == (old self).sources_above(suspect, cause) and @before_trial is none
+  claim @holding.waiting.items() == below((old @holding.waiting).items(), suspect)
+  claim @referee.anchor == suspect and @referee.witnesses == Witnesses(suspect)
+  claim @referee.suspects == (old @referee.suspects).filter(each => each.line > suspect.line)
+
+  proof below_both(@holding.waiting.items(), @referee.anchor, suspect)
   if cause is :restart { @let_fix_stand() }
 
   evidence = if @before_trial is some(earlier) {
@@ -418,6 +459,14 @@ fn Mender.reinstate(edit self, suspect: Sighting, cause: Cause) {
 
 // What a reinstated fix shows to a referee that hasn't judged it.
 fn weigh(logger: Logger, referee: Referee, fix: Sighting) -> Evidence {
+  proved require referee.anchor.places.precedes(fix.places)
+
+  claim never panics
+  claim result.fix() == fix and (result is :next_fix(_)) == referee.admits(:likely, logger, fix)
+  claim if result is :reinstated_fix(_, cause) {
+    (cause is :restart) == referee.admits(:wary, logger, fix)
+  }
+
   if referee.disagreement_with(logger, fix) is some(cause) {
     :reinstated_fix(fix, cause)
   } else {

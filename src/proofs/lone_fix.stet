@@ -13,6 +13,8 @@ spec fn are_twins(shown: Mender, spared: Mender, glitch: Sighting) -> Bool {
     and shown.referee.anchor == spared.referee.anchor
     and shown.referee.witnesses == spared.referee.witnesses
     and shown.referee.suspects.filter(suspect => suspect != glitch) == spared.referee.suspects
+    and shown.before_trial?.anchor == spared.before_trial?.anchor
+    and shown.before_trial?.witnesses == spared.before_trial?.witnesses
 }
 
 // A claim can't call a method that edits, so these call the mender's on a copy.
@@ -83,6 +85,8 @@ pub proof fn twins_stay_twins(
       }
 
       twins_judge_alike(shown.logger, shown.referee, spared.referee, glitch, fix)
+      verdict = shown.referee.judge(shown.logger, fix)
+      twins_take_a_fix(shown, spared, after_shown, after_spared, glitch, fix, verdict)
     }
     else => prove are_twins(after_shown, after_spared, glitch)
   }
@@ -103,6 +107,30 @@ proof fn twins_take_a_record(
   require not after_spared.holding.is_overfull(after_spared.logger.hold)
 
   claim are_twins(after_shown, after_spared, glitch)
+}
+
+proof fn twins_take_a_fix(
+  shown: Mender,
+  spared: Mender,
+  after_shown: Mender,
+  after_spared: Mender,
+  glitch: Sighting,
+  fix: Sighting,
+  verdict: Verdict,
+) {
+  require are_twins(shown, spared, glitch) and after_shown.logger == shown.logger
+  require after_shown.is_at_same_line(after_spared) and glitch.line < after_shown.next_line
+  require if verdict is :confirms(suspect, _) { shown.referee.suspects.has(suspect) }
+  require after_shown.took_fix(shown, fix, verdict) and after_spared.took_fix(spared, fix, verdict)
+
+  claim after_shown.sources == after_spared.sources
+  claim after_shown.holding.waiting.items() == after_spared.holding.waiting.items()
+
+  prove shown.promised() == spared.promised() and shown.undecided() == spared.undecided()
+
+  if verdict is :confirms(suspect, cause) {
+    prove shown.sources_above(suspect, cause) == spared.sources_above(suspect, cause)
+  }
 }
 
 proof fn twins_judge_alike(

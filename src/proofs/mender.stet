@@ -58,6 +58,22 @@ spec fn Mender.has_only_released(self, earlier: Mender) -> Bool {
     and @holding.added == earlier.holding.added
 }
 
+// Whether `fix` is on the line that was just read, and can follow an anchor that isn't on trial.
+spec fn Mender.can_accept(self, fix: Sighting) -> Bool {
+  @before_trial is none
+    and @has_just_read(fix.line)
+    and fix.places == @counter.places()
+    and fixes.accounts_for(:likely, @logger, @referee.anchor, fix)
+}
+
+spec fn Mender.has_accepted(self, earlier: Mender, fix: Sighting) -> Bool {
+  @is_at_same_line(earlier)
+    and @holding.added == earlier.holding.added
+    and @referee.anchor == fix
+    and @referee.witnesses == earlier.referee.witnesses.joined_by(@logger, fix)
+    and @referee.suspects.size == 0
+}
+
 // Whether `fix` is the first in its run, and the referee would accept it.
 spec fn can_try(logger: Logger, referee: Referee, fix: Sighting) -> Bool {
   referee.is_ready_for(logger, fix.line, fix.places)
@@ -73,6 +89,14 @@ spec fn Mender.can_use(self, evidence: Evidence) -> Bool {
     and if evidence is :next_fix(_) {
       every suspect in @settled().suspects { suspect.places.precedes(fix.places) }
     }
+}
+
+proof fn below_both(records: [Held], first: Sighting, second: Sighting) {
+  claim if first.line < second.line {
+    below(below(records, first), second) == below(records, second)
+  }
+
+  if records.size > 0 { below_both(records[1..], first, second) }
 }
 
 // A claim can't call a method that edits, so these call the counter's on a copy.

@@ -17,21 +17,6 @@ spec fn are_twins(shown: Mender, spared: Mender, glitch: Sighting) -> Bool {
     and shown.before_trial?.witnesses == spared.before_trial?.witnesses
 }
 
-// A claim can't call a method that edits, so these call the mender's on a copy.
-fn fed(mender: Mender, line: Size, entry: Entry) -> (Mender, List<Notice>)? {
-  proved require mender.is_ready_for(line)
-
-  var next = mender
-  notices = next.feed(line, entry) catch _ { return none }
-  (next, notices)
-}
-
-fn finished(mender: Mender) -> Mender {
-  var next = mender
-  next.finish()
-  next
-}
-
 pub proof fn a_glitch_makes_twins(mender: Mender, line: Size, reading: Int, time: FixTime) {
   require mender.is_ready_for(line) and mender.referee.has_room()
 

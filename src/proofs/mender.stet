@@ -99,7 +99,7 @@ proof fn below_both(records: [Held], first: Sighting, second: Sighting) {
   if records.size > 0 { below_both(records[1..], first, second) }
 }
 
-// A claim can't call a method that edits, so these call the counter's on a copy.
+// A claim can't call a method that edits, so these call the counter's and the mender's on a copy.
 fn counted_on(counter: Counter, logger: Logger, reading: Int, is_record: Bool) -> (Counter, Move)? {
   proved require counter.follows(logger) and counter.places().wary.run < Int.max_value()
 
@@ -112,6 +112,20 @@ fn with_restart_noted(counter: Counter) -> Counter {
   var noted = counter
   noted.note_restart()
   noted
+}
+
+fn fed(mender: Mender, line: Size, entry: Entry) -> (Mender, List<Notice>)? {
+  proved require mender.is_ready_for(line)
+
+  var next = mender
+  notices = next.feed(line, entry) catch _ { return none }
+  (next, notices)
+}
+
+fn finished(mender: Mender) -> Mender {
+  var next = mender
+  next.finish()
+  next
 }
 
 // ## What holds of every record that has been released

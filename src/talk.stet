@@ -11,7 +11,7 @@ const batch_size = 32 << 10  // Released records are written about this many byt
 
 const shutdown_began = tasks.Notify.new()
 
-// A full holding buffer that is released all at once was measured at 29 MB.
+// A full holding buffer that is released all at once was measured at 31 MB.
 const memory_per_connection = 32 << 20
 
 pub const options: listener.Options = listener.Options {

@@ -42,6 +42,19 @@ fn main() {
   widened = exchange(net.connect("127.0.0.1", port), doubted)
   check(widened, "doubted", estimated: default_hold, interpolated: 0, "DONE")
 
+  // A full buffer waits on a fix that's on trial. It's dated from that fix if one more record makes
+  // it stand, and from the two that outvote it otherwise.
+  var tried = "{header}\n"
+  for reading in 0..default_hold { tried.add("REC {reading} tried\n") }
+  tried.add("FIX 100000 2026-09-02T03:46:40Z\n")
+  outvoting = "FIX 100000 2026-04-02T03:46:40Z\nFIX 103600 2026-04-02T04:46:40Z\n"
+  for (more, month) in [("REC 100000 one more\n", "09"), ("", "04")] {
+    replies = exchange(net.connect("127.0.0.1", port), "{tried}{more}{outvoting}")
+    dated = replies.lines()
+      .count(line => line.contains(" 2026-{month}-") and line.ends_with("extrapolated tried"))
+    if dated != default_hold { panic("{dated} records were dated from the right fix") }
+  }
+
   // A last line with no line ending has the same limit as any other.
   longest = "{stream(1, values)}REC 0001 {values}"
   if not exchange(net.connect("127.0.0.1", port), longest).ends_with("{values}\nDONE\n") {

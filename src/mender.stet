@@ -312,6 +312,8 @@ fn Mender.advance(edit self, line: Size, reading: Int, is_record: Bool) -> List<
 }
 
 fn notices_of(move: Move) -> List<Notice> {
+  claim result.has(:leap) == move.is_leap
+
   var notices: List<Notice> = match move.step {
     :onward => []
     :rollover => [:rollover]
@@ -372,6 +374,9 @@ fn Mender.take_fix(edit self, line: Size, time: FixTime) -> List<Notice> {
 }
 
 fn Mender.notices_for(self, verdict: Verdict) -> List<Notice> {
+  claim result.has(:withdrawn(@referee.anchor.line))
+    == (verdict is :confirms(_, :conflict) and @before_trial is not none)
+
   match verdict {
     :accepted => [:accepted]
     :rejected(objection) => [:rejected(objection)]

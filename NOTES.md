@@ -2,16 +2,7 @@
 
 ## Open questions about the spec
 
-- **Should a torn line end the stream?** A failing battery may leave one. Here it does, with an `ERROR`
-  that names it, and the technician mends the file and sends it again.
-- **Is 64 enough rejected fixes to remember?** Rule 5 needs each one kept until a later fix settles it,
-  and memory needs a limit. If 64 more that all disagree come first, a good one is forgotten.
-- **Should a `disputed` range hold the truth when the two fixes that agree are the wrong ones?** Here
-  it may not: it ends at the later fix, since two outvote one.
-- **May a range begin before the corrected time of the record above it?** Here it may, because that
-  time is itself uncertain, and a range that was cut to fit could leave out the truth.
-- **Should held records outlive a broken connection?** Here they don't. The technician still has the
-  logger's file, and sending it again gives the same answers.
+None.
 
 ## Rules that must always hold
 
@@ -41,7 +32,8 @@
   `from`, they're `disputed`. Uncertainties still allow for fixes that were rejected above the
   withdrawn one.
 - A boot that's noted above the first record or fix may have come before `from`.
-- The last 64 rejected fixes that disagree with each other are remembered, until a later one is believed.
+- A rejected fix is forgotten once a later one is accepted, even if that one is then withdrawn. It can't
+  be reinstated after that.
 - A rejected fix's counter still counts, as any line's does. Rule 5 is about its time.
 - When a hidden restart is found, a record that could be on either side of it gets an `enclosed` range.
 - While a hidden restart could explain a rejected fix, uncertainties and ranges allow for it.

@@ -124,13 +124,22 @@ The numbers are those of the rules in NOTES.md. These are proved, for any stream
 - **Restarts (3).** A fall of the counter is a restart exactly when it couldn't have rolled over within
   `gap_s`. A logger that runs on and keeps to `gap_s` is counted exactly, and is taken to have
   restarted only if you say so.
-- **The right fixes (3).** A fix that's believed releases every waiting record, and each is dated from
-  the nearest believed fix on either side. It's interpolated only if no known restart is between them.
+- **Leaps.** A line gets a `LEAP` exactly when more than `gap_s` is counted for it.
+- **The right fixes (3).** A fix that's believed releases every waiting record, at once or when its
+  trial ends, and each is dated from the nearest believed fix on either side. It's interpolated only if
+  no known restart is between them.
+- **Trials (6, 7).** A fix goes on trial, stands and is withdrawn just as described above. No record
+  is dated from a withdrawn fix, before or afterward, which is proved a line at a time in
+  src/proofs/withdrawal.stet. When a fix stands, the records above it are dated from the same fixes as
+  if it had had no trial.
+- **Repeats (8).** No record is extrapolated back across a repeat that the counter has found.
 - **The drift is spread evenly.** An interpolated time is on the straight line between its fixes, to
   the nearest millisecond, unless its bounds or an earlier record are past that.
 - **The truth is in reach (4)** of the uncertainty or the range, if the fixes that the record was dated
   from and the clock's rate are as good as the settings say, and no restart was missed between them.
-  A `disputed` range needs the later fix to be good, and either the count or the earlier fix.
+  An outage at a repeat is allowed for, if the record's run has a believed fix below the repeat and
+  none above the record. A `disputed` range needs the later fix to be good, and either the count or
+  the earlier fix.
 - **Which fixes are believed.** A good fix is accepted if those believed before it were good, and the
   count between them is right. One that the count can't reach from the last believed fix is believed
   only along with a second that agrees.
@@ -143,6 +152,10 @@ Only tested:
 - That rounding a real clock's ticks loses no more than rule 4's proof allows, and that the truth stays
   in reach of the records still held when a restart hides and a good fix is rejected. src/winter.tests
   checks these against simulated loggers whose true times are known, with glitches and wrong spells.
+- That a trial leaves the allowance for rejected fixes as it was, and that a withdrawn fix leaves
+  the answers that the good fixes alone would give.
+- That the counter remembers each run's first record, and so finds its repeats, and that no restart
+  is missed but those listed below.
 - That a receiver whose time sticks or creeps is found out. A fix has to fit the earlier believed
   fixes as well as the last, and choosing which of those to keep is only tested.
 - That uncertainties and ranges are no wider than they need to be, and the reason for a rejection.
@@ -168,10 +181,23 @@ the whole outage, while their uncertainty is a few seconds. A hidden restart is 
 
 Send `RESTART` if the logger notes its boots.
 
-**Wrong fixes that are believed.** A wrong fix is still believed once it has stood, or if a hidden restart explains the fixes that
-disagree with it. If it's far too late, the times after it stand still until the truth catches up. A
-`REINSTATED … conflict` with no `WITHDRAWN` is the sign of that. Remove the wrong fix and send the file
+**Wrong fixes that are believed.** A wrong fix is still believed once it has stood, or if a hidden
+restart explains the fixes that disagree with it. If it's far too late, the times after it stand still
+until the truth catches up. A `REINSTATED … conflict` with no `WITHDRAWN` is the sign of that. Remove
+the wrong fix and send the file again.
+
+Two fixes that agree are trusted even if both are wrong. They can get a good fix withdrawn, and the
+times and `disputed` ranges that they give may then miss the truth.
+
+**Rejected fixes.** The last 64 that disagree with each other are remembered. A good one that's older
+than those can't be reinstated, and uncertainties no longer allow for it.
+
+**Torn lines and broken connections.** A torn line that's malformed ends the stream, with an `ERROR`
+that names it, and held records don't outlive their connection. Mend the file if need be, and send it
 again.
+
+**Ranges.** A range may begin before the time of the record above it. That time is itself uncertain,
+and a range that was cut to fit could leave out the truth.
 
 ## The code
 

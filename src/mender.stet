@@ -276,7 +276,6 @@ pub fn Mender.finish(edit self) {
 
   @let_fix_stand()
   while not @holding.waiting.is_empty() {
-    invariant @before_trial is none
     invariant @sources + sources_of(@holding.waiting.items(), @referee.anchor, :nothing)
       == all_sources
     decreases @holding.waiting.size
@@ -313,6 +312,7 @@ fn Mender.advance(edit self, line: Size, reading: Int, is_record: Bool) -> List<
 
 fn notices_of(move: Move) -> List<Notice> {
   claim result.has(:leap) == move.is_leap
+  claim every notice in result { notice is :rollover | :restart | :leap }
 
   var notices: List<Notice> = match move.step {
     :onward => []
@@ -374,8 +374,13 @@ fn Mender.take_fix(edit self, line: Size, time: FixTime) -> List<Notice> {
 }
 
 fn Mender.notices_for(self, verdict: Verdict) -> List<Notice> {
-  claim result.has(:withdrawn(@referee.anchor.line))
-    == (verdict is :confirms(_, :conflict) and @before_trial is not none)
+  claim (result.last() is some(:rejected(_))) == (verdict is :rejected(_)) and result.size > 0
+  claim every named: Size {
+    result.has(:withdrawn(named))
+      == (verdict is :confirms(_, :conflict)
+        and @before_trial is not none
+        and named == @referee.anchor.line)
+  }
 
   match verdict {
     :accepted => [:accepted]

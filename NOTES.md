@@ -7,7 +7,7 @@ None.
 ## Rules that must always hold
 
 1. Every record that I send comes back once, in the order I sent it, with its values untouched, even
-   when the holding buffer fills.
+   when the holding buffer fills. One that's set aside comes back as rule 10 says.
 2. Corrected times never run backward.
 3. Drift is never interpolated across a restart.
 4. If my logger and its fixes are as good as I said, the true time is within the uncertainty or the
@@ -16,6 +16,11 @@ None.
 6. No record is dated from a fix that's withdrawn.
 7. Unless a fix is withdrawn, a trial changes when a record comes back, and never its answer.
 8. No record is extrapolated back across a repeat of its run's opening counter.
+9. Apart from the `DAMAGED` lines, the replies are exactly those that I'd get without `salvage` if the
+   lines set aside were blank.
+10. Every line that's set aside comes back once, in its place among the records, however the stream
+    ends.
+11. A stream that gets no `LEAP` and no `ERROR` without `salvage` gets the same replies with it.
 
 ## Other rules
 
@@ -43,7 +48,13 @@ None.
   catches up, and their uncertainty grows to match.
 - A range with no later fix ends at `until`, or in the year 9999 if it begins after `until`.
 - A line that's malformed or too long ends the stream, as does a counter that's too wide or has run for
-  longer than the deployment. A fix whose time is garbled is only rejected.
+  longer than the deployment, unless `salvage` has room to set it aside. A fix whose time is garbled is
+  only rejected.
+- A negative counter is `impossible`. One that doesn't fit in a signed 64-bit number is `torn`.
+- A long line is set aside as soon as it's over the limit. If a shutdown or a silence comes before its
+  ending, it still comes back, and the `ERROR` names that line.
+- In the third test for a stray, the next line's count is used even if it would outlast the deployment.
+- A line is in doubt only while `salvage` has room. Otherwise its replies don't wait.
 - Blank lines after the first line are skipped but numbered. The last line needs no line ending.
 - A shutdown, or a day of silence after `READY`, ends the stream with its estimates and an `ERROR`. In a
   shutdown, a client has about three seconds to read them.

@@ -11,6 +11,8 @@ pub type FixTime = Int where -end_of_year_9999 <= it <= end_of_year_9999
 // A time that RFC 3339 can write.
 pub type Writable = Int where start_of_year_0 <= it <= end_of_year_9999
 
+pub fn nearest_writable(ms: Int) -> Writable { ms.clamp(start_of_year_0, end_of_year_9999) }
+
 // The true time at a place, to within the logger's `fix_ms`.
 pub data Fix { place: Place, time: FixTime }
 

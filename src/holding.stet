@@ -30,6 +30,22 @@ pub fn When.end(self) -> Int {
   }
 }
 
+// The earliest time that a record's reply allows.
+pub fn When.earliest(self) -> Writable {
+  match self {
+    :time(ms, uncertainty) => dating.nearest_writable(ms - uncertainty)
+    :range(earliest, _) => earliest
+  }
+}
+
+// The latest time that it allows.
+pub fn When.latest(self) -> Writable {
+  match self {
+    :time(ms, uncertainty) => dating.nearest_writable(ms + uncertainty)
+    :range(_, latest) => latest
+  }
+}
+
 pub spec fn When.covers(self, bounds: Bounds) -> Bool {
   match self {
     :time(ms, uncertainty) =>

@@ -14,6 +14,7 @@ pub type GapSeconds = Int where 1 <= it <= 100_000_000
 pub type DriftPpm = Int where 0 <= it <= 100_000
 pub type FixErrorMs = Int where 0 <= it <= 3_600_000
 pub type Capacity = Int where 1 <= it <= 100_000
+pub type Allowance = Int where 0 <= it <= 1_000
 
 pub data Logger {
   from: Time,                  // No line was written before this,
@@ -24,6 +25,7 @@ pub data Logger {
   drift_ppm: DriftPpm = 200,   // how far its rate can be off, either way
   fix_ms: FixErrorMs = 1_000,  // how far a good fix can be off, either way
   hold: Capacity = 100_000,    // how many records may wait for a fix
+  salvage: Allowance = 0,      // how many damaged lines may be set aside
 }
 
 // The counter reads 0 again after this many ticks.

@@ -320,3 +320,84 @@ test "a counter that leaps is believed, and pointed out" {
     """
   expect_replies(lines, replies)
 }
+
+// ## Salvage
+
+test "no more than 1,000 lines may be set aside" {
+  with_server(() => {
+    expect send("a", "{header} gap_s=1200 salvage=1001\nEND\n")
+      == "ERROR 1 salvage is out of range\n"
+  })
+}
+
+test "a torn line comes back between the records on either side of it" {
+  lines = """
+    FIX 5000 2026-04-01T00:00:00Z
+    REC 5600 a
+    FIX 6200 2026-04-01T00:20:00Z
+    REC 6800 b
+    REC 74REC 600 c
+    REC 1200 d
+    FIX 1800 2026-04-05T00:00:00Z
+    """
+  replies = """
+    ACCEPTED 2
+    ACCEPTED 4
+    TIME 3 5600 2026-04-01T00:10:00.000Z 2.122 interpolated a
+    RESTART 7
+    ACCEPTED 8
+    TIME 5 6800 2026-04-01T00:30:00.000Z 2.122 extrapolated b
+    DAMAGED 6 2026-04-01T00:29:57.878Z 2026-04-04T23:50:02.122Z torn REC 74REC 600 c
+    TIME 7 1200 2026-04-04T23:50:00.000Z 2.122 extrapolated d
+    """
+  expect_replies(lines, replies, settings: "salvage=10")
+}
+
+test "once the allowance is used up, lines are treated as without it" {
+  lines = """
+    FIX 5000 2026-04-01T00:00:00Z
+    REC 5600 a
+    RE
+    REC 6800 b
+    REC 269544 c
+    REC 8000 d
+    RESTA
+    """
+  replies = """
+    ACCEPTED 2
+    LEAP 6
+    RESTART 7
+    LEAP 7
+    TIME 3 5600 2026-04-01T00:10:00.000Z 2.122 estimated a
+    DAMAGED 4 2026-04-01T00:09:57.878Z 2026-04-01T00:30:02.362Z torn RE
+    TIME 5 6800 2026-04-01T00:30:00.000Z 2.362 estimated b
+    TIME 6 269544 2026-04-04T01:29:04.000Z 54.921 estimated c
+    RANGE 7 8000 2026-04-04T03:41:27.489Z 2026-12-01T00:00:00.000Z estimated d
+    ERROR 8 expected REC, FIX, RESTART or END
+    """
+  with_server(() => {
+    expect send("a", "{header} gap_s=1200 salvage=1\n{lines}\nEND\n") == "READY\n{replies}\n"
+  })
+}
+
+const whole_deployment = "2026-03-01T00:00:00.000Z 2026-12-01T00:00:00.000Z"
+
+test "with no records, damaged lines come back in order, with the deployment's dates" {
+  replies = "DAMAGED 2 {whole_deployment} torn  RE \nDAMAGED 4 {whole_deployment} torn FIX"
+  expect_replies(" RE \r\n\nFIX", replies, settings: "salvage=2")
+}
+
+test "a damaged line's range goes past until if the last record's does" {
+  replies = """
+    ACCEPTED 2
+    TIME 3 5600 2026-12-01T00:09:00.000Z 2.122 estimated a
+    DAMAGED 4 2026-12-01T00:08:57.878Z 2026-12-01T00:09:02.122Z torn RE
+    """
+  expect_replies("FIX 5000 2026-11-30T23:59:00Z\nREC 5600 a\nRE", replies, settings: "salvage=1")
+}
+
+test "the first line is never set aside" {
+  with_server(() => {
+    expect send("a", "LOG{header} salvage=10\n") == "ERROR 1 the first line must be LOGGER\n"
+  })
+}

@@ -2,8 +2,9 @@
 import time
 import ./dating { FixTime, Writable }
 import ./holding { Released }
-import ./logger { Bits, Capacity, DriftPpm, FixErrorMs, GapSeconds, Hertz, Logger, Time }
+import ./logger { Allowance, Bits, Capacity, DriftPpm, FixErrorMs, GapSeconds, Hertz, Logger, Time }
 import ./mender { Entry, Notice }
+import ./salvage { Salvaged }
 
 pub data BadLine { reason: Text }
 
@@ -67,6 +68,7 @@ fn set_number(edit logger: Logger, name: Str, value: Str) {
     "drift_ppm" => logger.drift_ppm = DriftPpm.of(number) else fail out_of_range
     "fix_ms" => logger.fix_ms = FixErrorMs.of(number) else fail out_of_range
     "hold" => logger.hold = Capacity.of(number) else fail out_of_range
+    "salvage" => logger.salvage = Allowance.of(number) else fail out_of_range
     else => fail BadLine { reason: "unknown setting" }
   }
 }
@@ -142,6 +144,12 @@ pub fn record_line(released: Released) -> List<u8> {
 
   start = "{word} {record.line} {record.reading} {when} {released.basis.name}"
   concat([start, if record.values.is_empty() { "" } else { " " }, record.values, "\n"])
+}
+
+pub fn damaged_line(salvaged: Salvaged) -> List<u8> {
+  damaged = salvaged.damaged
+  when = "{format_time(salvaged.earliest)} {format_time(salvaged.latest)}"
+  concat(["DAMAGED {damaged.line} {when} {damaged.reason.name} ", damaged.text, "\n"])
 }
 
 fn format_time(ms: Writable) -> Text { time.format(Moment.from_ms(ms)) }

@@ -5,6 +5,7 @@ import server/listener { Connection, EndReason }
 import ./counter { BadReading }
 import ./mender { Mender }
 import ./protocol { BadLine }
+import ./salvage { Damaged, Salvage }
 
 const max_line_size = 4_096
 const batch_size = 32 << 10  // Released records are written about this many bytes at a time.
@@ -24,7 +25,7 @@ pub const options: listener.Options = listener.Options {
 pub fn handle_connection(edit connection: Connection) {
   // The records that wait are given up on when the stream has ended, and never before.
   claim before Mender.finish(_) { mend_stream returned _ }
-  claim after mend_stream(_, _) returned _ { Mender.finish called and send_released called }
+  claim after mend_stream(_, _, _) returned _ { Mender.finish called and send_released called }
   claim before Mender.feed(_, _, _) { Mender.finish never called }
 
   logger = protocol.parse_logger(next_line(edit connection)) catch BadLine(bad) {
@@ -33,13 +34,14 @@ pub fn handle_connection(edit connection: Connection) {
 
   connection.send("READY\n")
   connection.idle_timeout = 24h  // A live logger may have little to say.
-  var mender = Mender(logger)
-  last_line = mend_stream(edit connection, edit mender)
+  var mender = Mender(logger), salvage = Salvage(logger)
+  last_line = mend_stream(edit connection, edit mender, edit salvage)
   mender.finish()
 
   // A shutdown cancels a connection that's between lines, but this one still owes its records.
   as_cleanup(() => {
-    send_released(edit connection, edit mender)
+    send_released(edit connection, edit mender, edit salvage)
+    for salvaged in salvage.take_rest() { connection.send(protocol.damaged_line(salvaged)) }
     connection.send("{last_line}\n")
     connection.flush()
     connection.mark_idle()
@@ -48,7 +50,8 @@ pub fn handle_connection(edit connection: Connection) {
 
 // Returns, however the input stops, so that the records that are held can still be sent. The result
 // is the line that tells the client why its stream ended.
-fn mend_stream(edit connection: Connection, edit mender: Mender) -> Text fails EndReason {
+fn mend_stream(edit connection: Connection, edit mender: Mender, edit salvage: Salvage) -> Text
+    fails EndReason {
   proved require mender.is_ready_for(2)
 
   var line: Size = 1
@@ -58,7 +61,11 @@ fn mend_stream(edit connection: Connection, edit mender: Mender) -> Text fails E
       return if reason is :closed { "DONE" } else { "ERROR {line} {explain_end(reason)}" }
     }
 
-    request = protocol.parse_request(text) catch bad { return "ERROR {line} {bad.reason}" }
+    request = protocol.parse_request(text) catch bad {
+      if not salvage.has_room() { return "ERROR {line} {bad.reason}" }
+      salvage.set_aside(Damaged { line, reason: :torn, text })
+      continue
+    }
 
     match take request {
       :entry(entry) => {
@@ -67,7 +74,7 @@ fn mend_stream(edit connection: Connection, edit mender: Mender) -> Text fails E
         }
 
         for notice in notices { connection.send(protocol.notice_line(line, notice)) }
-        send_released(edit connection, edit mender)
+        send_released(edit connection, edit mender, edit salvage)
       }
       :blank => {}
       :end => return "DONE"
@@ -114,9 +121,14 @@ table explain_reading(bad: BadReading) -> Str {
   :outlasts_deployment => "the counter has run for longer than the deployment"
 }
 
-fn send_released(edit connection: Connection, edit mender: Mender) {
+fn send_released(edit connection: Connection, edit mender: Mender, edit salvage: Salvage) {
   var batch = List<u8>()
   for released in mender.take_released() {
+    for salvaged in salvage.take_above(released) {
+      batch.extend(protocol.damaged_line(salvaged))
+      if batch.size >= batch_size { connection.send(replace(edit batch, [])) }
+    }
+
     batch.extend(protocol.record_line(released))
     if batch.size >= batch_size { connection.send(replace(edit batch, [])) }
   }

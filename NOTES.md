@@ -51,8 +51,8 @@ None.
   longer than the deployment, unless `salvage` has room to set it aside. A fix whose time is garbled is
   only rejected.
 - A negative counter is `impossible`. One that doesn't fit in a signed 64-bit number is `torn`.
-- A long line is set aside as soon as it's over the limit. If a shutdown or a silence comes before its
-  ending, it still comes back, and the `ERROR` names that line.
+- A long line is set aside once 4,098 bytes of it have come, without waiting for its ending. If a
+  shutdown or a silence then cuts it short, it still comes back, and the `ERROR` names that line.
 - In the third test for a stray, the next line's count is used even if it would outlast the deployment.
 - A line is in doubt only while `salvage` has room. Otherwise its replies don't wait.
 - Blank lines after the first line are skipped but numbered. The last line needs no line ending.

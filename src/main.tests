@@ -401,3 +401,69 @@ test "the first line is never set aside" {
     expect send("a", "LOG{header} salvage=10\n") == "ERROR 1 the first line must be LOGGER\n"
   })
 }
+
+test "damage at both ends, and a counter that outlasts the deployment, take no room in the buffer" {
+  lines = """
+    REC 5000 {"x".repeat(5_000)}
+    FIX 5600 2026-04-01T00:00:00Z
+    REC 6200 a
+    REC 1073748624 b
+    REC 7400 c
+    FIX
+    """
+  replies = """
+    ACCEPTED 3
+    DAMAGED 2 2026-03-01T00:00:00.000Z 2026-04-01T00:10:02.122Z long REC 5000 {"x".repeat(4_087)}
+    TIME 4 6200 2026-04-01T00:10:00.000Z 2.122 estimated a
+    DAMAGED 5 2026-04-01T00:09:57.878Z 2026-04-01T00:30:02.362Z impossible REC 1073748624 b
+    TIME 6 7400 2026-04-01T00:30:00.000Z 2.362 estimated c
+    DAMAGED 7 2026-04-01T00:29:57.638Z 2026-12-01T00:00:00.000Z torn FIX
+    """
+  expect_replies(lines, replies, settings: "salvage=10 hold=1")
+}
+
+test "each reason uses up the allowance, and then ends the stream" {
+  (line, reason, error) = each(
+    ("REC 9223372036854775808 x", "torn", "the counter must be a whole number"),
+    ("REC -1 x", "impossible", "the counter doesn't fit in its bits"),
+    ("FIX 4294967296 garbled", "impossible", "the counter doesn't fit in its bits"),
+    ("x".repeat(4_097)[..], "long", "the line is too long"),
+  )
+  damaged = "DAMAGED 2 {whole_deployment} {reason} {line.first_bytes(4_096)}"
+  with_server(() => {
+    expect send("a", "{header} salvage=1\n{line}\n{line}\n")
+      == "READY\n{damaged}\nERROR 3 {error}\n"
+  })
+}
+
+test "the line after a long one begins at its ending, however that arrives" {
+  size = each(4_096, 4_097, 8_191, 8_192, 8_193, 100_000)
+  (ending, rest) = each(("\n", ""), ("\r\n", ""), ("\r", "\n"), ("", "\r\n"))
+  damaged = "DAMAGED 2 {whole_deployment} {if size > 4_096 { "long" } else { "torn" }}"
+  with_server(() => {
+    expect send("a", "{header} salvage=1\n{"x".repeat(size)}{ending}") == "READY\n"
+    expect send("a", "{rest}FIX 1 garbled\nEND\n")
+      == "REJECTED 3 unreadable\n{damaged} {"x".repeat(4_096)}\nDONE\n"
+  })
+}
+
+test "a long line comes back though a shutdown or a silence cuts it short" {
+  (is_shutdown, error) =
+    each((true, "the server is shutting down"), (false, "nothing came for too long"))
+
+  // One byte over could be the CR of a line ending, so that's an unfinished line like any other.
+  damaged = "DAMAGED 2 {whole_deployment} long {"x".repeat(4_096)}\n"
+  size = each(4_097, 4_098, 8_192, 10_000)
+  with_server(() => {
+    expect send("a", "{header} salvage=1\n{"x".repeat(size)}") == "READY\n"
+    if is_shutdown { shut_down() } else { wait(25h) }
+    expect send("a", "") == "{if size == 4_097 { "" } else { damaged }}ERROR 2 {error}\n"
+  })
+}
+
+fn shut_down() {
+  since = checkpoint()
+  send_sigterm()
+  expect since.exit_codes() == [0]
+  expect checkpoint().at - since.at < 1_000
+}

@@ -3,7 +3,7 @@ import ./dating { Writable }
 import ./holding { Released, When }
 import ./logger { Allowance, Logger }
 
-pub type Reason = torn
+pub type Reason = torn | long | impossible
 
 // `text` is the line as it was sent, without its ending.
 pub data Damaged { line: Size, reason: Reason, text: List<u8> }

@@ -58,7 +58,11 @@ fn mend_stream(edit connection: Connection, edit mender: Mender, edit salvage: S
   loop {
     line += 1
     text = next_line(edit connection) catch reason {
-      return if reason is :closed { "DONE" } else { "ERROR {line} {explain_end(reason)}" }
+      if reason is not :too_long or not salvage.has_room() { return last_reply(line, reason) }
+      start = connection.buffered().first_items(max_line_size)
+      salvage.set_aside(Damaged { line, reason: :long, text: start })
+      skip_long_line(edit connection) catch ending { return last_reply(line, ending) }
+      continue
     }
 
     request = protocol.parse_request(text) catch bad {
@@ -70,7 +74,9 @@ fn mend_stream(edit connection: Connection, edit mender: Mender, edit salvage: S
     match take request {
       :entry(entry) => {
         notices = mender.feed(line, entry) catch bad {
-          return "ERROR {line} {explain_reading(bad)}"
+          if not salvage.has_room() { return "ERROR {line} {explain_reading(bad)}" }
+          salvage.set_aside(Damaged { line, reason: :impossible, text })
+          continue
         }
 
         for notice in notices { connection.send(protocol.notice_line(line, notice)) }
@@ -99,6 +105,15 @@ fn next_line(edit connection: Connection) -> List<u8> fails EndReason {
   text else fail EndReason.draining
 }
 
+// Unlike the connection's own `skip_line`, this stops for a shutdown, and needs no line ending.
+fn skip_long_line(edit connection: Connection) fails EndReason {
+  loop {
+    connection.skip(max_line_size)
+    _ = next_line(edit connection) catch :too_long { continue }
+    return
+  }
+}
+
 // Runs beside the connections, and wakes those that are waiting for the rest of a line.
 pub fn announce_shutdown() {
   while not listener.is_draining() {
@@ -106,6 +121,10 @@ pub fn announce_shutdown() {
   }
 
   shutdown_began.wake_all()
+}
+
+fn last_reply(line: Size, reason: EndReason) -> Text {
+  if reason is :closed { "DONE" } else { "ERROR {line} {explain_end(reason)}" }
 }
 
 table explain_end(reason: EndReason) -> Str {

@@ -171,6 +171,39 @@ pub fn Counter.advance(edit self, logger: Logger, reading: Int, is_record: Bool)
   Move { step, is_leap }
 }
 
+// What `advance` would make of this reading, or none if it would refuse it.
+pub fn Counter.preview(self, logger: Logger, reading: Int) -> Move? {
+  proved require @follows(logger) and @wary.place.run < Int.max_value()
+
+  var moved = self
+  moved.advance(logger, reading, is_record: false) catch _ { return none }
+}
+
+// Whether `doubted`, which would be the next reading, is out of line with the last one and `next`.
+pub fn Counter.is_stray(self, logger: Logger, doubted: Int, next: Int) -> Bool {
+  proved require @follows(logger) and @wary.place.run < Int.max_value()
+  proved require 0 <= doubted < logger.period()
+
+  last = @last_reading else return false
+  without = @preview(logger, next) else return false
+  if without.step is :restart { return false }
+
+  counted = ticks_between(logger, last, next)
+  gap = logger.gap_ticks()
+  counted <= 2 * gap
+    and (doubted - last).floor_mod(logger.period()) > counted
+    and (ticks_between(logger, last, doubted) > gap or ticks_between(logger, doubted, next) > gap)
+}
+
+// What's counted from one reading to the next, if no restart is noted between them.
+fn ticks_between(logger: Logger, last: Int, reading: Int) -> Int {
+  match classify(logger, last, reading) {
+    :onward => reading - last
+    :rollover => ticks_by_rollover(logger, last, reading)
+    :restart => reading
+  }
+}
+
 // A counter that has fallen rolled over if it could have gone past its top within one gap.
 fn classify(logger: Logger, last: Int, reading: Int) -> Step {
   if reading >= last {

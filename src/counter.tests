@@ -99,3 +99,33 @@ test "there are no repeats after a rollover, until a restart" {
   expect repeats_in([:rec(5), :fix(255), :fix(2), :rec(5), :rec(5)]) == 0
   expect repeats_in([:fix(255), :rec(5), :rec(4), :rec(4)]) == 1
 }
+
+fn is_stray(last: Int, doubted: Int, next: Int, logger: Logger = small) -> Bool {
+  var counter = Counter()
+  _ = counter.advance(logger, last, is_record: true)
+  counter.is_stray(logger, doubted, next)
+}
+
+test "a stray's neighbors are at most two gaps apart, with no restart between them" {
+  expect is_stray(100, 200, 120) and not is_stray(100, 200, 121)
+  expect is_stray(100, 200, 100) and not is_stray(100, 200, 99)
+  expect is_stray(250, 100, 4) and not is_stray(250, 100, 5)
+  expect not is_stray(250, 100, 256)
+}
+
+test "a counter that its neighbors' count passes through isn't stray" {
+  expect not is_stray(100, each(100, 111, 115), 115)
+  expect is_stray(100, each(99, 116), 115)
+  expect not is_stray(250, each(255, 0), 4) and is_stray(250, 249, 4)
+}
+
+test "a restart is stray only if it or the next line would leap" {
+  expect not is_stray(12, 2, 12) and is_stray(12, 2, 13)
+  expect not is_stray(12, 10, 13) and is_stray(12, 11, 13)
+}
+
+test "a stray is found though the next line would outlast the deployment with it" {
+  brief = Logger { ..small, until: 20_000 }
+  expect is_stray(100, 5, 105, brief)
+  expect not is_stray(100, 5, 120, Logger { ..brief, until: 10_000 })
+}

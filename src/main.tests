@@ -467,3 +467,118 @@ fn shut_down() {
   expect since.exit_codes() == [0]
   expect checkpoint().at - since.at < 1_000
 }
+
+test "a record's counter that's too high is stray, and so is a fix's that's too low" {
+  lines = """
+    FIX 5000 2026-04-01T00:00:00Z
+    REC 5600 a
+    REC 268344 b
+    REC 6800 c
+    FIX 74 2026-04-01T00:40:00Z
+    REC 8000 d
+    FIX 8600 2026-04-01T01:00:00Z
+    """
+  replies = """
+    ACCEPTED 2
+    ACCEPTED 8
+    TIME 3 5600 2026-04-01T00:10:00.000Z 2.122 interpolated a
+    DAMAGED 4 2026-04-01T00:09:57.878Z 2026-04-01T00:30:02.362Z stray REC 268344 b
+    TIME 5 6800 2026-04-01T00:30:00.000Z 2.362 interpolated c
+    DAMAGED 6 2026-04-01T00:29:57.638Z 2026-04-01T00:50:02.122Z stray FIX 74 2026-04-01T00:40:00Z
+    TIME 7 8000 2026-04-01T00:50:00.000Z 2.122 interpolated d
+    """
+  expect_replies(lines, replies, settings: "salvage=10")
+}
+
+test "a real restart and a real leap are believed" {
+  lines = """
+    REC 1200 a
+    REC 600 b
+    REC 1200 c
+    REC 2500 d
+    REC 3100 e
+    FIX 3700 2026-04-01T00:00:00Z
+    """
+  replies = """
+    RESTART 3
+    LEAP 5
+    ACCEPTED 7
+    RANGE 2 1200 2026-03-01T00:00:00.000Z 2026-03-31T22:58:22.742Z enclosed a
+    TIME 3 600 2026-03-31T23:08:20.000Z 2.622 extrapolated b
+    TIME 4 1200 2026-03-31T23:18:20.000Z 2.502 extrapolated c
+    TIME 5 2500 2026-03-31T23:40:00.000Z 2.242 extrapolated d
+    TIME 6 3100 2026-03-31T23:50:00.000Z 2.122 extrapolated e
+    """
+  expect_replies(lines, replies, settings: each("salvage=10", ""))
+}
+
+test "a stray at a rollover, and a counter that's too wide and leaves a leap behind" {
+  lines = """
+    FIX 64400 2026-04-01T00:00:00Z
+    REC 65000 a
+    REC 32832 b
+    REC 664 c
+    REC 65536 d
+    REC 2464 e
+    FIX 3064 2026-04-01T01:10:00Z
+    """
+  replies = """
+    ACCEPTED 2
+    ROLLOVER 5
+    LEAP 7
+    ACCEPTED 8
+    TIME 3 65000 2026-04-01T00:10:00.000Z 2.122 interpolated a
+    DAMAGED 4 2026-04-01T00:09:57.878Z 2026-04-01T00:30:02.362Z stray REC 32832 b
+    TIME 5 664 2026-04-01T00:30:00.000Z 2.362 interpolated c
+    DAMAGED 6 2026-04-01T00:29:57.638Z 2026-04-01T01:00:02.122Z impossible REC 65536 d
+    TIME 7 2464 2026-04-01T01:00:00.000Z 2.122 interpolated e
+    """
+  expect_replies(lines, replies, settings: "salvage=10 bits=16")
+}
+
+test "a wrong counter is believed if the line after it is torn" {
+  replies = """
+    ACCEPTED 2
+    LEAP 3
+    RESTART 5
+    LEAP 5
+    TIME 3 267744 2026-04-04T00:59:04.000Z 54.561 estimated a
+    DAMAGED 4 2026-04-04T00:58:09.439Z 2026-12-01T00:00:00.000Z torn RE
+    RANGE 5 6800 2026-04-04T02:51:28.089Z 2026-12-01T00:00:00.000Z estimated b
+    """
+  lines = "FIX 5000 2026-04-01T00:00:00Z\nREC 267744 a\nRE\nREC 6800 b"
+  expect_replies(lines, replies, settings: "salvage=10")
+}
+
+const leaping = "FIX 5000 2026-04-01T00:00:00Z\nREC 267744 a\n"
+
+test "a line in doubt gets no replies until one comes that isn't blank" {
+  next = each("RESTART\n", "REC 268000 b\n", "REC -1\n", "RE\n", "x".repeat(5_000)[..])
+  with_server(() => {
+    expect send("a", "{header} salvage=1\n{leaping}\n \n") == "READY\nACCEPTED 2\n"
+    expect send("a", next) == "LEAP 3\n"
+  })
+}
+
+test "no line is in doubt without room to set it aside" {
+  with_server(() => {
+    expect send("a", "{header}\n{leaping}") == "READY\nACCEPTED 2\nLEAP 3\n"
+    expect send("b", "{header} salvage=1\nRE\n{leaping}") == "READY\nACCEPTED 3\nLEAP 4\n"
+  })
+}
+
+test "a line in doubt is believed, and those set aside come back, however the stream ends" {
+  replies = """
+    LEAP 4
+    DAMAGED 2 2026-03-01T00:00:00.000Z 2026-04-04T00:59:58.561Z torn RE
+    TIME 4 267744 2026-04-04T00:59:04.000Z 54.561 estimated a
+    """
+  last_line =
+    each("DONE", "ERROR 5 the server is shutting down", "ERROR 5 nothing came for too long")
+  with_server(() => {
+    expect send("a", "{header} salvage=2\nRE\n{leaping}EN") == "READY\nACCEPTED 3\n"
+    if last_line.ends_with("down") { shut_down() }
+    if last_line.ends_with("long") { wait(25h) }
+    expect send("a", if last_line == "DONE" { "D\n" } else { "" }) == "{replies}\n{last_line}\n"
+  })
+}

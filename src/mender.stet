@@ -13,6 +13,13 @@ pub type Entry =
   | fix(reading: Int, time: FixTime?)
   | restart
 
+pub fn Entry.reading(self) -> Int? {
+  match self {
+    :record(reading, _) | :fix(reading, _) => reading
+    :restart => none
+  }
+}
+
 // What the technician is told about a line.
 pub type Notice =
   | rollover
@@ -33,7 +40,7 @@ data Source { held: Held, anchor: Sighting, evidence: Evidence }
 
 pub type Mender {
   logger: Logger,
-  counter: Counter = Counter(),
+  pub readonly counter: Counter = Counter(),
   referee: Referee,
   // A run's first fix can't be checked closely, so it's on trial, and dates nothing until it
   // stands. It's the referee's anchor meanwhile, and this is the referee as it was before that fix.

@@ -131,6 +131,12 @@ pub fn notice_line(line: Size, notice: Notice) -> Text {
   }
 }
 
+pub fn notice_lines(line: Size, notices: [Notice]) -> Text {
+  var lines = ""
+  for notice in notices { lines.add(notice_line(line, notice)) }
+  lines
+}
+
 pub fn record_line(released: Released) -> List<u8> {
   claim never panics
   claim terminates

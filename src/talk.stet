@@ -5,7 +5,7 @@ import server/listener { Connection, EndReason }
 import ./counter { BadReading }
 import ./mender { Mender }
 import ./protocol { BadLine }
-import ./salvage { Damaged, Salvage }
+import ./salvage { Damaged, Doubted, Salvage }
 
 const max_line_size = 4_096
 const batch_size = 32 << 10  // Released records are written about this many bytes at a time.
@@ -25,7 +25,7 @@ pub const options: listener.Options = listener.Options {
 pub fn handle_connection(edit connection: Connection) {
   // The records that wait are given up on when the stream has ended, and never before.
   claim before Mender.finish(_) { mend_stream returned _ }
-  claim after mend_stream(_, _, _) returned _ { Mender.finish called and send_released called }
+  claim after mend_stream(_, _, _) returned _ { Mender.finish called and send_replies called }
   claim before Mender.feed(_, _, _) { Mender.finish never called }
 
   logger = protocol.parse_logger(next_line(edit connection)) catch BadLine(bad) {
@@ -36,11 +36,12 @@ pub fn handle_connection(edit connection: Connection) {
   connection.idle_timeout = 24h  // A live logger may have little to say.
   var mender = Mender(logger), salvage = Salvage(logger)
   last_line = mend_stream(edit connection, edit mender, edit salvage)
+  notices = believe(edit mender, salvage.settle(mender.counter, none))
   mender.finish()
 
   // A shutdown cancels a connection that's between lines, but this one still owes its records.
   as_cleanup(() => {
-    send_released(edit connection, edit mender, edit salvage)
+    send_replies(edit connection, notices, edit mender, edit salvage)
     for salvaged in salvage.take_rest() { connection.send(protocol.damaged_line(salvaged)) }
     connection.send("{last_line}\n")
     connection.flush()
@@ -59,6 +60,7 @@ fn mend_stream(edit connection: Connection, edit mender: Mender, edit salvage: S
     line += 1
     text = next_line(edit connection) catch reason {
       if reason is not :too_long or not salvage.has_room() { return last_reply(line, reason) }
+      settle_doubt(edit connection, edit mender, edit salvage, none)
       start = connection.buffered().first_items(max_line_size)
       salvage.set_aside(Damaged { line, reason: :long, text: start })
       skip_long_line(edit connection) catch ending { return last_reply(line, ending) }
@@ -67,25 +69,49 @@ fn mend_stream(edit connection: Connection, edit mender: Mender, edit salvage: S
 
     request = protocol.parse_request(text) catch bad {
       if not salvage.has_room() { return "ERROR {line} {bad.reason}" }
+      settle_doubt(edit connection, edit mender, edit salvage, none)
       salvage.set_aside(Damaged { line, reason: :torn, text })
       continue
     }
 
     match take request {
       :entry(entry) => {
-        notices = mender.feed(line, entry) catch bad {
-          if not salvage.has_room() { return "ERROR {line} {explain_reading(bad)}" }
-          salvage.set_aside(Damaged { line, reason: :impossible, text })
-          continue
+        settle_doubt(edit connection, edit mender, edit salvage, entry.reading())
+        passed = salvage.screen(mender.counter, line, text, entry) else continue
+        notices = mender.feed(line, passed) catch bad {
+          return "ERROR {line} {explain_reading(bad)}"
         }
 
-        for notice in notices { connection.send(protocol.notice_line(line, notice)) }
-        send_released(edit connection, edit mender, edit salvage)
+        send_replies(
+          edit connection,
+          protocol.notice_lines(line, notices),
+          edit mender,
+          edit salvage,
+        )
       }
       :blank => {}
       :end => return "DONE"
     }
   }
+}
+
+// Any line that isn't blank settles the one in doubt, whose replies come before its own.
+fn settle_doubt(
+  edit connection: Connection,
+  edit mender: Mender,
+  edit salvage: Salvage,
+  next: Int?,
+) {
+  believed = salvage.settle(mender.counter, next) else return
+  notices = believe(edit mender, believed)
+  send_replies(edit connection, notices, edit mender, edit salvage)
+}
+
+// Gives the mender a line that was in doubt, and returns its notices.
+fn believe(edit mender: Mender, take doubted: Doubted?) -> Text {
+  Doubted { line, entry, .. } = (take doubted) else return ""
+  notices = mender.feed(line, entry) catch _ { panic("a counter in doubt is possible") }
+  protocol.notice_lines(line, notices)
 }
 
 // A shutdown stops the input at once, even partway through a line or while lines keep coming, so
@@ -140,8 +166,14 @@ table explain_reading(bad: BadReading) -> Str {
   :outlasts_deployment => "the counter has run for longer than the deployment"
 }
 
-fn send_released(edit connection: Connection, edit mender: Mender, edit salvage: Salvage) {
-  var batch = List<u8>()
+// Sends a line's notices, and then the records that have been released.
+fn send_replies(
+  edit connection: Connection,
+  take notices: Text,
+  edit mender: Mender,
+  edit salvage: Salvage,
+) {
+  var batch = notices.into_bytes()
   for released in mender.take_released() {
     for salvaged in salvage.take_above(released) {
       batch.extend(protocol.damaged_line(salvaged))

@@ -12,8 +12,9 @@ const batch_size = 32 << 10  // Released records are written about this many byt
 
 const shutdown_began = tasks.Notify.new()
 
-// A full holding buffer that is released all at once was measured at 31 MB.
-const memory_per_connection = 32 << 20
+// A full holding buffer that is released all at once was measured at 31 MB, and at 35 MB with as
+// many lines set aside as there can be.
+const memory_per_connection = 36 << 20
 
 pub const options: listener.Options = listener.Options {
   shutdown_timeout: 4s,

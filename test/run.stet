@@ -64,6 +64,8 @@ fn main() {
   too_long = exchange(net.connect("127.0.0.1", port), "{longest}x")
   check(too_long, values, estimated: 1, interpolated: 0, "ERROR 4 the line is too long")
 
+  check_salvage(port)
+
   // A shutdown sends a full buffer, though the client is partway through a line.
   client = net.connect("127.0.0.1", port)
   client.add("{stream(default_hold, "held")}FIX 100000 garbled\nREC 1".bytes)
@@ -76,6 +78,35 @@ fn main() {
   if stopped is not :exited(0) { panic("the server didn't stop cleanly") }
   last_line = "ERROR 100004 the server is shutting down"
   check(rest, "held", estimated: default_hold, interpolated: 0, last_line)
+}
+
+// As many of the longest lines as may be set aside wait among a full buffer's records. The first is
+// 64 MiB long, and the last has no line ending.
+fn check_salvage(port: net.Port) {
+  values = "v".repeat(80)
+  filler = "x".repeat(4_000)
+  var input = "{header} salvage=1000\n{first_fix}\n{"x".repeat(64 << 20)}\n"
+  for reading in 0..default_hold {
+    input.add("REC {reading} {values}\n")
+    if reading % 100 != 0 or not 0 < reading < 99_900 { continue }
+    counter = ["torn", "-1", "{reading + (1 << 20)}"][reading % 3]
+    input.add("REC {counter} {filler}\n")
+  }
+
+  output = exchange(net.connect("127.0.0.1", port), "{input}{filler}{filler}")
+  check(output, values, estimated: default_hold, interpolated: 0, "DONE")
+
+  var next_line = 3, reasons = Map<Text, Int>()
+  for reply in output.lines() {
+    [word, line, _, _, reason, ..] = reply.words().list() else continue
+    if line != "{next_line}" { panic("line {next_line} didn't come back in its place") }
+    if word == "DAMAGED" { reasons.increment(reason) }
+    next_line += 1
+  }
+
+  if reasons != Map.of_pairs([("long", 2), ("torn", 332), ("impossible", 333), ("stray", 333)]) {
+    panic("the wrong lines were set aside: {reasons}")
+  }
 }
 
 // One record a second, after a fix.

@@ -171,9 +171,17 @@ pub fn Counter.advance(edit self, logger: Logger, reading: Int, is_record: Bool)
   Move { step, is_leap }
 }
 
+// Whether it has been following this logger, and has room to count another run.
+pub spec fn Counter.can_advance(self, logger: Logger) -> Bool {
+  @follows(logger) and @wary.place.run < Int.max_value()
+}
+
 // What `advance` would make of this reading, or none if it would refuse it.
 pub fn Counter.preview(self, logger: Logger, reading: Int) -> Move? {
-  proved require @follows(logger) and @wary.place.run < Int.max_value()
+  proved require @can_advance(logger)
+
+  claim never panics
+  claim if result is not none { 0 <= reading < logger.period() }
 
   var moved = self
   moved.advance(logger, reading, is_record: false) catch _ { return none }
@@ -181,8 +189,24 @@ pub fn Counter.preview(self, logger: Logger, reading: Int) -> Move? {
 
 // Whether `doubted`, which would be the next reading, is out of line with the last one and `next`.
 pub fn Counter.is_stray(self, logger: Logger, doubted: Int, next: Int) -> Bool {
-  proved require @follows(logger) and @wary.place.run < Int.max_value()
+  proved require @can_advance(logger)
   proved require 0 <= doubted < logger.period()
+
+  claim never panics
+
+  spec previous = @last_reading else next
+  spec ticks_on = (next - previous).floor_mod(logger.period())
+  spec would_leap =
+    counts_over_gap(logger, previous, doubted) or counts_over_gap(logger, doubted, next)
+
+  // **A stray's neighbors follow each other without it, and it's not on the way between them.**
+  claim result
+    == (@preview(logger, next) is some(move)
+      and move.step is not :restart
+      and @last_reading is not none
+      and ticks_on <= 2 * logger.gap_ticks()
+      and (doubted - previous).floor_mod(logger.period()) > ticks_on
+      and would_leap)
 
   last = @last_reading else return false
   without = @preview(logger, next) else return false
@@ -193,6 +217,11 @@ pub fn Counter.is_stray(self, logger: Logger, doubted: Int, next: Int) -> Bool {
   counted <= 2 * gap
     and (doubted - last).floor_mod(logger.period()) > counted
     and (ticks_between(logger, last, doubted) > gap or ticks_between(logger, doubted, next) > gap)
+}
+
+// Whether a reading is over a gap from the last. If it fell, it must be over a gap from a boot too.
+spec fn counts_over_gap(logger: Logger, last: Int, reading: Int) -> Bool {
+  (reading - last).floor_mod(logger.period()) > logger.gap_ticks() and reading > logger.gap_ticks()
 }
 
 // What's counted from one reading to the next, if no restart is noted between them.

@@ -39,7 +39,7 @@ type Evidence = nothing | next_fix(Sighting) | reinstated_fix(Sighting, Cause)
 data Source { held: Held, anchor: Sighting, evidence: Evidence }
 
 pub type Mender {
-  logger: Logger,
+  pub readonly logger: Logger,
   pub readonly counter: Counter = Counter(),
   referee: Referee,
   // A run's first fix can't be checked closely, so it's on trial, and dates nothing until it
@@ -90,7 +90,7 @@ pub spec fn Mender.is_ready_for(self, line: Int) -> Bool {
 pub fn Mender.new(logger: Logger) -> Mender {
   proved require logger.from < logger.until
 
-  claim result.is_ready_for(0)
+  claim result.is_ready_for(0) and result.logger == logger
 
   Mender { logger, referee: Referee(logger) }
 }
@@ -123,6 +123,11 @@ pub fn Mender.feed(edit self, line: Size, take entry: Entry) -> List<Notice> fai
     }
     :restart => succeeds
       and self == Mender { ..old self, counter: with_restart_noted(old @counter) }
+  }
+
+  // The counter's preview of a line is what then happens to it.
+  claim if entry.reading() is some(counter) {
+    succeeds == ((old @counter).preview(@logger, counter) is not none)
   }
 
   // Which records each line releases, and which fixes they're dated from.

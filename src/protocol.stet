@@ -132,6 +132,9 @@ pub fn notice_line(line: Size, notice: Notice) -> Text {
 }
 
 pub fn notice_lines(line: Size, notices: [Notice]) -> Text {
+  claim never panics
+  claim terminates
+
   var lines = ""
   for notice in notices { lines.add(notice_line(line, notice)) }
   lines
@@ -153,6 +156,10 @@ pub fn record_line(released: Released) -> List<u8> {
 }
 
 pub fn damaged_line(salvaged: Salvaged) -> List<u8> {
+  claim never panics
+  claim terminates
+  claim result.ends_with(salvaged.damaged.text + ['\n'])
+
   damaged = salvaged.damaged
   when = "{format_time(salvaged.earliest)} {format_time(salvaged.latest)}"
   concat(["DAMAGED {damaged.line} {when} {damaged.reason.name} ", damaged.text, "\n"])

@@ -54,10 +54,14 @@ pub fn handle_connection(edit connection: Connection) {
 // is the line that tells the client why its stream ended.
 fn mend_stream(edit connection: Connection, edit mender: Mender, edit salvage: Salvage) -> Text
     fails EndReason {
-  proved require mender.is_ready_for(2)
+  proved require are_ready_for(mender, salvage, 2)
+
+  claim if succeeds { are_ready_for(mender, salvage, (1 << 56) + 1) }
 
   var line: Size = 1
   loop {
+    invariant are_ready_for(mender, salvage, line + 1)
+
     line += 1
     text = next_line(edit connection) catch reason {
       if reason is not :too_long or not salvage.has_room() { return last_reply(line, reason) }
@@ -96,8 +100,15 @@ fn mend_stream(edit connection: Connection, edit mender: Mender, edit salvage: S
   }
 }
 
+// The mender hasn't had the line in doubt, if there is one.
+spec fn are_ready_for(mender: Mender, salvage: Salvage, line: Int) -> Bool {
+  salvage.logger == mender.logger
+    and salvage.is_ready_for(mender.counter, line)
+    and mender.is_ready_for(salvage.doubted?.line else line)
+}
+
 // Any line that isn't blank settles the one in doubt, whose replies come before its own.
-fn settle_doubt(
+inline fn settle_doubt(
   edit connection: Connection,
   edit mender: Mender,
   edit salvage: Salvage,
@@ -110,6 +121,14 @@ fn settle_doubt(
 
 // Gives the mender a line that was in doubt, and returns its notices.
 fn believe(edit mender: Mender, take doubted: Doubted?) -> Text {
+  proved require if doubted is some(held) {
+    mender.is_ready_for(held.line)
+      and held.entry.reading() is some(reading)
+      and mender.counter.preview(mender.logger, reading) is not none
+  }
+
+  claim never panics
+
   Doubted { line, entry, .. } = (take doubted) else return ""
   notices = mender.feed(line, entry) catch _ { panic("a counter in doubt is possible") }
   protocol.notice_lines(line, notices)

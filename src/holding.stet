@@ -30,8 +30,19 @@ pub fn When.end(self) -> Int {
   }
 }
 
+spec fn When.allows(self, time: Int) -> Bool {
+  match self {
+    :time(ms, uncertainty) => (time - ms).abs() <= uncertainty
+    :range(earliest, latest) => earliest <= time <= latest
+  }
+}
+
 // The earliest time that a record's reply allows.
 pub fn When.earliest(self) -> Writable {
+  claim every time: Writable {
+    if @allows(time) { result <= time and @allows(result) }
+  }
+
   match self {
     :time(ms, uncertainty) => dating.nearest_writable(ms - uncertainty)
     :range(earliest, _) => earliest
@@ -40,6 +51,10 @@ pub fn When.earliest(self) -> Writable {
 
 // The latest time that it allows.
 pub fn When.latest(self) -> Writable {
+  claim every time: Writable {
+    if @allows(time) { time <= result and @allows(result) }
+  }
+
   match self {
     :time(ms, uncertainty) => dating.nearest_writable(ms + uncertainty)
     :range(_, latest) => latest

@@ -1,5 +1,5 @@
 // Mends one logger's stream, a line at a time.
-part proofs/mender, proofs/lone_fix, proofs/withdrawal
+part proofs/mender, proofs/lone_fix, proofs/withdrawal, proofs/strays
 
 import ./counter { BadReading, Counter, Move, Places, View }
 import ./dating { Bounds, Dating, FixTime }
@@ -323,7 +323,7 @@ fn Mender.advance(edit self, line: Size, reading: Int, is_record: Bool) -> List<
 }
 
 fn notices_of(move: Move) -> List<Notice> {
-  claim result.has(:leap) == move.is_leap
+  claim result.has(:leap) == move.is_leap and result.has(:restart) == (move.step is :restart)
   claim every notice in result { notice is :rollover | :restart | :leap }
 
   var notices: List<Notice> = match move.step {
@@ -387,6 +387,7 @@ fn Mender.take_fix(edit self, line: Size, time: FixTime) -> List<Notice> {
 
 fn Mender.notices_for(self, verdict: Verdict) -> List<Notice> {
   claim (result.last() is some(:rejected(_))) == (verdict is :rejected(_)) and result.size > 0
+  claim not result.has(:restart) and not result.has(:leap)
   claim every named: Size {
     result.has(:withdrawn(named))
       == (verdict is :confirms(_, :conflict)

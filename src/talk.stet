@@ -107,7 +107,8 @@ spec fn are_ready_for(mender: Mender, salvage: Salvage, line: Int) -> Bool {
     and mender.is_ready_for(salvage.doubted?.line else line)
 }
 
-// Any line that isn't blank settles the one in doubt, whose replies come before its own.
+// Any line that isn't blank settles the one in doubt, whose replies come before its own. This
+// is inline so that it's proved with what its caller knows of the line.
 inline fn settle_doubt(
   edit connection: Connection,
   edit mender: Mender,

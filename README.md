@@ -61,6 +61,7 @@ are RFC 3339. The first line is `LOGGER` and its settings:
 | `drift_ppm` | 200 | How far the clock's rate can be off in the cold, up to 100,000 |
 | `fix_ms` | 1000 | How far a good fix can be off, up to 3,600,000 |
 | `hold` | 100000 | How many records may wait, up to the default. Their values may take 8 MiB |
+| `salvage` | 0 | How many damaged lines may be set aside, up to 1,000 |
 
 | Then send | For |
 |-|-|
@@ -78,6 +79,7 @@ are RFC 3339. The first line is `LOGGER` and its settings:
 | `ACCEPTED line`, `REJECTED line why` | A fix's fate. It's `unreadable`, `outside` the deployment, or too `early` or `late` for the counter |
 | `REINSTATED line why` | A later fix bore out that rejected one. There was a hidden `restart`, or a `conflict` with the fixes before it |
 | `WITHDRAWN line` | That fix was on trial, and the two fixes in the `REINSTATED … conflict` that follows have outvoted it |
+| `DAMAGED line earliest latest reason text` | A line that `salvage` set aside |
 | `DONE`, `ERROR line message` | The last reply. Every record on an earlier line has come back before it |
 
 | Basis | The record |
@@ -108,6 +110,59 @@ one gets an `enclosed` range instead. That begins as early as the believed fix a
 allows, and ends as late as the fix below allows. A repeat gets no `RESTART` and adds nothing to the
 count, and records are still interpolated across it.
 
+### Salvaging a damaged file
+
+Without `salvage`, a torn line ends the stream, and a flipped bit in a counter ends it or is believed.
+Here line 4 has a flipped bit, and the battery failed partway through line 7:
+
+    LOGGER from=2026-03-01T00:00:00Z until=2026-12-01T00:00:00Z gap_s=1200 salvage=10
+    FIX 5000 2026-04-01T00:00:00Z
+    REC 5600 temp=-41.5
+    REC 268344 temp=-42.0
+    REC 6800 temp=-42.3
+    FIX 7400 2026-04-01T00:40:00Z
+    REC 80REC 600 temp=-51.3
+    REC 1200 temp=-50.9
+    FIX 1800 2026-04-05T00:00:00Z
+    END
+
+The reply is:
+
+    READY
+    ACCEPTED 2
+    ACCEPTED 6
+    TIME 3 5600 2026-04-01T00:10:00.000Z 2.122 interpolated temp=-41.5
+    DAMAGED 4 2026-04-01T00:09:57.878Z 2026-04-01T00:30:02.122Z stray REC 268344 temp=-42.0
+    TIME 5 6800 2026-04-01T00:30:00.000Z 2.122 interpolated temp=-42.3
+    RESTART 8
+    ACCEPTED 9
+    DAMAGED 7 2026-04-01T00:29:57.878Z 2026-04-04T23:50:02.122Z torn REC 80REC 600 temp=-51.3
+    TIME 8 1200 2026-04-04T23:50:00.000Z 2.122 extrapolated temp=-50.9
+    DONE
+
+A line that's set aside is treated as blank, and gets none of its usual replies. Line 1 never is, and
+once `salvage` lines have been, the rest are treated as without it.
+
+| Reason | The line |
+|-|-|
+| `torn` | is malformed. A fix with a sound counter and a garbled time is only `REJECTED` |
+| `long` | is over 4,096 bytes. The next one begins after its line ending |
+| `impossible` | has a counter that's too wide, or would have run for longer than the deployment |
+| `stray` | has a counter that's out of line with its neighbors |
+
+A record or fix that would get `RESTART` or `LEAP` is *in doubt*, and its replies wait for the next line
+that isn't blank. It's believed unless that's a record or fix, and all of these make it stray:
+
+1. Without it, the next line's counter would be possible, get no `RESTART`, and count at most twice
+   `gap_s`.
+2. That count wouldn't pass through its counter, ends included.
+3. With it, at least one of the two would count more than `gap_s`.
+
+`DAMAGED` comes directly before the nearest record below the line, or before `DONE` or `ERROR` if
+there's none. `text` is the line as sent, or a long one's first 4,096 bytes. `earliest` is the earliest
+that the reply for the nearest record above allows, or `from`. `latest` is the latest that the reply for
+the one below allows. With none below, it's `until`, or the latest for the one above if that's later.
+
 ## What's proved, and what's only tested
 
 The numbers are those of the rules in NOTES.md. These are proved, for any stream:
@@ -115,7 +170,7 @@ The numbers are those of the rules in NOTES.md. These are proved, for any stream
 - **No record is lost (1).** Each one that's taken in is handed back once, in order and unchanged, and
   none is left when the stream ends. Its values are read from its line, and written at the end of its
   reply, byte for byte. It's refused only if its line is bad, or its counter is too wide or has
-  outlasted the deployment.
+  outlasted the deployment, and set aside only as below.
 - **No line causes a panic or an endless loop (1),** from parsing it to wording its replies. Every
   released time is one that RFC 3339 can write.
 - **Estimates are a last resort.** A record leaves as one only while the buffer is over its limits, or
@@ -147,8 +202,18 @@ The numbers are those of the rules in NOTES.md. These are proved, for any stream
   record gets the time and the basis that it would if that fix were unreadable. Only uncertainties and
   ranges may differ. This needs fewer than 64 rejected fixes to be waiting at once. It's proved a line
   at a time, in src/proofs/lone_fix.stet.
+- **Which counters are set aside (9, 11).** While `salvage` has room, a record or fix is `impossible`
+  exactly when it would be refused, in doubt exactly when it would get `RESTART` or `LEAP`, and `stray`
+  exactly by the three tests. Any other is passed on unchanged, in line order. Without `salvage`, a
+  stray or the line after it would have got a `LEAP` or an `ERROR`.
+- **No damaged line is lost (10).** No more are set aside than `salvage` allows. Each is handed back
+  once, in order and unchanged, and its text ends its reply. Each record is given all the waiting lines
+  above it, with the times described above, and the end of the stream takes the rest.
 
 Only tested:
+- That torn and long lines are set aside, that the right line settles a doubt, and that the replies are
+  then sent in the right order, which rules 9 to 11 also need. src/main.tests compares the server with a
+  plain model on damaged streams, and with itself without `salvage`.
 - That rounding a real clock's ticks loses no more than rule 4's proof allows, and that the truth stays
   in reach of the records still held when a restart hides and a good fix is rejected. src/winter.tests
   checks these against simulated loggers whose true times are known, with glitches and wrong spells.
@@ -193,8 +258,18 @@ times and `disputed` ranges that they give may then miss the truth.
 than those can't be reinstated, and uncertainties no longer allow for it.
 
 **Torn lines and broken connections.** A torn line that's malformed ends the stream, with an `ERROR`
-that names it, and held records don't outlive their connection. Mend the file if need be, and send it
-again.
+that names it, unless `salvage` sets it aside. Held records and lines set aside don't outlive their
+connection, so send the file again if that breaks.
+
+**Salvage.** The input can't always show which line is wrong.
+
+- A counter that's only a little off may be believed, or get a sound neighbor set aside in its place.
+  A tight `gap_s` helps.
+- A wrong counter that's possible is believed at either end of the stream, and may be beside a restart
+  or other damage.
+- Damaged values aren't noticed.
+- A line that's set aside is as good as missing, so its neighbors may be more than `gap_s` apart. That
+  can give a `LEAP`, make a rollover look like a restart, or hide a restart, as a torn `RESTART` can.
 
 **Ranges.** A range may begin before the time of the record above it. That time is itself uncertain,
 and a range that was cut to fit could leave out the truth.
@@ -203,4 +278,5 @@ and a range that was cut to fit could leave out the truth.
 
 In src/, `talk` runs a connection and `protocol` reads and writes its lines. `mender` takes each line
 through `counter` (rollovers and restarts), `fixes` (which to believe), `dating` (times and bounds) and
-`holding` (the buffer). `logger` has the settings. src/proofs/ has the mender's lemmas.
+`holding` (the buffer). `salvage` keeps damaged lines from it, and hands them back. `logger` has the
+settings. src/proofs/ has the mender's lemmas.

@@ -585,6 +585,31 @@ test "a line in doubt is believed, and those set aside come back, however the st
   })
 }
 
+test "the README's salvage" {
+  lines = """
+    FIX 5000 2026-04-01T00:00:00Z
+    REC 5600 temp=-41.5
+    REC 268344 temp=-42.0
+    REC 6800 temp=-42.3
+    FIX 7400 2026-04-01T00:40:00Z
+    REC 80REC 600 temp=-51.3
+    REC 1200 temp=-50.9
+    FIX 1800 2026-04-05T00:00:00Z
+    """
+  replies = """
+    ACCEPTED 2
+    ACCEPTED 6
+    TIME 3 5600 2026-04-01T00:10:00.000Z 2.122 interpolated temp=-41.5
+    DAMAGED 4 2026-04-01T00:09:57.878Z 2026-04-01T00:30:02.122Z stray REC 268344 temp=-42.0
+    TIME 5 6800 2026-04-01T00:30:00.000Z 2.122 interpolated temp=-42.3
+    RESTART 8
+    ACCEPTED 9
+    DAMAGED 7 2026-04-01T00:29:57.878Z 2026-04-04T23:50:02.122Z torn REC 80REC 600 temp=-51.3
+    TIME 8 1200 2026-04-04T23:50:00.000Z 2.122 extrapolated temp=-50.9
+    """
+  expect_replies(lines, replies, settings: "salvage=10")
+}
+
 // ## Damaged streams, against a plain model of salvage
 
 // Its counter has 1,024 readings, and can count 3,601 ticks in the deployment.

@@ -85,6 +85,7 @@ pub fn Salvage.screen(
   spec is_in_doubt = may_keep and seen is some(how) and (how.step is :restart or how.is_leap)
 
   claim never panics
+  claim terminates
   claim @is_ready_for(counter, line + 1)
 
   // **A line is passed on as it came, set aside or left in doubt,** and only one of those.
@@ -123,6 +124,7 @@ pub fn Salvage.settle(edit self, counter: Counter, next: Int?) -> Doubted? {
   proved require if @doubted is some(held) { counter.preview(@logger, held.reading) is not none }
 
   claim never panics
+  claim terminates
   claim @doubted is none
 
   // **A line in doubt is set aside if it's stray, and is otherwise passed on as it came.**

@@ -129,6 +129,7 @@ fn believe(edit mender: Mender, take doubted: Doubted?) -> Text {
   }
 
   claim never panics
+  claim Mender.finish never called
 
   Doubted { line, entry, .. } = (take doubted) else return ""
   notices = mender.feed(line, entry) catch _ { panic("a counter in doubt is possible") }

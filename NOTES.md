@@ -2,7 +2,11 @@
 
 ## Open questions about the spec
 
-None.
+- **What should `learn_s` do at a restart?** Its ticket lets any accepted fix that's far enough past the
+  mark measure a rate. With a restart between them, the outage would be taken for drift and spread over
+  the next run's records, against rule 3. The fix would also be on trial, so its rate could date records
+  after it was withdrawn, against rule 6. Those rules are kept: a run's first accepted fix becomes the
+  mark, however soon it comes, and measures nothing. The last rate stays in use, as the clock is the same.
 
 ## Rules that must always hold
 
@@ -21,6 +25,8 @@ None.
 10. Every line that's set aside comes back once, in its place among the records, however the stream
     ends.
 11. A stream that gets no `LEAP` and no `ERROR` without `salvage` gets the same replies with it.
+12. Without `learn_s`, no rate is measured, and a second counts as a second.
+13. `learn_s` never changes a fix's fate, a record's basis or the order of the replies.
 
 ## Other rules
 
@@ -42,8 +48,10 @@ None.
 - A rejected fix's counter still counts, as any line's does. Rule 5 is about its time.
 - When a hidden restart is found, a record that could be on either side of it gets an `enclosed` range.
 - While a hidden restart could explain a rejected fix, uncertainties and ranges allow for it.
-- An uncertainty is a worst case, and not a standard deviation. Estimates and extrapolations use the
-  clock's nominal rate.
+- An uncertainty is a worst case, and not a standard deviation.
+- The time counted for a rate is in whole milliseconds, as it is for interpolation. A rate is measured
+  across a rollover, a leap or a repeat, and is used even if it's zero or negative.
+- The fix that bears out a reinstated one measures a rate from it, if it's `learn_s` past it.
 - If a time that was already released proves late, the times after it stand still until the truth
   catches up, and their uncertainty grows to match.
 - A range with no later fix ends at `until`, or in the year 9999 if it begins after `until`.

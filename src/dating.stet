@@ -1,6 +1,6 @@
 // Works out when a record was written, from the fixes on either side of it.
 import ./counter { Place }
-import ./logger { Logger }
+import ./logger { Logger, Uptime }
 
 const start_of_year_0 = -62_167_219_200_000
 const end_of_year_9999 = 253_402_300_799_999
@@ -16,6 +16,9 @@ pub fn nearest_writable(ms: Int) -> Writable { ms.clamp(start_of_year_0, end_of_
 // The true time at a place, to within the logger's `fix_ms`.
 pub data Fix { place: Place, time: FixTime }
 
+// How much true time passed while the logger counted so much, both in milliseconds.
+pub data Rate { passed: Int, counted: Uptime } where counted > 0
+
 pub data Bounds { earliest: Writable, latest: Writable } where earliest <= latest
 
 // Returns the smallest bounds that hold both.
@@ -23,10 +26,10 @@ pub fn Bounds.union(self, other: Bounds) -> Bounds {
   Bounds { earliest: min(@earliest, other.earliest), latest: max(@latest, other.latest) }
 }
 
-fn Bounds.nearest(self, time: Int) -> Writable {
+fn Bounds.nearest(self, time: i128) -> Writable {
   claim result == max(@earliest, min(time, @latest))
 
-  time.clamp(@earliest, @latest)
+  Int(time.clamp(@earliest, @latest))
 }
 
 pub type Basis =
@@ -104,8 +107,9 @@ pub fn start_of_deployment(logger: Logger) -> Fix {
   Fix { place: Place { run: 0, uptime: 0 }, time: logger.from + logger.fix_ms }
 }
 
-// `after` is none if the record can't wait for the next fix.
-pub fn date(logger: Logger, place: Place, before: Fix, after: Fix?) -> Dating {
+// `after` is none if the record can't wait for the next fix. `rate` is for counting on from
+// `before`.
+pub fn date(logger: Logger, place: Place, before: Fix, after: Fix?, rate: Rate? = none) -> Dating {
   require before.place.uptime <= place.uptime
   require if after is some(fix) { place.uptime <= fix.place.uptime }
   proved require is_datable(logger, place, before, after)
@@ -119,10 +123,12 @@ pub fn date(logger: Logger, place: Place, before: Fix, after: Fix?) -> Dating {
   spec is_with_neither = before.place.run != place.run and not is_with_after
 
   // **No drift crosses a restart.** It's spread only between fixes in the record's own run. With a
-  // fix on just one side, a second counts as a second, as far as the bounds allow.
+  // fix on just one side, the time is counted on at the rate, or back at a second for each second,
+  // as far as the bounds allow.
   claim (result.basis is :interpolated) == is_with_both
   claim if not is_with_both and before.place.run == place.run {
-    result.best == result.bounds.nearest(before.time + place.uptime - before.place.uptime)
+    passed = at_rate(place.uptime - before.place.uptime, rate)
+    result.best == result.bounds.nearest(before.time + passed)
   }
 
   claim if not is_with_both and is_with_after and after is some(fix) {
@@ -141,7 +147,7 @@ pub fn date(logger: Logger, place: Place, before: Fix, after: Fix?) -> Dating {
   claim (result.best is none) == is_with_neither
 
   bounds = bounds_between(logger, place, before, after)
-  counted_on = bounds.nearest(before.time + (place.uptime - before.place.uptime))
+  counted_on = bounds.nearest(before.time + at_rate(place.uptime - before.place.uptime, rate))
   is_with_before = before.place.run == place.run
   next = after else {
     best = if is_with_before { some(counted_on) } else { none }
@@ -159,6 +165,23 @@ pub fn date(logger: Logger, place: Place, before: Fix, after: Fix?) -> Dating {
     (false, true) => Dating { best: counted_back, bounds, basis: :extrapolated }
     (false, false) => Dating { best: none, bounds, basis: :enclosed }
   }
+}
+
+// The true time that a count is taken for.
+pub fn at_rate(counted: Uptime, rate: Rate?) -> i128 {
+  // **With no rate, a second counts as a second.**
+  claim if rate is none { result == counted }
+
+  // **Otherwise the count is multiplied by the rate,** to the nearest millisecond with ties to
+  // even.
+  claim if rate is some(known) {
+    twice_off = (2 * (result * known.counted - counted * known.passed)).abs()
+    twice_off < known.counted or (twice_off == known.counted and result % 2 == 0)
+  }
+
+  measured = rate else return counted
+  (i128(counted) * measured.passed).div_round(measured.counted, :half_even)
+    else panic("a rate's count is positive")
 }
 
 // Whether the logger is taken to have run on from `place` to `after`. A repeat between them may

@@ -73,3 +73,32 @@ test "a disputed range reaches back to the earlier fix, or as far as the later o
   expect date_in_dispute(cold, place, first, Fix { place: at(2, 200_000), time: 500_000 })
     == dated(none, 0, 500_010, :disputed)
 }
+
+// The clock loses half a percent.
+const slow: Rate = Rate { passed: 201_000, counted: 200_000 }
+
+test "a record is counted on at the rate, within the same bounds" {
+  expect date(cold, at(1, 100_000), first, none, slow)
+    == dated(1_100_500, 1_098_987, 1_101_023, :estimated)
+  expect date(cold, at(1, 100_000), first, Fix { place: at(2, 400_000), time: 5_000_000 }, slow)
+    == dated(1_100_500, 1_098_987, 1_101_023, :extrapolated)
+}
+
+test "a rate has no say in a time that's interpolated or counted back, or in a range" {
+  (place, run) = each((at(1, 100_000), 1), (at(2, 100_000), 2), (at(2, 100_000), 3))
+  next = Fix { place: at(run, 400_000), time: 1_400_800 }
+  expect date(cold, place, first, next, slow) == date(cold, place, first, next)
+}
+
+test "a tie is rounded to even before it's added to the fix's time" {
+  odd = Fix { ..first, time: 1_000_001 }
+  expect date(cold, at(1, 100), odd, none, slow).best == 1_000_101
+  expect date(cold, at(1, 300), odd, none, slow).best == 1_000_303
+  expect at_rate(each(3, 5), Rate { passed: -1, counted: 2 }) == -2
+}
+
+test "however wild a rate is, the time stays within its bounds" {
+  (passed, bound) =
+    each((Int.min_value(), 1_098_987), (0, 1_098_987), (2, 1_101_023), (Int.max_value(), 1_101_023))
+  expect date(cold, at(1, 100_000), first, none, Rate { passed, counted: 1 }).best == bound
+}

@@ -15,6 +15,7 @@ pub type DriftPpm = Int where 0 <= it <= 100_000
 pub type FixErrorMs = Int where 0 <= it <= 3_600_000
 pub type Capacity = Int where 1 <= it <= 100_000
 pub type Allowance = Int where 0 <= it <= 1_000
+pub type LearnSeconds = Int where 0 <= it <= 100_000_000
 
 pub data Logger {
   from: Time,                  // No line was written before this,
@@ -26,6 +27,7 @@ pub data Logger {
   fix_ms: FixErrorMs = 1_000,  // how far a good fix can be off, either way
   hold: Capacity = 100_000,    // how many records may wait for a fix
   salvage: Allowance = 0,      // how many damaged lines may be set aside
+  learn_s: LearnSeconds = 0,   // the least count that a rate is measured over, or 0 for no rates
 }
 
 // The counter reads 0 again after this many ticks.

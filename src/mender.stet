@@ -2,8 +2,9 @@
 part proofs/mender, proofs/lone_fix, proofs/withdrawal, proofs/strays
 
 import ./counter { BadReading, Counter, Move, Places, View }
-import ./dating { Bounds, Dating, FixTime }
+import ./dating { Bounds, Dating, FixTime, Rate }
 import ./fixes { Cause, Objection, Referee, Sighting, Verdict, Witnesses }
+import ./gauge { Gauge }
 import ./holding { Held, Holding, Record, Released }
 import ./logger { Logger }
 
@@ -36,7 +37,7 @@ pub type Notice =
 type Evidence = nothing | next_fix(Sighting) | reinstated_fix(Sighting, Cause)
 
 // What a released record was dated from.
-data Source { held: Held, anchor: Sighting, evidence: Evidence }
+data Source { held: Held, anchor: Sighting, rate: Rate?, evidence: Evidence }
 
 pub type Mender {
   pub readonly logger: Logger,
@@ -45,6 +46,8 @@ pub type Mender {
   // A run's first fix can't be checked closely, so it's on trial, and dates nothing until it
   // stands. It's the referee's anchor meanwhile, and this is the referee as it was before that fix.
   before_trial: Referee? = none,
+  // A fix on trial measures nothing, so this has the rate for the records on both sides of one.
+  gauge: Gauge = Gauge {},
   holding: Holding = Holding(),
   next_line: ProofOnly<Int> = proof_only(0),
   sources: ProofOnly<List<Source>> = proof_only([]),  // one for each released record
@@ -182,7 +185,7 @@ spec fn Mender.ruling_on(self, line: Size, places: Places, entry: Entry) -> [Not
 spec fn Mender.promised(self) -> [Source] {
   earlier = @before_trial else return @sources
   fix = @referee.anchor
-  @sources + sources_of(above(@holding.waiting.items(), fix), earlier.anchor, :next_fix(fix))
+  @sources + @sources_of(above(@holding.waiting.items(), fix), earlier.anchor, :next_fix(fix))
 }
 
 spec fn Mender.undecided(self) -> [Held] {
@@ -206,7 +209,8 @@ spec fn Mender.took_record(self, earlier: Mender, record: Record) -> Bool {
   freed >= 0
     and (every first in 0..freed { holding.is_too_much(queue[first..], @logger.hold) })
     and @holding.waiting.items() == queue[freed..]
-    and @sources == earlier.promised() + sources_of(queue[..freed], @referee.anchor, :nothing)
+    and @sources
+      == earlier.promised() + earlier.sources_of(queue[..freed], @referee.anchor, :nothing)
     and @referee == earlier.referee
     and @before_trial is none
 }
@@ -246,9 +250,9 @@ spec fn Mender.took_fix(self, earlier: Mender, fix: Sighting, verdict: Verdict) 
 spec fn Mender.sources_given(self, fix: Sighting, verdict: Verdict) -> [Source] {
   if verdict is :confirms(suspect, cause) {
     @sources_above(suspect, cause)
-      + sources_of(below(@holding.waiting.items(), suspect), suspect, :next_fix(fix))
+      + @sources_of(below(@holding.waiting.items(), suspect), suspect, :next_fix(fix))
   } else {
-    @promised() + sources_of(@undecided(), @referee.anchor, :next_fix(fix))
+    @promised() + @sources_of(@undecided(), @referee.anchor, :next_fix(fix))
   }
 }
 
@@ -256,15 +260,15 @@ spec fn Mender.sources_given(self, fix: Sighting, verdict: Verdict) -> [Source] 
 spec fn Mender.sources_above(self, suspect: Sighting, cause: Cause) -> [Source] {
   if cause is :conflict and @before_trial is some(earlier) {
     evidence = weigh(@logger, earlier, suspect)
-    @sources + sources_of(above(@holding.waiting.items(), suspect), earlier.anchor, evidence)
+    @sources + @sources_of(above(@holding.waiting.items(), suspect), earlier.anchor, evidence)
   } else {
     @promised()
-      + sources_of(above(@undecided(), suspect), @referee.anchor, :reinstated_fix(suspect, cause))
+      + @sources_of(above(@undecided(), suspect), @referee.anchor, :reinstated_fix(suspect, cause))
   }
 }
 
-spec fn sources_of(records: [Held], anchor: Sighting, evidence: Evidence) -> [Source] {
-  records.map(held => Source { held, anchor, evidence })
+spec fn Mender.sources_of(self, records: [Held], anchor: Sighting, evidence: Evidence) -> [Source] {
+  records.map(held => Source { held, anchor, rate: @gauge.rate, evidence })
 }
 
 // The records on the lines above a fix, and those below it.
@@ -278,8 +282,8 @@ spec fn below(records: [Held], fix: Sighting) -> [Held] {
 
 // No more fixes are coming, so one on trial stands, and the records after it leave as estimates.
 pub fn Mender.finish(edit self) {
-  spec all_sources =
-    (old self).promised() + sources_of((old self).undecided(), old @referee.anchor, :nothing)
+  spec all_sources = (old self).promised()
+    + (old self).sources_of((old self).undecided(), old @referee.anchor, :nothing)
 
   claim never panics
   claim terminates
@@ -288,7 +292,7 @@ pub fn Mender.finish(edit self) {
 
   @let_fix_stand()
   while not @holding.waiting.is_empty() {
-    invariant @sources + sources_of(@holding.waiting.items(), @referee.anchor, :nothing)
+    invariant @sources + @sources_of(@holding.waiting.items(), @referee.anchor, :nothing)
       == all_sources
     decreases @holding.waiting.size
 
@@ -415,10 +419,12 @@ fn Mender.accept(edit self, fix: Sighting) {
   claim never panics
   claim terminates
   claim @has_accepted(old self, fix) and @before_trial is none and @holding.waiting.size == 0
-  claim @sources == old @sources + sources_of(waited, old @referee.anchor, :next_fix(fix))
+  claim @sources
+    == old @sources + (old self).sources_of(waited, old @referee.anchor, :next_fix(fix))
 
   @release_above(fix, :next_fix(fix))
   @referee.believe(fix, @referee.witnesses.joined_by(@logger, fix))
+  @gauge = @gauge.after_accepting(@logger, fix)
 }
 
 // Makes this line's fix the anchor that later ones are judged against, but releases nothing.
@@ -434,6 +440,7 @@ fn Mender.put_on_trial(edit self, fix: Sighting) {
 
   @before_trial = @referee
   @referee.believe(fix, @referee.witnesses.joined_by(@logger, fix))
+  @gauge = @gauge.after_accepting(@logger, fix)
 }
 
 // Releases the records above the fix on trial, if there is one.
@@ -478,6 +485,7 @@ fn Mender.reinstate(edit self, suspect: Sighting, cause: Cause) {
   @release_above(suspect, evidence)
   @before_trial = none
   @referee.believe(suspect, Witnesses(suspect))
+  @gauge = @gauge.marked_at(suspect)
 }
 
 // What a reinstated fix shows to a referee that hasn't judged it.
@@ -506,14 +514,14 @@ fn Mender.release_above(edit self, fix: Sighting, evidence: Evidence) {
   claim never panics
   claim terminates
   claim @has_only_released(old self)
-  claim @sources == old @sources + sources_of(above(waited, fix), anchor, evidence)
+  claim @sources == old @sources + @sources_of(above(waited, fix), anchor, evidence)
   claim @holding.waiting.items() == below(waited, fix)
 
   while @holding.waiting.first() is some(held) and held.record.line < fix.line {
     invariant @has_only_released(old self) and @can_use(evidence)
     invariant below(@holding.waiting.items(), fix) == below(waited, fix)
-    invariant @sources + sources_of(above(@holding.waiting.items(), fix), anchor, evidence)
-      == old @sources + sources_of(above(waited, fix), anchor, evidence)
+    invariant @sources + @sources_of(above(@holding.waiting.items(), fix), anchor, evidence)
+      == old @sources + @sources_of(above(waited, fix), anchor, evidence)
     decreases @holding.waiting.size
 
     @release_oldest(evidence)
@@ -528,18 +536,20 @@ fn Mender.release_oldest(edit self, evidence: Evidence) {
 
   claim never panics
   claim @has_only_released(old self) and @holding.waiting.items() == waited[1..]
-  claim @sources == old @sources + [Source { held: waited[0], anchor: @settled().anchor, evidence }]
+  claim @sources
+    == old @sources
+      + [Source { held: waited[0], anchor: @settled().anchor, rate: @gauge.rate, evidence }]
 
   held = @holding.waiting[0]
   anchor = @settled().anchor
-  dated = date(@logger, held.places, anchor, evidence)
+  dated = date(@logger, held.places, anchor, @gauge.rate, evidence)
   possible = match evidence {
     :nothing => @allow_for_suspects(dated.bounds, held, none)
     :next_fix(fix) => @allow_for_suspects(dated.bounds, held, fix)
     :reinstated_fix(_, _) => dated.bounds
   }
 
-  @sources = proof_only(@sources + [Source { held, anchor, evidence }])
+  @sources = proof_only(@sources + [Source { held, anchor, rate: @gauge.rate, evidence }])
   @holding.release_oldest(dated, possible)
 }
 
@@ -567,15 +577,21 @@ fn Mender.allow_for_suspects(self, bounds: Bounds, held: Held, next: Sighting?) 
 }
 
 // Dates a record from the fixes that are believed, and from nothing else.
-fn date(logger: Logger, places: Places, anchor: Sighting, evidence: Evidence) -> Dating {
+fn date(
+  logger: Logger,
+  places: Places,
+  anchor: Sighting,
+  rate: Rate?,
+  evidence: Evidence,
+) -> Dating {
   proved require is_between(logger, places, anchor, evidence)
 
   claim never panics
 
   match evidence {
-    :nothing => date_in(:likely, logger, places, anchor, none)
-    :next_fix(fix) => date_in(:likely, logger, places, anchor, fix)
-    :reinstated_fix(fix, :restart) => date_in(:wary, logger, places, anchor, fix)
+    :nothing => date_in(:likely, logger, places, anchor, none, rate)
+    :next_fix(fix) => date_in(:likely, logger, places, anchor, fix, rate)
+    :reinstated_fix(fix, :restart) => date_in(:wary, logger, places, anchor, fix, rate)
     :reinstated_fix(fix, :conflict) =>
       dating.date_in_dispute(logger, places.likely, anchor.in_view(:likely), fix.in_view(:likely))
   }
@@ -587,6 +603,7 @@ fn date_in(
   places: Places,
   before: Sighting,
   after: Sighting?,
+  rate: Rate? = none,
 ) -> Dating {
   proved require dating.is_datable(
     logger,
@@ -595,5 +612,5 @@ fn date_in(
     after?.in_view(view),
   )
 
-  dating.date(logger, places.in_view(view), before.in_view(view), after?.in_view(view))
+  dating.date(logger, places.in_view(view), before.in_view(view), after?.in_view(view), rate)
 }

@@ -2,7 +2,9 @@
 import time
 import ./dating { FixTime, Writable }
 import ./holding { Released }
-import ./logger { Allowance, Bits, Capacity, DriftPpm, FixErrorMs, GapSeconds, Hertz, Logger, Time }
+import ./logger {
+  Allowance, Bits, Capacity, DriftPpm, FixErrorMs, GapSeconds, Hertz, LearnSeconds, Logger, Time,
+}
 import ./mender { Entry, Notice }
 import ./salvage { Salvaged }
 
@@ -69,6 +71,7 @@ fn set_number(edit logger: Logger, name: Str, value: Str) {
     "fix_ms" => logger.fix_ms = FixErrorMs.of(number) else fail out_of_range
     "hold" => logger.hold = Capacity.of(number) else fail out_of_range
     "salvage" => logger.salvage = Allowance.of(number) else fail out_of_range
+    "learn_s" => logger.learn_s = LearnSeconds.of(number) else fail out_of_range
     else => fail BadLine { reason: "unknown setting" }
   }
 }

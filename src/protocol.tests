@@ -14,24 +14,27 @@ test "only from and until are required" {
 }
 
 test "each setting is read into its own field" {
-  expect parse_logger("{header} hold=6 bits=16 hz=2 gap_s=3 drift_ppm=4 fix_ms=5 salvage=7")
-    == Logger {
-      from: 1_000,
-      until: 3_600_000,
-      bits: 16,
-      hz: 2,
-      gap_s: 3,
-      drift_ppm: 4,
-      fix_ms: 5,
-      hold: 6,
-      salvage: 7,
-    }
+  settings = "hold=6 bits=16 hz=2 gap_s=3 drift_ppm=4 fix_ms=5 salvage=7 learn_s=8"
+  expect parse_logger("{header} {settings}") == Logger {
+    from: 1_000,
+    until: 3_600_000,
+    bits: 16,
+    hz: 2,
+    gap_s: 3,
+    drift_ppm: 4,
+    fix_ms: 5,
+    hold: 6,
+    salvage: 7,
+    learn_s: 8,
+  }
 }
 
 test "a bad setting is refused, with the reason" {
   expect refusal("{header} hold=0") == "hold is out of range"
   expect refusal("{header} salvage=-1") == "salvage is out of range"
   expect refusal("{header} salvage=1000") == "accepted"
+  expect refusal("{header} learn_s=-1") == "learn_s is out of range"
+  expect refusal("{header} learn_s=100000000") == "accepted"
   expect refusal("{header} bits=63") == "bits is out of range"
   expect refusal("{header} hz=fast") == "a setting must be a whole number"
   expect refusal("{header} hz") == "a setting must be NAME=VALUE"

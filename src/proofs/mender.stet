@@ -27,7 +27,7 @@ spec fn is_between(logger: Logger, places: Places, anchor: Sighting, evidence: E
 
 spec fn Source.gives(self, logger: Logger, dating: Dating) -> Bool {
   is_between(logger, @held.places, @anchor, @evidence)
-    and dating == date(logger, @held.places, @anchor, @evidence)
+    and dating == date(logger, @held.places, @anchor, @rate, @evidence)
 }
 
 spec fn is_in_step(held: Held, fix: Sighting) -> Bool {
@@ -207,7 +207,7 @@ pub proof fn truth_is_in_reach(
   }
 
   logger = mender.logger
-  Source { held, anchor, evidence } = mender.sources[at]
+  Source { held, anchor, evidence, .. } = mender.sources[at]
   view = if evidence is :reinstated_fix(_, :restart) { View.wary } else { :likely }
   place = held.places.in_view(view)
   before = anchor.in_view(view)

@@ -1,0 +1,21 @@
+// Measures the clock's rate from the fixes that are believed.
+import ./dating { Rate }
+import ./fixes { Sighting }
+import ./logger { Logger }
+
+// The next rate is measured from the mark, and `rate` is the latest that was.
+pub data Gauge { mark: Sighting? = none, rate: Rate? = none }
+
+pub fn Gauge.after_accepting(self, logger: Logger, fix: Sighting) -> Gauge {
+  mark = @mark else return @marked_at(fix)
+
+  // The time across a restart includes an outage, which would be taken for drift.
+  if mark.places.likely.run != fix.places.likely.run { return @marked_at(fix) }
+
+  counted = fix.places.likely.uptime - mark.places.likely.uptime
+  if logger.learn_s == 0 or counted < logger.learn_s * 1_000 { return self }
+  Gauge { mark: fix, rate: Rate { passed: fix.time - mark.time, counted } }
+}
+
+// Makes `fix` the mark without measuring anything.
+pub fn Gauge.marked_at(self, fix: Sighting) -> Gauge { Gauge { ..self, mark: fix } }

@@ -367,7 +367,7 @@ fn unsteady_lines(seed: u64) -> List<Entry> {
 test "until a fix is withdrawn, trials change when records come back, and never their answers" (
   seed: u64,
 ) {
-  logger = Logger { ..cold, until: 999_000_000, hold: each(1, 3, 100) }
+  logger = Logger { ..cold, until: 999_000_000, hold: each(1, 3, 100), learn_s: each(0, 200) }
   var patient = Mender(logger), hasty = Mender(logger)
   for line, entry in unsteady_lines(seed) {
     var next = copy patient

@@ -1,5 +1,6 @@
 // Runs simulated loggers through a winter, and checks the mended times against the true ones.
 import random
+import ./dating { Basis }
 import ./holding { Released }
 import ./logger { Logger }
 import ./mender { Entry, Mender }
@@ -500,4 +501,155 @@ test "fixes that can't both be good aren't both believed, unless a reinstatement
     for other in believed { expect could_both_be_good(logger, other, fix) }
     believed.push(fix)
   }
+}
+
+// ## The clock's measured rate
+
+// A winter's fixes are about 800 seconds apart.
+type Learning = Int where 1 <= it <= 3_000
+
+test "a measured rate leaves the true time in reach, and time running forward" (
+  seed: u64,
+  hold: Hold,
+  learn_s: Learning,
+) {
+  logger = Logger { ..each(cold, crystal, exact, crude), hold, learn_s }
+  lines = winter(logger, seed, may_hide: false)
+  entries = lines.map(line => line.entry)
+  released = mend(logger, entries)
+  expect_all_back_in_order(entries, released)
+  expect_true(lines, released)
+}
+
+test "glitches move no time that's counted on at a rate" (
+  seed: u64,
+  hold: Hold,
+  learn_s: Learning,
+) {
+  logger = Logger { ..cold, hold, learn_s }
+  lines = with_glitches(logger, winter(logger, seed, may_hide: true), seed)
+  expect times_of(mend(logger, lines.map(line => line.entry)))
+    == times_of(mend(logger, garbled(logger, lines)))
+}
+
+fn without_times(released: [Released]) -> List<(Int, Basis, Bool)> {
+  released.map(each => (each.record.line, each.basis, each.when is :range(_, _)))
+}
+
+test "learn_s changes no fix's fate, no record's basis and no reply's place" (
+  seed: u64,
+  hold: Hold,
+  learn_s: Learning,
+) {
+  logger = Logger { ..each(cold, crystal), hold }
+  var plain = Mender(logger), learning = Mender(Logger { ..logger, learn_s })
+  for at, line in with_wrong_spells(winter(logger, seed, may_hide: true), seed) {
+    expect learning.feed(at, line.entry) == plain.feed(at, line.entry)
+    expect without_times(learning.take_released()) == without_times(plain.take_released())
+  }
+
+  plain.finish()
+  learning.finish()
+  expect without_times(learning.take_released()) == without_times(plain.take_released())
+}
+
+// A believed fix, and the latest rate as of that fix, which is `passed` over `counted`.
+data Paced { line: Int, time: Int, uptime: Int, is_reinstated: Bool, passed: Int, counted: Int }
+
+// Returns the uptime at each line, and the lines of the fixes that are reinstated.
+fn follow(logger: Logger, lines: [Written]) -> (List<Int>, List<Int>) {
+  var mender = Mender(logger), uptimes = List<Int>(), reinstated = List<Int>()
+  for at, line in lines {
+    if mender.feed(at, line.entry).last() is some(:reinstated(earlier, _)) {
+      reinstated.push(earlier)
+    }
+
+    uptimes.push(mender.counter.places().likely.uptime)
+  }
+
+  (uptimes, reinstated)
+}
+
+// A plain model of the mark, which knows when the logger really restarted.
+fn paced_fixes(logger: Logger, lines: [Written]) -> List<Paced> {
+  (uptimes, reinstated) = follow(logger, lines)
+  var paced = List<Paced>(), mark: Paced? = none, passed = 1, counted = 1
+  for line in believed_lines(logger, lines.map(line => line.entry)) {
+    :fix(_, some(time)) = lines[line].entry else panic("only a fix is believed")
+    is_reinstated = reinstated.has(line)
+    var is_mark = true
+    if mark is some(from) and lines[from.line].boots == lines[line].boots and not is_reinstated {
+      is_mark = uptimes[line] - from.uptime >= logger.learn_s * 1_000
+      if is_mark {
+        passed = time - from.time
+        counted = uptimes[line] - from.uptime
+      }
+    }
+
+    fix = Paced { line, time, uptime: uptimes[line], is_reinstated, passed, counted }
+    if is_mark { mark = fix }
+    paced.push(fix)
+  }
+
+  paced
+}
+
+fn Paced.count_on(self, logger: Logger, uptime: Int, below: Paced?) -> Int {
+  since = uptime - @uptime
+  whole = (since * @passed).floor_div(@counted)
+  twice_left = 2 * (since * @passed - whole * @counted)
+  rounds_up = twice_left > @counted or (twice_left == @counted and whole % 2 != 0)
+  var time = @time + whole + if rounds_up { 1 } else { 0 }
+  time = max(time, @time - logger.fix_ms + logger.shortest(since))
+  time = min(time, @time + logger.fix_ms + logger.longest(since))
+  next = below else return time
+  min(time, next.time + logger.fix_ms - logger.shortest(next.uptime - uptime))
+}
+
+// Returns the records that were counted on at a rate other than 1.
+fn expect_modeled_rates(logger: Logger, lines: [Written]) -> List<Released> {
+  (uptimes, _) = follow(logger, lines)
+  fixes = paced_fixes(logger, lines)
+  var floor = 0, rated = List<Released>()
+  for each in mend(logger, lines.map(line => line.entry)) {
+    at = each.record.line
+
+    // An estimate left before a later fix could reinstate the one above it.
+    is_estimate = each.basis is :estimated
+    known = fixes.last_where(fix => fix.line < at and not (is_estimate and fix.is_reinstated))
+    if each.when is :time(ms, _) and known is some(above) {
+      is_extrapolated = each.basis is :extrapolated and lines[above.line].boots == lines[at].boots
+      if is_extrapolated or is_estimate {
+        below = if is_extrapolated { fixes.first_where(fix => fix.line > at) } else { none }
+        expect ms == max(floor, above.count_on(logger, uptimes[at], below))
+        if above.passed != above.counted { rated.push(each) }
+      }
+    }
+
+    floor = max(floor, each.when.start())
+  }
+
+  rated
+}
+
+test "records are counted on as a plain model has it, while restarts hide" (
+  seed: u64,
+  hold: Hold,
+  learn_s: Learning,
+) {
+  logger = Logger { ..each(cold, exact), hold, learn_s }
+  _ = expect_modeled_rates(logger, winter(logger, seed, may_hide: true))
+}
+
+test "they're counted on as it has it, while fixes are withdrawn" (seed: u64, learn_s: Learning) {
+  logger = Logger { ..each(cold, crystal, crude), learn_s }
+  lines = with_wrong_first_fixes(logger, winter(logger, seed, may_hide: false), seed)
+  _ = expect_modeled_rates(logger, lines)
+}
+
+test "those winters count many records on at a rate" {
+  logger = Logger { ..cold, hold: 10, learn_s: 1_000 }
+  rated = List.filled_by(10, seed => expect_modeled_rates(logger, winter(logger, u64(seed), true)))
+  basis = each(Basis.estimated, Basis.extrapolated)
+  expect rated.join([]).count(each => each.basis == basis) >= 100
 }

@@ -65,6 +65,7 @@ fn main() {
   check(too_long, values, estimated: 1, interpolated: 0, "ERROR 4 the line is too long")
 
   check_salvage(port)
+  check_rate(port)
 
   // A shutdown sends a full buffer, though the client is partway through a line.
   client = net.connect("127.0.0.1", port)
@@ -107,6 +108,19 @@ fn check_salvage(port: net.Port) {
   if reasons != Map.of_pairs([("long", 2), ("torn", 332), ("impossible", 333), ("stray", 333)]) {
     panic("the wrong lines were set aside: {reasons}")
   }
+}
+
+// The fixes show a clock that loses 10 seconds in the day before a rollover. They then stop for a
+// buffer and a half.
+fn check_rate(port: net.Port) {
+  values = "r".repeat(80)
+  var input = "{header} gap_s=86400 learn_s=86400\n"
+  input.add("FIX 4294880896 2026-05-30T23:59:50Z\n{first_fix}\n")
+  for reading in 0..150_000 { input.add("REC {reading} {values}\n") }
+
+  output = exchange(net.connect("127.0.0.1", port), input)
+  check(output, values, estimated: 150_000, interpolated: 0, "DONE")
+  if not output.contains(" 129600 2026-06-02T12:00:15.000Z ") { panic("the rate wasn't used") }
 }
 
 // One record a second, after a fix.

@@ -52,11 +52,19 @@ pub type Mender {
   next_line: ProofOnly<Int> = proof_only(0),
   sources: ProofOnly<List<Source>> = proof_only([]),  // one for each released record
 }
-  // **Each released record lies between the fixes in its source, and was dated from those alone.**
+  // **Each released record lies between the fixes in its source, and was dated from those and
+  // its rate alone.**
   claim @holding.added
     == @sources.map(source => source.held.record) + @holding.waiting.map(held => held.record)
   claim @holding.datings.size == @sources.size
   claim every at, source in @sources { source.gives(@logger, @holding.datings[at]) }
+
+  // **Without `learn_s`, no record is dated at a rate.**
+  claim if @logger.learn_s == 0 {
+    @gauge.rate is none and every source in @sources { source.rate is none }
+  }
+
+  claim if @gauge.mark is some(mark) { mark.places.likely.run == @referee.anchor.places.likely.run }
 
   // All that it keeps is in the order of the lines, so no uptime is counted backward.
   claim @counter.follows(@logger) and @counter.places().wary.run <= @next_line + 1
@@ -197,6 +205,7 @@ spec fn Mender.undecided(self) -> [Held] {
 // rest leave as estimates, only while the buffer is still too full.
 spec fn Mender.took_record(self, earlier: Mender, record: Record) -> Bool {
   held = Held { record, places: @counter.places() }
+  if @gauge != earlier.gauge { return false }
   if not holding.is_too_much(earlier.holding.waiting.items() + [held], @logger.hold) {
     return @holding.waiting.items() == earlier.holding.waiting.items() + [held]
       and @sources == earlier.sources
@@ -225,6 +234,7 @@ spec fn Mender.took_fix(self, earlier: Mender, fix: Sighting, verdict: Verdict) 
       and @referee.anchor == anchor
       and @referee.witnesses == earlier.referee.witnesses
       and @before_trial == earlier.before_trial
+      and @gauge == earlier.gauge
       and @holding == earlier.holding
       and @sources == earlier.sources
   }
@@ -233,6 +243,12 @@ spec fn Mender.took_fix(self, earlier: Mender, fix: Sighting, verdict: Verdict) 
     Witnesses(suspect)
   } else {
     earlier.referee.witnesses
+  }
+
+  gauge = if verdict is :confirms(suspect, _) {
+    earlier.gauge.marked_at(suspect)
+  } else {
+    earlier.gauge
   }
 
   is_on_trial = verdict is :accepted and fix.places.likely.run != anchor.places.likely.run
@@ -244,6 +260,7 @@ spec fn Mender.took_fix(self, earlier: Mender, fix: Sighting, verdict: Verdict) 
     and @referee.anchor == fix
     and @referee.witnesses == witnesses.joined_by(@logger, fix)
     and @referee.suspects.size == 0
+    and @gauge == gauge.after_accepting(@logger, fix)
 }
 
 // What every record so far is dated from, once `fix` is believed.
@@ -267,6 +284,7 @@ spec fn Mender.sources_above(self, suspect: Sighting, cause: Cause) -> [Source] 
   }
 }
 
+// A record has the rate as of the fix above it, since it leaves before a later fix measures one.
 spec fn Mender.sources_of(self, records: [Held], anchor: Sighting, evidence: Evidence) -> [Source] {
   records.map(held => Source { held, anchor, rate: @gauge.rate, evidence })
 }
@@ -288,7 +306,7 @@ pub fn Mender.finish(edit self) {
   claim never panics
   claim terminates
   claim @holding.waiting.size == 0 and @holding.added == old @holding.added
-  claim @sources == all_sources and @before_trial is none
+  claim @sources == all_sources and @before_trial is none and @gauge == old @gauge
 
   @let_fix_stand()
   while not @holding.waiting.is_empty() {
@@ -435,7 +453,7 @@ fn Mender.put_on_trial(edit self, fix: Sighting) {
 
   claim never panics
   claim @has_accepted(old self, fix) and @before_trial == old @referee
-  claim @sources == old @sources and @holding == old @holding
+  claim @sources == old @sources and @holding == old @holding and @gauge.rate == old @gauge.rate
   claim above(waited, fix) == waited and @undecided().size == 0
 
   @before_trial = @referee
@@ -448,7 +466,7 @@ fn Mender.let_fix_stand(edit self) {
   claim never panics
   claim terminates
   claim @is_at_same_line(old self) and @holding.added == old @holding.added
-  claim @referee == old @referee and @before_trial is none
+  claim @referee == old @referee and @gauge == old @gauge and @before_trial is none
   claim @sources == (old self).promised() and @holding.waiting.items() == (old self).undecided()
 
   if @before_trial is none { return }
@@ -472,6 +490,7 @@ fn Mender.reinstate(edit self, suspect: Sighting, cause: Cause) {
   claim @holding.waiting.items() == below((old @holding.waiting).items(), suspect)
   claim @referee.anchor == suspect and @referee.witnesses == Witnesses(suspect)
   claim @referee.suspects == (old @referee.suspects).filter(each => each.line > suspect.line)
+  claim @gauge == (old @gauge).marked_at(suspect)
 
   proof below_both(@holding.waiting.items(), @referee.anchor, suspect)
   if cause is :restart { @let_fix_stand() }
@@ -576,7 +595,8 @@ fn Mender.allow_for_suspects(self, bounds: Bounds, held: Held, next: Sighting?) 
   widened
 }
 
-// Dates a record from the fixes that are believed, and from nothing else.
+// Dates a record from the fixes that are believed and the rate that they measured, and nothing
+// else.
 fn date(
   logger: Logger,
   places: Places,

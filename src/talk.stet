@@ -57,6 +57,8 @@ fn mend_stream(edit connection: Connection, edit mender: Mender, edit salvage: S
   proved require are_ready_for(mender, salvage, 2)
 
   claim if succeeds { are_ready_for(mender, salvage, (1 << 56) + 1) }
+  claim Mender.finish never called
+  claim before Mender.feed(_, _, _) { Mender.finish never called }
 
   var line: Size = 1
   loop {
@@ -130,6 +132,7 @@ fn believe(edit mender: Mender, take doubted: Doubted?) -> Text {
 
   claim never panics
   claim Mender.finish never called
+  claim before Mender.feed(_, _, _) { Mender.finish never called }
 
   Doubted { line, entry, .. } = (take doubted) else return ""
   notices = mender.feed(line, entry) catch _ { panic("a counter in doubt is possible") }

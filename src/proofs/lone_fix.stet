@@ -9,6 +9,7 @@ spec fn are_twins(shown: Mender, spared: Mender, glitch: Sighting) -> Bool {
   shown.is_at_same_line(spared)
     and glitch.line < shown.next_line
     and shown.sources == spared.sources
+    and shown.gauge == spared.gauge
     and shown.holding.waiting.items() == spared.holding.waiting.items()
     and shown.referee.anchor == spared.referee.anchor
     and shown.referee.witnesses == spared.referee.witnesses

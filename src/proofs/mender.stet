@@ -55,6 +55,7 @@ spec fn Mender.has_only_released(self, earlier: Mender) -> Bool {
   @is_at_same_line(earlier)
     and @referee == earlier.referee
     and @before_trial == earlier.before_trial
+    and @gauge == earlier.gauge
     and @holding.added == earlier.holding.added
 }
 
@@ -72,6 +73,7 @@ spec fn Mender.has_accepted(self, earlier: Mender, fix: Sighting) -> Bool {
     and @referee.anchor == fix
     and @referee.witnesses == earlier.referee.witnesses.joined_by(@logger, fix)
     and @referee.suspects.size == 0
+    and @gauge == earlier.gauge.after_accepting(@logger, fix)
 }
 
 // Whether `fix` is the first in its run, and the referee would accept it.
@@ -252,4 +254,24 @@ pub proof fn time_is_interpolated(mender: Mender, at: Size, fix: Sighting) {
 
   claim mender.holding.released()[at].when is :time(ms, _)
     and ms == max(floor, max(bounds.earliest, min(on_line, bounds.latest)))
+}
+
+// **A record that's counted on from the fix above it gets that fix's time, plus its count at the
+// rate,** unless the bounds or an earlier record's time are past that.
+pub proof fn time_is_counted_on(mender: Mender, at: Size) {
+  require at < mender.sources.size
+
+  spec source = mender.sources[at]
+  spec released = mender.holding.released()[at]
+  spec view = if source.evidence is :reinstated_fix(_, :restart) { View.wary } else { :likely }
+  spec place = source.held.places.in_view(view)
+  spec before = source.anchor.in_view(view)
+  spec bounds = mender.holding.datings[at].bounds
+  spec floor = holding.floor_after(mender.holding.datings[..at])
+
+  claim if released.basis is :extrapolated | :estimated and before.place.run == place.run {
+    counted_on = before.time + dating.at_rate(place.uptime - before.place.uptime, source.rate)
+    released.when is :time(ms, _)
+      and ms == max(floor, max(bounds.earliest, min(counted_on, bounds.latest)))
+  }
 }

@@ -1,7 +1,7 @@
 // **No record is dated from a fix that's withdrawn,** before that or afterward.
 //
 // A fix that's on trial has never been used, so a mender that withdraws it is rid of it, and stays
-// so until the stream has ended.
+// so until the stream has ended. It's then never the mark, so no rate is measured from it either.
 part of mender
 
 // Whether the released records were all dated from runs before that of any fix on trial.
@@ -22,6 +22,7 @@ spec fn Mender.is_rid_of(self, fix: Sighting) -> Bool {
     and fix.line < @next_line
     and @settled().anchor != fix
     and @referee.anchor != fix
+    and @gauge.mark != fix
     and not @referee.suspects.has(fix)
 }
 
@@ -37,6 +38,15 @@ pub proof fn a_trial_stays_unused(mender: Mender, line: Size, entry: Entry) {
   claim if fed(mender, line, entry) is some((next, _)) { next.has_trial_unused() }
 
   follow_a_line(mender, line, entry, mender.referee.anchor)
+}
+
+// **A fix on trial has measured no rate.** A line that does so leaves no fix on trial.
+pub proof fn a_trial_measures_nothing(mender: Mender, line: Size, entry: Entry) {
+  require mender.is_ready_for(line)
+
+  claim if fed(mender, line, entry) is some((next, _)) and next.before_trial is not none {
+    next.gauge.rate == mender.gauge.rate
+  }
 }
 
 pub proof fn a_withdrawal_leaves_no_trace(mender: Mender, line: Size, entry: Entry, named: Size) {

@@ -30,6 +30,11 @@ pub data Logger {
   learn_s: LearnSeconds = 0,   // the least count that a rate is measured over, or 0 for no rates
 }
 
+// Whether the two differ in nothing but `learn_s`.
+pub spec fn Logger.is_like(self, other: Logger) -> Bool {
+  other == Logger { ..self, learn_s: other.learn_s }
+}
+
 // The counter reads 0 again after this many ticks.
 pub fn Logger.period(self) -> Int {
   claim result == 1 << @bits and 256 <= result <= 1 << 62

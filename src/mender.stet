@@ -1,5 +1,5 @@
 // Mends one logger's stream, a line at a time.
-part proofs/mender, proofs/lone_fix, proofs/withdrawal, proofs/strays
+part proofs/mender, proofs/lone_fix, proofs/withdrawal, proofs/strays, proofs/learning
 
 import ./counter { BadReading, Counter, Move, Places, View }
 import ./dating { Bounds, Dating, FixTime, Rate }

@@ -995,3 +995,24 @@ test "salvage changes nothing in a stream with no leap and no error" (seed: u64,
     }
   })
 }
+
+// Leaves out a reply's times, which are its fourth and fifth words, or a damaged line's third and
+// fourth.
+fn without_times(reply: Str) -> Text {
+  words = reply.split(' ').list()
+  if dated(reply) is not none { return (words[..3] + words[5..]).join(" ") }
+  if words[0] == "DAMAGED" { (words[..2] + words[4..]).join(" ") } else { reply }
+}
+
+test "learn_s changes nothing but times, even in a damaged stream" (
+  seed: u64,
+  hold: Few,
+  learn_s: Few,
+) {
+  lines = damaged_stream(seed, damage: 20)
+  settings = "hold={hold} salvage=12"
+  with_server(() => {
+    expect replies_to("a", "{settings} learn_s={10 * learn_s}", lines).map(without_times)
+      == replies_to("b", settings, lines).map(without_times)
+  })
+}

@@ -62,6 +62,7 @@ are RFC 3339. The first line is `LOGGER` and its settings:
 | `fix_ms` | 1000 | How far a good fix can be off, up to 3,600,000 |
 | `hold` | 100000 | How many records may wait, up to the default. Their values may take 8 MiB |
 | `salvage` | 0 | How many damaged lines may be set aside, up to 1,000 |
+| `learn_s` | 0 | The least time, by the logger's clock, that its rate is measured over, up to 100,000,000. With 0, nothing is measured |
 
 | Then send | For |
 |-|-|
@@ -109,6 +110,40 @@ rollover, each *repeat* may be a boot of its own. A record that would be `extrap
 one gets an `enclosed` range instead. That begins as early as the believed fix above it, or `from`,
 allows, and ends as late as the fix below allows. A repeat gets no `RESTART` and adds nothing to the
 count, and records are still interpolated across it.
+
+### Counting on at the measured rate
+
+Without `learn_s`, records are counted on from the last fix as if the clock kept perfect time. Here the
+fixes show that it loses 10 seconds a day:
+
+    LOGGER from=2026-03-01T00:00:00Z until=2026-12-01T00:00:00Z gap_s=100000 learn_s=86400
+    FIX 1000 2026-04-01T00:00:00Z
+    REC 44200 a
+    FIX 87400 2026-04-02T00:00:10Z
+    REC 130600 b
+    REC 173800 c
+    END
+
+So b and c are put 5 and 10 seconds later than they would be:
+
+    READY
+    ACCEPTED 2
+    ACCEPTED 4
+    TIME 3 44200 2026-04-01T12:00:05.000Z 5.643 interpolated a
+    TIME 5 130600 2026-04-02T12:00:15.000Z 15.642 estimated b
+    TIME 6 173800 2026-04-03T00:00:20.000Z 29.282 estimated c
+    DONE
+
+- A run's first accepted fix is the *mark*. It measures nothing, since an outage isn't drift.
+- A later accepted fix that's at least `learn_s` past the mark measures a *rate*, which is the time
+  between the two divided by the time counted between them. It then becomes the mark.
+- A reinstated fix becomes the mark, but measures nothing.
+
+An `extrapolated` or `estimated` time that's counted on from the fix above uses the latest rate measured
+by that fix or an earlier one, even in an earlier run. The count is multiplied by it, and rounded to the
+nearest millisecond with ties to even. A time outside the bounds that the fixes, `drift_ppm` and
+`fix_ms` allow is moved to the nearer one. Those bounds don't change, so the uncertainty may grow. No
+rate is used to interpolate, or to count back from a fix below.
 
 ### Salvaging a damaged file
 
@@ -190,6 +225,13 @@ The numbers are those of the rules in NOTES.md. These are proved, for any stream
 - **Repeats (8).** No record is extrapolated back across a repeat that the counter has found.
 - **The drift is spread evenly.** An interpolated time is on the straight line between its fixes, to
   the nearest millisecond, unless its bounds or an earlier record are past that.
+- **Rates (3, 6, 12).** The mark moves and rates are measured just as described above, so never across
+  a known restart, or by or from a withdrawn fix. A record that's counted on gets its fix's time plus
+  its count at that fix's latest rate, unless its bounds or an earlier record are past that. Without
+  `learn_s`, no record has a rate, and a second counts as a second.
+- **`learn_s` changes only times (13).** Whatever it's set to, each line that's passed on gets the same
+  notices and releases the same records, with the same bases. It's proved a line at a time, in
+  src/proofs/learning.stet.
 - **The truth is in reach (4)** of the uncertainty or the range, if the fixes that the record was dated
   from and the clock's rate are as good as the settings say, and no restart was missed between them.
   An outage at a repeat is allowed for, if the record's run has a believed fix below the repeat and
@@ -214,6 +256,7 @@ Only tested:
 - That torn and long lines are set aside, that the right line settles a doubt, and that the replies are
   then sent in the right order, which rules 9 to 11 also need. src/main.tests compares the server with a
   plain model on damaged streams, and with itself without `salvage`.
+- That `learn_s` doesn't change which lines are set aside, or the order in which replies are sent.
 - That rounding a real clock's ticks loses no more than rule 4's proof allows, and that the truth stays
   in reach of the records still held when a restart hides and a good fix is rejected. src/winter.tests
   checks these against simulated loggers whose true times are known, with glitches and wrong spells.
@@ -257,6 +300,10 @@ times and `disputed` ranges that they give may then miss the truth.
 **Rejected fixes.** The last 64 that disagree with each other are remembered. A good one that's older
 than those can't be reinstated, and uncertainties no longer allow for it.
 
+**Rates.** A rate is only a guess, since the cold changes it, and a short `learn_s` mostly measures the
+fixes' own errors. A day suits daily fixes. A rate stays in use until another is measured, even after a
+restart or a conflict.
+
 **Torn lines and broken connections.** A torn line that's malformed ends the stream, with an `ERROR`
 that names it, unless `salvage` sets it aside. Held records and lines set aside don't outlive their
 connection, so send the file again if that breaks.
@@ -277,6 +324,6 @@ and a range that was cut to fit could leave out the truth.
 ## The code
 
 In src/, `talk` runs a connection and `protocol` reads and writes its lines. `mender` takes each line
-through `counter` (rollovers and restarts), `fixes` (which to believe), `dating` (times and bounds) and
-`holding` (the buffer). `salvage` keeps damaged lines from it, and hands them back. `logger` has the
-settings. src/proofs/ has the mender's lemmas.
+through `counter` (rollovers and restarts), `fixes` (which to believe), `gauge` (the clock's rate), `dating`
+(times and bounds) and `holding` (the buffer). `salvage` keeps damaged lines from it, and hands them
+back. `logger` has the settings. src/proofs/ has the mender's lemmas.

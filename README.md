@@ -200,7 +200,8 @@ the one below allows. With none below, it's `until`, or the latest for the one a
 
 ## What's proved, and what's only tested
 
-The numbers are those of the rules in NOTES.md. These are proved, for any stream:
+The numbers are those of the rules in NOTES.md. A restart is *known* if it gets a `RESTART` or a
+`REINSTATED … restart` before the record comes back. These are proved, for any stream:
 
 - **No record is lost (1).** Each one that's taken in is handed back once, in order and unchanged, and
   none is left when the stream ends. Its values are read from its line, and written at the end of its
@@ -219,47 +220,48 @@ The numbers are those of the rules in NOTES.md. These are proved, for any stream
   trial ends, and each is dated from the nearest believed fix on either side. It's interpolated only if
   no known restart is between them.
 - **Trials (6, 7).** A fix goes on trial, stands and is withdrawn just as described above. No record
-  is dated from a withdrawn fix, before or afterward, which is proved a line at a time in
-  src/proofs/withdrawal.stet. When a fix stands, the records above it are dated from the same fixes as
-  if it had had no trial.
+  is dated from a withdrawn fix, before or afterward. When a fix stands, the records above it are
+  dated from the same fixes as if it had had no trial.
 - **Repeats (8).** No record is extrapolated back across a repeat that the counter has found.
 - **The drift is spread evenly.** An interpolated time is on the straight line between its fixes, to
-  the nearest millisecond, unless its bounds or an earlier record are past that.
+  the nearest millisecond. It's moved only to stay within what the fixes, `drift_ppm` and `fix_ms`
+  allow, or to keep time from running backward.
 - **Rates (3, 6, 12).** The mark moves and rates are measured just as described above, so never across
   a known restart, or by or from a withdrawn fix. A record that's counted on gets its fix's time plus
-  its count at that fix's latest rate, unless its bounds or an earlier record are past that. Without
+  its count at that fix's latest rate, and is moved only for the same two reasons. Without
   `learn_s`, no record has a rate, and a second counts as a second.
-- **`learn_s` changes only times (13).** Whatever it's set to, each line that's passed on gets the same
-  notices and releases the same records, with the same bases. It's proved a line at a time, in
-  src/proofs/learning.stet.
-- **The truth is in reach (4)** of the uncertainty or the range, if the fixes that the record was dated
-  from and the clock's rate are as good as the settings say, and no restart was missed between them.
-  An outage at a repeat is allowed for, if the record's run has a believed fix below the repeat and
-  none above the record. A `disputed` range needs the later fix to be good, and either the count or
-  the earlier fix.
+- **`learn_s` changes no fix's fate and no record's basis (13),** and each line that isn't set aside
+  releases the same records. Times, uncertainties and the ends of ranges may differ, even for an
+  `interpolated` record that has to keep up with an estimate above it.
+- **The truth is in reach (4)** of the uncertainty or the range, if the record was written between
+  `from` and `until`, the clock and the fixes that date it are as good as the settings say, and every
+  restart between it and those fixes is known. An outage at a repeat is allowed for too, if the
+  record's run has a believed fix below the repeat and none above the record. A `disputed` range needs
+  the later fix to be good, and either the count or the earlier fix.
 - **Which fixes are believed.** A good fix is accepted if those believed before it were good, and the
   count between them is right. One that the count can't reach from the last believed fix is believed
   only along with a second that agrees.
 - **A lone rejected fix moves no time (5),** wherever it comes. If no later fix agrees with it, every
   record gets the time and the basis that it would if that fix were unreadable. Only uncertainties and
-  ranges may differ. This needs fewer than 64 rejected fixes to be waiting at once. It's proved a line
-  at a time, in src/proofs/lone_fix.stet.
+  ranges may differ. This needs fewer than 64 rejected fixes to be waiting at once.
 - **Which counters are set aside (9, 11).** While `salvage` has room, a record or fix is `impossible`
   exactly when it would be refused, in doubt exactly when it would get `RESTART` or `LEAP`, and `stray`
-  exactly by the three tests. Any other is passed on unchanged, in line order. Without `salvage`, a
+  exactly by the three tests. Any other is taken in unchanged, in line order. Without `salvage`, a
   stray or the line after it would have got a `LEAP` or an `ERROR`.
 - **No damaged line is lost (10).** No more are set aside than `salvage` allows. Each is handed back
-  once, in order and unchanged, and its text ends its reply. Each record is given all the waiting lines
-  above it, with the times described above, and the end of the stream takes the rest.
+  once, in order and unchanged, and its text ends its reply. It comes with the nearest record below it,
+  or at the end of the stream, and has the times described above.
 
 Only tested:
 - That torn and long lines are set aside, that the right line settles a doubt, and that the replies are
   then sent in the right order, which rules 9 to 11 also need. src/main.tests compares the server with a
   plain model on damaged streams, and with itself without `salvage`.
 - That `learn_s` doesn't change which lines are set aside, or the order in which replies are sent.
-- That rounding a real clock's ticks loses no more than rule 4's proof allows, and that the truth stays
-  in reach of the records still held when a restart hides and a good fix is rejected. src/winter.tests
-  checks these against simulated loggers whose true times are known, with glitches and wrong spells.
+- That rounding a real clock's ticks loses no more than rule 4's proof allows, and that `from` rightly
+  stands in for a good fix until the first one comes. src/winter.tests checks these against simulated
+  loggers whose true times are known.
+- That the truth stays in reach when only a rejected fix shows a hidden restart. **This can fail,** by
+  the whole outage: see bug 1 in REVIEWS.md.
 - That a trial leaves the allowance for rejected fixes as it was, and that a withdrawn fix leaves
   the answers that the good fixes alone would give.
 - That the counter remembers each run's first record, and so finds its repeats, and that no restart
@@ -269,7 +271,8 @@ Only tested:
 - That uncertainties and ranges are no wider than they need to be, and the reason for a rejection.
 - The rest of the wire format, including how times are read and written, and the `LOGGER` settings.
 - That each line gets from the socket to the mender, and each released record back to the socket,
-  however a connection ends. test/run.stet tries that at full size.
+  however a connection ends. test/run.stet tries that at full size. **This can fail** when a torn line
+  ends the stream on a slow link: see bug 2 in REVIEWS.md.
 
 The proofs don't cover the listener library, or running out of memory or processor time. Any of those
 ending a connection would cost its held records. The one guard that's only checked at run time is that
@@ -326,4 +329,5 @@ and a range that was cut to fit could leave out the truth.
 In src/, `talk` runs a connection and `protocol` reads and writes its lines. `mender` takes each line
 through `counter` (rollovers and restarts), `fixes` (which to believe), `gauge` (the clock's rate), `dating`
 (times and bounds) and `holding` (the buffer). `salvage` keeps damaged lines from it, and hands them
-back. `logger` has the settings. src/proofs/ has the mender's lemmas.
+back. `logger` has the settings. src/proofs/ has the mender's lemmas, which prove rules 5, 6 and 13 a
+line at a time.

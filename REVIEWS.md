@@ -77,10 +77,10 @@ These follow from the rules and limits as written, but each could hurt. They wer
 - **A torn fix swallows the record that's joined to it,** even with `salvage`.
   `FIX 5600 2026-04-01T00:REC 600 temp=-51.3` gets only `REJECTED 3 unreadable`, and the values never
   come back.
-- **One fix below a hidden restart corrects nothing.** With only lines 2 to 5 of bug 1, a and b are
+- **One fix below a hidden restart corrects nothing.** In bug 1 without line 8, a, b and c are still
   three days early. Their uncertainty does say so.
 - **A short outage is spread as drift, though two fixes agree on it.** With `gap_s=86400`, send
-  `FIX 30 2026-04-01T00:00:30Z`, `REC 600 a`, `FIX 1200 2026-04-01T00:20:31Z` and
+  `FIX 30 2026-04-01T00:00:30Z`, `REC 600 a`, `FIX 1200 2026-04-01T00:20:31Z`, `REC 87000 b` and
   `FIX 173000 2026-04-03T00:03:51Z`. Record a is `interpolated`, 31 s early, within its uncertainty.
 - **Missed restarts leave no sign.** `REC 600 a` and `REC 601 b` above a run's first fix are put a second
   apart. Three of `REC 600` below its last fix all get one time, give or take 2.116 s.

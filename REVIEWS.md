@@ -103,3 +103,100 @@ These follow from the rules and limits as written, but each could hurt. They wer
 - Lines around 4,096 and 8,192 bytes, with each ending or none, and split across packets.
 - The same lines twice, a file cut short, a pause of 130 s in mid-line, and slow or stalled readers.
 - A shutdown with eight clients that each had 90,000 records waiting. A million lines took about 1 s.
+
+## 2027-01-07, a second review, at 1212494
+
+One more bug was found. Bugs 1 and 2 are still open, and line 1 is as above.
+
+### Bug 3. After one flipped bit, sound lines are `impossible`, and the last third of the winter is lost
+
+With `salvage=1000`, send 39,000 lines with the counters n = 0, 600, 1200 and so on, then `END`. Each is
+`REC n temp=-41.5`, except that when n is a multiple of 86,400 it's a perfect fix, n seconds after
+2026-03-02T00:00:00Z. Flip one bit on line 14407, so that its counter is 8645048 and not 8643000.
+
+**The right answer** has all 38,729 records, and then `DONE`. README.md allows the flipped counter to be
+believed, and that day's records to be `disputed`. But a line is `impossible` only if its counter is too
+wide or would have run for longer than the deployment. No counter here runs for more than 271 of its 275
+days, as the fixes that are believed from June 11 on show.
+
+**The program** replied `RESTART 14408`, `LEAP 14408` and `REINSTATED 14546 conflict`, and dated the next
+ten weeks' records. It accepted `FIX 15033600 2026-08-23T00:00:00.000Z`. Then it set aside the next day's
+fix and the 999 sound lines after it as `impossible`, and ended with
+`ERROR 26202 the counter has run for longer than the deployment`. So 993 records came back undated, and
+12,711 never came. The lines that it blames have nothing to mend, and are over 10,000 below the bad one.
+
+Without `salvage`, the `ERROR` names line 25202. With `gap_s=1200`, this flip is set aside as `stray`, and
+all is well. In short, with `salvage=10`:
+
+    FIX 0 2026-03-02T00:00:00Z
+    FIX 8642400 2026-06-10T00:40:00Z
+    REC 8645048 a
+    REC 8643600 b
+    REC 8644200 c
+    FIX 8726400 2026-06-11T00:00:00Z
+    FIX 8812800 2026-06-12T00:00:00Z
+    FIX 15120000 2026-08-24T00:00:00Z
+    REC 15120600 d
+    END
+
+Line 8 is accepted, and lines 9 and 10 are `impossible`. With 8643000 on line 4, line 9 is accepted, and d
+gets 2026-08-24T00:10:00.000Z.
+
+### Bug 2 doesn't need a torn line
+
+Send `FIX 5000 2026-04-01T00:00:00Z`, 9,000 lines `REC n temp=-41.5` for n = 5060, 5120 and so on, `END`,
+and 2,000,000 bytes of 0xFF, as in an image of a card. At bug 2's speed, the replies stopped partway
+through the one for line 5963, with no `DONE`, in four runs of four. With 300,000 such bytes, they all came.
+
+### More gaps for the owner to decide
+
+- **A withdrawal throws away a good fix that showed an outage.** With `bits=16 gap_s=7200`, only line 2 is
+  wrong here, and the logger was down for almost four days before c:
+
+      FIX 52800 2026-09-01T00:00:00Z
+      REC 56400 a
+      FIX 60000 2026-04-01T02:00:00Z
+      REC 63600 b
+      REC 3600 c
+      FIX 3660 2026-04-05T00:01:00Z
+      FIX 10860 2026-04-05T02:01:00Z
+
+  Line 2 is withdrawn, and a gets 2026-04-04T20:27:44.000Z, give or take 4.561 s. It was written on April 1
+  at 01:00, which is what it gets if line 2's time is unreadable. This follows from "Other rejected fixes
+  stay rejected", but README.md also says that a withdrawn fix leaves the answers that the good fixes
+  alone would give.
+- **A counter that's one tick behind gets a good fix withdrawn.** With `gap_s=1200`, send
+  `FIX 8000000 2026-06-15T00:00:00Z`, `REC 8000600 a`, `FIX 8000599 2026-06-15T00:09:59Z`, `REC 8001200 b`
+  and `FIX 8001800 2026-06-15T00:30:00Z`, as a logger would that writes a fix a moment late. Record a gets
+  an `enclosed` range of March 1 to 14, three months early. A flipped bit can do the same. There's a `LEAP`
+  as a sign, and `salvage` mends it.
+- **A client that reads steadily at 9,600 baud is cut off.** With a sound file of 9,000 or 32,000 records
+  sent at once, one that read 48 bytes every 50 ms got 1,865 of them, and then a reset. NOTES.md says that
+  it takes a minute of reading nothing, but the listener sees reading only in large steps. Nothing was cut
+  off in nearly five minutes at twice the speed, or with a 16 KiB receive buffer and 1,460-byte packets.
+- **A line that's torn in its values hides the next record,** even with `salvage`.
+  `REC 5600 temp=-4REC 600 temp=-51.3` comes back as one record with no sign, so a value from after an
+  outage has a time from before it, give or take 2.122 s. A record that follows 4,096 NULs on one line is
+  cut off the `long` reply, and never comes back.
+- **The same wrong fix twice ends its own trial.** With `gap_s=1200`, two of
+  `FIX 5600 2026-09-01T00:00:00Z` stand, and later records stay at August 31 though two April fixes
+  outvote them.
+- **A stale first fix passes for a hidden restart.** After an eight-day outage, `REC 20 b` and
+  `FIX 30 2026-04-01T00:10:40Z`, a time from before it, put b eight days early, give or take 2.004 s. The
+  good fixes that follow get `REINSTATED … restart`, so there's no `conflict` as a sign.
+- **README.md's bash client waits if `END` has no line ending,** since it never closes its sending side.
+  The held records don't come, and nothing says why.
+- **Two ways to stop lose held records.** SIGHUP, as from closing the server's terminal, sends nothing.
+  A shutdown with 32 full buffers, each with 64 rejected fixes, had time for only 19 of them.
+
+### Tried, with nothing else wrong
+
+- 400,000 drawn streams with known true times, over `hz`, `bits`, `drift_ppm`, `fix_ms`, `hold` and
+  `learn_s`, with noted and hidden restarts and wrong fixes. None lost a record. Unless a wrong fix was
+  believed, each miss of the truth was checked against README.md's restarts that can be missed. One was
+  bug 1 again, and the list allows the rest.
+- A winter at a record a second, which is 23 million lines, in 10 s and 23 MB. A full buffer of records with
+  4,000-digit counters. A busy client beside a small one, which waited 2 ms at most.
+- A full server, which turns new clients away and keeps the idle ones' records. SIGINT and SIGTERM with
+  lines in doubt and set aside, and a shutdown with 64 full buffers and no rejected fixes.
+- Lines and values that look like HTTP, TLS, `END` or replies. Odd first lines, and the widest settings.

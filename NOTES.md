@@ -2,11 +2,7 @@
 
 ## Open questions about the spec
 
-- **What should `learn_s` do at a restart?** Its ticket lets any accepted fix that's far enough past the
-  mark measure a rate. With a restart between them, the outage would be taken for drift and spread over
-  the next run's records, against rule 3. The fix would also be on trial, so its rate could date records
-  after it was withdrawn, against rule 6. Those rules are kept: a run's first accepted fix becomes the
-  mark, however soon it comes, and measures nothing. The last rate stays in use, as the clock is the same.
+None.
 
 ## Rules that must always hold
 

@@ -836,6 +836,42 @@ test "the README's salvage" {
   expect_replies(lines, replies, settings: "salvage=10")
 }
 
+// Line 4 should have read 8643000, so line 5 seems to add a run of 100 days.
+test "a count that the fixes have overruled makes no later line impossible" {
+  lines = """
+    FIX 0 2026-03-02T00:00:00Z
+    FIX 8642400 2026-06-10T00:40:00Z
+    REC 8645048 a
+    REC 8643600 b
+    REC 8644200 c
+    FIX 8726400 2026-06-11T00:00:00Z
+    FIX 8812800 2026-06-12T00:00:00Z
+    FIX 15120000 2026-08-24T00:00:00Z
+    REC 15120600 d
+    REC 40000000 e
+    """
+  replies = """
+    ACCEPTED 2
+    LEAP 3
+    ACCEPTED 3
+    RESTART 5
+    LEAP 5
+    LEAP 7
+    REJECTED 7 early
+    LEAP 8
+    REINSTATED 7 conflict
+    ACCEPTED 8
+    RANGE 4 8645048 2026-03-01T00:00:00.000Z 2026-06-11T00:00:01.000Z disputed a
+    RANGE 5 8643600 2026-06-10T00:39:59.000Z 2026-06-11T00:00:01.000Z disputed b
+    RANGE 6 8644200 2026-06-10T00:39:59.000Z 2026-06-11T00:00:01.000Z disputed c
+    LEAP 9
+    ACCEPTED 9
+    TIME 10 15120600 2026-08-24T00:10:00.000Z 2.122 estimated d
+    DAMAGED 11 2026-08-24T00:09:57.878Z 2026-12-01T00:00:00.000Z impossible REC 40000000 e
+    """
+  expect_replies_with("salvage=10", lines, replies)
+}
+
 // ## Damaged streams, against a plain model of salvage
 
 // Its counter has 1,024 readings, and can count 3,601 ticks in the deployment.

@@ -3,6 +3,7 @@ import exec
 import net
 import settings
 import tasks
+import time
 
 const header = "LOGGER from=2026-03-01T00:00:00Z until=2026-12-01T00:00:00Z"
 const first_fix = "FIX 0 2026-06-01T00:00:00Z"
@@ -66,6 +67,7 @@ fn main() {
 
   check_salvage(port)
   check_rate(port)
+  check_flipped_bit(port)
 
   // A shutdown sends a full buffer, though the client is partway through a line.
   client = net.connect("127.0.0.1", port)
@@ -121,6 +123,27 @@ fn check_rate(port: net.Port) {
   output = exchange(net.connect("127.0.0.1", port), input)
   check(output, values, estimated: 150_000, interpolated: 0, "DONE")
   if not output.contains(" 129600 2026-06-02T12:00:15.000Z ") { panic("the rate wasn't used") }
+}
+
+// A winter of 271 days has a fix each day, and one flipped bit on day 100.
+fn check_flipped_bit(port: net.Port) {
+  start = time.parse("2026-03-02T00:00:00Z") else panic("that's a time")
+  var lines = ""
+  for n in 0..39_000 * 600 by 600 {
+    if n % 86_400 == 0 {
+      lines.add("FIX {n} {time.format(start + Duration.from_seconds(n))}\n")
+    } else {
+      lines.add("REC {if n == 8_643_000 { 8_645_048 } else { n }} temp=-41.5\n")
+    }
+  }
+
+  ending = "\nTIME 39001 23399400 2026-11-27T19:50:00.000Z 16.285 estimated temp=-41.5\nDONE\n"
+  for setting in ["salvage=1000", ""] {
+    output = exchange(net.connect("127.0.0.1", port), "{header} {setting}\n{lines}END\n")
+    counts = ["interpolated", "disputed", "estimated", "DAMAGED"].map(word => output.count(word))
+    if counts != [38_467, 143, 119, 0] { panic("the winter came back as {counts}") }
+    if not output.ends_with(ending) { panic("the winter didn't end as it should") }
+  }
 }
 
 // One record a second, after a fix.

@@ -459,6 +459,41 @@ test "the technician is told of every step that's longer than the gap, and of no
   }
 }
 
+// A perfect clock writes 400 lines in the whole of its deployment, with a wrong counter in some.
+fn miscounted(logger: Logger, seed: u64) -> List<Entry> {
+  var rng = random.new(seed)
+  List.filled_by(400, line => {
+    reading = (if rng.below(20) == 0 { rng.below(500) } else { line }) * logger.gap_ticks()
+    if rng.below(2) == 0 {
+      Entry.fix(reading, line * logger.gap_s * 1_000)
+    } else {
+      Entry.record(reading, [])
+    }
+  })
+}
+
+// The longer deployment is 1,000 years, and the counts that are overruled in it add up to far more.
+test "a line is refused only for a count that the fixes haven't overruled" (seed: u64) {
+  gap_s = each(600, 80_000_000)
+  hz = each(1, 32_768, 1_000_000)
+  logger = Logger { from: 0, until: 400 * gap_s * 1_000, bits: 62, hz, gap_s, drift_ppm: 0 }
+  var mender = Mender(logger), last: Int? = none, counts = List<Int>(), overruled = 0
+  for line, entry in miscounted(logger, seed) {
+    reading = entry.reading() else panic("no restart is noted")
+    rise = reading - (last else reading)
+    count = if rise < 0 { reading } else { rise }
+    if counts[overruled..].sum() + count > 400 * logger.gap_ticks() {
+      expect mender.feed(line, entry) fails :outlasts_deployment
+      counts.push(0)
+      continue
+    }
+
+    if mender.feed(line, entry).last() is some(:reinstated(fix, :conflict)) { overruled = fix + 1 }
+    counts.push(count)
+    last = reading
+  }
+}
+
 data Heard { clock_ms: Int, time: Int }
 
 // The receiver gives a fix every second or so. Its time has spells of moving `pace` tenths of a

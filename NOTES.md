@@ -23,6 +23,7 @@ None.
 11. A stream that gets no `LEAP` and no `ERROR` without `salvage` gets the same replies with it.
 12. Without `learn_s`, no rate is measured, and a second counts as a second.
 13. `learn_s` never changes a fix's fate, a record's basis or the order of the replies.
+14. A count that the fixes have overruled never gets a later line refused.
 
 ## Other rules
 
@@ -54,6 +55,8 @@ None.
 - A line that's malformed or too long ends the stream, as does a counter that's too wide or has run for
   longer than the deployment, unless `salvage` has room to set it aside. A fix whose time is garbled is
   only rejected.
+- Only a `REINSTATED … conflict` overrules a count. What's been counted since the latest fix so
+  reinstated is then all that counts toward the deployment's length.
 - A negative counter is `impossible`. One that doesn't fit in a signed 64-bit number is `torn`.
 - A long line is set aside once 4,098 bytes of it have come, without waiting for its ending. If a
   shutdown or a silence then cuts it short, it still comes back, and the `ERROR` names that line.

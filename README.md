@@ -207,6 +207,8 @@ The numbers are those of the rules in NOTES.md. A restart is *known* if it gets 
   none is left when the stream ends. Its values are read from its line, and written at the end of its
   reply, byte for byte. It's refused only if its line is bad, or its counter is too wide or has
   outlasted the deployment, and set aside only as below.
+- **An overruled count gets no line refused (14).** A `REINSTATED … conflict` drops all that was counted
+  before the reinstated fix, however often that happens, and no other reply drops any.
 - **No line causes a panic or an endless loop (1),** from parsing it to wording its replies. Every
   released time is one that RFC 3339 can write.
 - **Estimates are a last resort.** A record leaves as one only while the buffer is over its limits, or
@@ -299,6 +301,10 @@ the wrong fix and send the file again.
 
 Two fixes that agree are trusted even if both are wrong. They can get a good fix withdrawn, and the
 times and `disputed` ranges that they give may then miss the truth.
+
+**Wrong counters that are believed.** A line is refused if the counter has run for longer than the
+deployment. After a `REINSTATED … conflict`, that's counted only from the latest fix so reinstated. Until
+that reply, a wrong counter can still get sound lines refused, even the fixes that would overrule it.
 
 **Rejected fixes.** The last 64 that disagree with each other are remembered. A good one that's older
 than those can't be reinstated, and uncertainties no longer allow for it.

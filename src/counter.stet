@@ -2,9 +2,9 @@
 import ./logger { Logger, Uptime }
 
 // Where a line falls in the logger's life. A run lasts from one restart to the next, and `uptime`
-// adds up what the counter has counted in all of them since the first line. Outages aren't in it.
-// `repeats` counts the records so far that repeated the counter of their run's first record, each
-// of which may have been a boot of its own.
+// adds up what the counter has counted in all of them since the first line, or the latest fix that
+// was reinstated in a conflict. Outages aren't in it. `repeats` counts the records so far that
+// repeated the counter of their run's first record, each of which may have been a boot of its own.
 pub data Place { run: Int, uptime: Uptime, repeats: Int = 0 }
 
 // A restart can hide. One that's near the top of the counter looks like a rollover, and one that's
@@ -18,6 +18,16 @@ pub fn Places.in_view(self, view: View) -> Place {
   match view {
     :likely => @likely
     :wary => @wary
+  }
+}
+
+// The same places, with their uptimes counted from `origin`.
+pub fn Places.since(self, origin: Places) -> Places {
+  proved require origin.precedes(self)
+
+  Places {
+    likely: Place { ..@likely, uptime: @likely.uptime - origin.likely.uptime },
+    wary: Place { ..@wary, uptime: @wary.uptime - origin.wary.uptime },
   }
 }
 
@@ -53,21 +63,45 @@ pub type Counter {
 }
 
 // Ticks are added up before they're rounded to milliseconds, so that the rounding doesn't add up.
-data Tally { ticks: Size = 0, place: Place = Place { run: 1, uptime: 0 } }
+// They're kept in thousandths, so that any number of milliseconds can be taken off exactly.
+data Tally { milliticks: i128 = 0, place: Place = Place { run: 1, uptime: 0 } }
 
 pub fn Counter.new() -> Counter { Counter {} }
 
-// Whether this is the logger that the counter has been following.
+// Whether this is the logger that the counter has been following. The wary view is never ahead, but
+// for a millisecond that an origin's rounding may give it.
 pub spec fn Counter.follows(self, logger: Logger) -> Bool {
   (if @last_reading is some(last) { 0 <= last < logger.period() })
-    and @wary.ticks <= @likely.ticks
+    and @likely.milliticks >= 0
+    and 0 <= @wary.milliticks <= @likely.milliticks + logger.hz
     and @likely.place.run >= 1
     and 0 <= @likely.place.repeats <= @wary.place.run - @likely.place.run
-    and @likely.place.uptime == @likely.ticks * 1_000 / logger.hz
-    and @wary.place.uptime == @wary.ticks * 1_000 / logger.hz
+    and @likely.place.uptime == @likely.milliticks / logger.hz
+    and @wary.place.uptime == @wary.milliticks / logger.hz
 }
 
 pub fn Counter.places(self) -> Places { Places { likely: @likely.place, wary: @wary.place } }
+
+// Whether these could be the places of a line that it has read.
+pub spec fn Counter.has_passed(self, logger: Logger, places: Places) -> Bool {
+  places.precedes(@places())
+    and @wary.milliticks - places.wary.uptime * logger.hz
+      <= @likely.milliticks - places.likely.uptime * logger.hz + logger.hz
+}
+
+// The same counter, without what it had counted by `origin`.
+pub fn Counter.since(self, logger: Logger, origin: Places) -> Counter {
+  proved require @follows(logger) and @has_passed(logger, origin)
+
+  claim never panics
+  claim result.follows(logger) and result.places() == @places().since(origin)
+
+  Counter {
+    ..self,
+    likely: @likely.minus(logger, origin.likely.uptime),
+    wary: @wary.minus(logger, origin.wary.uptime),
+  }
+}
 
 // The logger itself says that it restarted, so the next reading begins a run, whatever it is.
 pub fn Counter.note_restart(edit self) {
@@ -92,20 +126,18 @@ pub fn Counter.advance(edit self, logger: Logger, reading: Int, is_record: Bool)
   // then reads what the new run has counted. Counting begins at the first line.
   spec is_restart = is_noted or (reading < previous and ticks_on > logger.gap_ticks())
   spec is_first = (old @last_reading) is none
-  spec ticks = old @likely.ticks
-    + if is_first { 0 } else if is_restart { reading } else { ticks_on }
+  spec ticks = if is_first { 0 } else if is_restart { reading } else { ticks_on }
+  spec milliticks = old @likely.milliticks + ticks * 1_000
 
   claim if succeeds {
     (result.step is :restart) == is_restart
       and (result.step is :rollover) == (not is_restart and reading < previous)
       and @likely.place.run == old @likely.place.run + (if is_restart { 1 } else { 0 })
-      and @likely.ticks == ticks
+      and @likely.milliticks == milliticks
   }
 
   // **Whatever is counted beyond a gap is a leap.**
-  claim if succeeds {
-    result.is_leap == (@likely.ticks - old @likely.ticks > logger.gap_ticks())
-  }
+  claim if succeeds { result.is_leap == (ticks > logger.gap_ticks()) }
 
   // A logger that runs on within its gap is never taken to restart or leap, and is counted exactly.
   claim if succeeds and not is_noted {
@@ -113,7 +145,7 @@ pub fn Counter.advance(edit self, logger: Logger, reading: Int, is_record: Bool)
       if passed < logger.period() and (previous + passed) % logger.period() == reading {
         result.step is not :restart
           and not result.is_leap
-          and @likely.ticks == old @likely.ticks + passed
+          and @likely.milliticks == old @likely.milliticks + passed * 1_000
       }
     }
   }
@@ -122,7 +154,7 @@ pub fn Counter.advance(edit self, logger: Logger, reading: Int, is_record: Bool)
   // there was one, that view counts no more than the logger did.
   claim if succeeds and reading <= logger.gap_ticks() { @wary.place.run > old @wary.place.run }
   claim if succeeds {
-    @wary.ticks == old @wary.ticks + min(reading, @likely.ticks - old @likely.ticks)
+    @wary.milliticks == old @wary.milliticks + min(reading, ticks) * 1_000
   }
 
   // A repeat is a record with the counter of its run's first one, within a gap of a boot.
@@ -137,7 +169,7 @@ pub fn Counter.advance(edit self, logger: Logger, reading: Int, is_record: Bool)
 
   // A reading is refused only if it's too wide, or the deployment was too short for it.
   claim if 0 <= reading < logger.period()
-      and logger.is_long_enough(logger.until - logger.from, ticks * 1_000 / logger.hz) {
+      and logger.is_long_enough(logger.until - logger.from, milliticks / logger.hz) {
     succeeds
   }
 
@@ -156,9 +188,9 @@ pub fn Counter.advance(edit self, logger: Logger, reading: Int, is_record: Bool)
 
   is_leap = counted > logger.gap_ticks()
   may_have_restarted = step is :restart or reading <= logger.gap_ticks() or is_leap
-  likely = @likely.plus(logger, counted, step is :restart)
+  if not @likely.has_time_for(logger, counted) { fail BadReading.outlasts_deployment }
+  @likely = @likely.plus(logger, counted, step is :restart)
   @wary = @wary.plus(logger, min(counted, reading), may_have_restarted)
-  @likely = likely
   if is_record and step is :onward and @opening == :at(reading) and reading <= logger.gap_ticks() {
     @likely.place.repeats += 1
   }
@@ -248,14 +280,21 @@ fn ticks_by_rollover(logger: Logger, last: Int, reading: Int) -> Int {
   logger.period() - last + reading
 }
 
-fn Tally.plus(self, logger: Logger, ticks: Int, is_new_run: Bool) -> Tally fails BadReading {
-  uptime = uptime_after(logger, i128(@ticks) + ticks) else fail BadReading.outlasts_deployment
-  run = if is_new_run { @place.run + 1 } else { @place.run }
-  Tally { ticks: @ticks + ticks, place: Place { ..@place, run, uptime } }
+// Whether the deployment was long enough for the logger to count that many more ticks.
+fn Tally.has_time_for(self, logger: Logger, ticks: Int) -> Bool {
+  counted = Int.of((@milliticks + i128(ticks) * 1_000) / logger.hz) else return false
+  Uptime.of(counted) is some(uptime) and logger.shortest(uptime) <= logger.until - logger.from
 }
 
-// Returns none if the deployment was too short for the logger to count that many ticks.
-fn uptime_after(logger: Logger, ticks: i128) -> Uptime? {
-  uptime = try Uptime.of(try Int.of(ticks * 1_000 / logger.hz))
-  if logger.shortest(uptime) <= logger.until - logger.from { uptime } else { none }
+fn Tally.plus(self, logger: Logger, ticks: Int, is_new_run: Bool) -> Tally {
+  milliticks = @milliticks + i128(ticks) * 1_000
+  run = if is_new_run { @place.run + 1 } else { @place.run }
+  Tally { milliticks, place: Place { ..@place, run, uptime: Int(milliticks / logger.hz) } }
+}
+
+fn Tally.minus(self, logger: Logger, uptime: Uptime) -> Tally {
+  Tally {
+    milliticks: @milliticks - i128(uptime) * logger.hz,
+    place: Place { ..@place, uptime: @place.uptime - uptime },
+  }
 }

@@ -19,6 +19,12 @@ pub fn Sighting.in_view(self, view: View) -> Fix {
   Fix { place: @places.in_view(view), time: @time }
 }
 
+pub fn Sighting.since(self, origin: Places) -> Sighting {
+  proved require origin.precedes(@places)
+
+  Sighting { ..self, places: @places.since(origin) }
+}
+
 pub spec fn Sighting.precedes(self, later: Sighting) -> Bool {
   @line < later.line and @places.precedes(later.places)
 }
@@ -29,6 +35,12 @@ pub spec fn Sighting.precedes(self, later: Sighting) -> Bool {
 pub data Witnesses { early: Sighting, late: Sighting }
 
 pub fn Witnesses.new(fix: Sighting) -> Witnesses { Witnesses { early: fix, late: fix } }
+
+pub fn Witnesses.since(self, origin: Places) -> Witnesses {
+  proved require origin.precedes(@early.places) and origin.precedes(@late.places)
+
+  Witnesses { early: @early.since(origin), late: @late.since(origin) }
+}
 
 pub spec fn Witnesses.precede(self, fix: Sighting) -> Bool {
   @early.places.precedes(fix.places) and @late.places.precedes(fix.places)

@@ -1,4 +1,5 @@
 // Measures the clock's rate from the fixes that are believed.
+import ./counter { Places }
 import ./dating { Rate }
 import ./fixes { Sighting }
 import ./logger { Logger }
@@ -40,4 +41,10 @@ pub fn Gauge.marked_at(self, fix: Sighting) -> Gauge {
   claim result.mark == fix and result.rate == @rate
 
   Gauge { ..self, mark: fix }
+}
+
+pub fn Gauge.since(self, origin: Places) -> Gauge {
+  proved require if @mark is some(mark) { origin.precedes(mark.places) }
+
+  Gauge { ..self, mark: @mark?.since(origin) }
 }

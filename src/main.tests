@@ -945,8 +945,16 @@ fn Count.damage_in(self, lines: [Text]) -> Str? {
 
 data Aside { line: Int, reason: Text, text: Text }
 
-fn lines_set_aside(lines: [Text], allowance: Int) -> List<Aside> {
-  var count = Count {}, aside = List<Aside>()
+// The line of the fix that the one on `line` got reinstated in a conflict, if it did.
+fn conflict_ended_by(line: Int, replies: [Text]) -> Int? {
+  at = try replies.find("ACCEPTED {line}")
+  ["REINSTATED", earlier, "conflict"] = replies[at - 1].words().list() else return none
+  earlier.to_int()
+}
+
+// `replies` only show which counts have been overruled.
+fn lines_set_aside(lines: [Text], allowance: Int, replies: [Text] = []) -> List<Aside> {
+  var count = Count {}, aside = List<Aside>(), totals = List<Int>()
   for at, line in lines {
     if aside.size == allowance { break }
     if count.damage_in(lines[at..]) is some(reason) {
@@ -956,6 +964,9 @@ fn lines_set_aside(lines: [Text], allowance: Int) -> List<Aside> {
     } else if line == "RESTART" {
       count.is_noted = true
     }
+
+    if conflict_ended_by(at + 2, replies) is some(fix) { count.total -= totals[fix - 2] }
+    totals.push(count.total)
   }
 
   aside
@@ -1006,13 +1017,13 @@ test "a damaged stream is answered as if the lines set aside were blank, and tho
   hold: Few,
 ) {
   lines = damaged_stream(seed, damage: 20)
-  aside = lines_set_aside(lines, allowance)
-  var blanked = copy lines
-  for each in aside { blanked[each.line - 2] = "" }
-
   with_server(() => {
-    expect replies_to("a", "hold={hold} salvage={allowance}", lines)
-      == with_damaged(replies_to("b", "hold={hold}", blanked), aside)
+    replies = replies_to("a", "hold={hold} salvage={allowance}", lines)
+    aside = lines_set_aside(lines, allowance, replies)
+    var blanked = copy lines
+    for each in aside { blanked[each.line - 2] = "" }
+
+    expect replies == with_damaged(replies_to("b", "hold={hold}", blanked), aside)
   })
 }
 

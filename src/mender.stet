@@ -69,6 +69,7 @@ pub type Mender {
   // All that it keeps is in the order of the lines, so no uptime is counted backward.
   claim @counter.follows(@logger) and @counter.places().wary.run <= @next_line + 1
   claim @referee.is_ready_for(@logger, @next_line, @counter.places())
+  claim every suspect in @referee.suspects { @counter.has_passed(@logger, suspect.places) }
   claim every held in @holding.waiting {
     (@before_trial?.anchor else @referee.anchor).places.precedes(held.places)
       and held.places.precedes(@counter.places())
@@ -125,9 +126,9 @@ pub fn Mender.feed(edit self, line: Size, take entry: Entry) -> List<Notice> fai
   claim match entry {
     :record(counter, _) | :fix(counter, _) => if succeeds {
       counted_on(old @counter, @logger, counter, entry is :record(_, _)) is some((moved, how))
-        and @counter == moved
         and @next_line == line + 1
         and result == notices_of(how) + (old self).ruling_on(line, moved.places(), entry)
+        and (entry is :fix(_, some(_)) or @counter == moved)
     } else {
       counted_on(old @counter, @logger, counter, entry is :record(_, _)) is none
         and self == old self
@@ -146,9 +147,11 @@ pub fn Mender.feed(edit self, line: Size, take entry: Entry) -> List<Notice> fai
     @took_record(old self, Record { line, reading: counter, values: sent })
   }
 
-  claim if succeeds and entry is :fix(_, some(time)) {
-    fix = Sighting { line, places: @counter.places(), time }
-    @took_fix(old self, fix, (old @referee).judge(@logger, fix))
+  claim if entry is :fix(counter, some(time))
+      and counted_on(old @counter, @logger, counter, false) is some((moved, _)) {
+    fix = Sighting { line, places: moved.places(), time }
+    verdict = (old @referee).judge(@logger, fix)
+    @took_fix(old self, fix, verdict) and @has_recounted(moved, verdict)
   }
 
   claim if fails or entry is :restart | :fix(_, none) {
@@ -251,16 +254,33 @@ spec fn Mender.took_fix(self, earlier: Mender, fix: Sighting, verdict: Verdict) 
     earlier.gauge
   }
 
+  joined = witnesses.joined_by(@logger, fix)
+  measured = gauge.after_accepting(@logger, fix)
   is_on_trial = verdict is :accepted and fix.places.likely.run != anchor.places.likely.run
   @promised() == earlier.sources_given(fix, verdict)
     and @undecided().size == 0
     and @before_trial == (if is_on_trial { some(earlier.referee) } else { none })
     and (if is_on_trial { @sources == earlier.promised() })
     and (if is_on_trial { @holding.waiting.items() == earlier.undecided() })
-    and @referee.anchor == fix
-    and @referee.witnesses == witnesses.joined_by(@logger, fix)
     and @referee.suspects.size == 0
-    and @gauge == gauge.after_accepting(@logger, fix)
+    and if verdict is :confirms(suspect, :conflict) {
+      suspect.places.precedes(fix.places)
+        and @referee.anchor == fix.since(suspect.places)
+        and @referee.witnesses == joined.since(suspect.places)
+        and @gauge == measured.since(suspect.places)
+    } else {
+      @referee.anchor == fix and @referee.witnesses == joined and @gauge == measured
+    }
+}
+
+// **A conflict drops what was counted before the reinstated fix,** and no other verdict drops any.
+// `moved` is the counter as the fix's line left it.
+spec fn Mender.has_recounted(self, moved: Counter, verdict: Verdict) -> Bool {
+  if verdict is :confirms(suspect, :conflict) {
+    @counter == moved.since(@logger, suspect.places)
+  } else {
+    @counter == moved
+  }
 }
 
 // What every record so far is dated from, once `fix` is believed.
@@ -385,7 +405,8 @@ fn Mender.take_fix(edit self, line: Size, time: FixTime) -> List<Notice> {
 
   claim never panics
   claim terminates
-  claim @is_at_same_line(old self) and @holding.added == old @holding.added
+  claim @logger == old @logger and @next_line == old @next_line
+  claim @has_recounted(old @counter, ruling) and @holding.added == old @holding.added
   claim @took_fix(old self, seen, ruling) and result == (old self).notices_for(ruling)
 
   fix = Sighting { line, places: @counter.places(), time }
@@ -401,6 +422,7 @@ fn Mender.take_fix(edit self, line: Size, time: FixTime) -> List<Notice> {
     :confirms(suspect, cause) => {
       @reinstate(suspect, cause)
       @accept(fix)
+      if cause is :conflict { @recount_from(suspect.places) }
     }
   }
 
@@ -505,6 +527,18 @@ fn Mender.reinstate(edit self, suspect: Sighting, cause: Cause) {
   @before_trial = none
   @referee.believe(suspect, Witnesses(suspect))
   @gauge = @gauge.marked_at(suspect)
+}
+
+// The count up to `origin` has been overruled, so it mustn't use up the deployment. It's dropped
+// from every place that's kept, since overruled counts could add up to more than an Uptime holds.
+fn Mender.recount_from(edit self, origin: Places) {
+  proved require @can_recount_from(origin)
+
+  claim never panics
+
+  @counter = @counter.since(@logger, origin)
+  @referee.believe(@referee.anchor.since(origin), @referee.witnesses.since(origin))
+  @gauge = @gauge.since(origin)
 }
 
 // What a reinstated fix shows to a referee that hasn't judged it.

@@ -1,5 +1,6 @@
 // Runs simulated loggers through a winter, and checks the mended times against the true ones.
 import random
+import ./counter { Counter, Place }
 import ./dating { Basis }
 import ./holding { Released }
 import ./logger { Logger }
@@ -591,18 +592,30 @@ test "learn_s changes no fix's fate, no record's basis and no reply's place" (
 // A believed fix, and the latest rate as of that fix, which is `passed` over `counted`.
 data Paced { line: Int, time: Int, uptime: Int, is_reinstated: Bool, passed: Int, counted: Int }
 
+// Where the counter alone puts each line, counting from the first.
+fn likely_places(logger: Logger, lines: [Written]) -> List<Place> {
+  var counter = Counter()
+  lines.map(line => {
+    if line.entry.reading() is some(reading) {
+      _ = counter.advance(logger, reading, line.entry is :record(_, _))
+    } else {
+      counter.note_restart()
+    }
+
+    counter.places().likely
+  })
+}
+
 // Returns the uptime at each line, and the lines of the fixes that are reinstated.
 fn follow(logger: Logger, lines: [Written]) -> (List<Int>, List<Int>) {
-  var mender = Mender(logger), uptimes = List<Int>(), reinstated = List<Int>()
+  var mender = Mender(logger), reinstated = List<Int>()
   for at, line in lines {
     if mender.feed(at, line.entry).last() is some(:reinstated(earlier, _)) {
       reinstated.push(earlier)
     }
-
-    uptimes.push(mender.counter.places().likely.uptime)
   }
 
-  (uptimes, reinstated)
+  (likely_places(logger, lines).map(place => place.uptime), reinstated)
 }
 
 // A plain model of the mark, which knows when the logger really restarted.

@@ -35,12 +35,11 @@ pub proof fn menders_stay_alike(first: Mender, second: Mender, line: Size, entry
 
   some((after_first, _)) = fed(first, line, entry) else return
   some((after_second, _)) = fed(second, line, entry) else return
-  prove after_first.counter == after_second.counter
   match entry {
     :record(reading, values) =>
       both_take_a_record(first, second, after_first, after_second, Record { line, reading, values })
-    :fix(_, some(time)) => {
-      fix = Sighting { line, places: after_first.counter.places(), time }
+    :fix(_, some(_)) => {
+      fix = sighted(first, line, entry) else return
       verdict = first.referee.judge(first.logger, fix)
       prove verdict == second.referee.judge(second.logger, fix)
       both_take_a_fix(first, second, after_first, after_second, fix, verdict)

@@ -41,20 +41,15 @@ pub proof fn twins_stay_twins(
   claim (fed(shown, line, entry) is none) == (fed(spared, line, entry) is none)
   claim if fed(shown, line, entry) is some((next_shown, _))
       and fed(spared, line, entry) is some((next_spared, _)) {
-    backs_glitch = entry is :fix(_, some(time))
+    backs_glitch = sighted(shown, line, entry) is some(fix)
       and shown.referee.suspects.has(glitch)
-      and fixes.is_in_agreement(shown.logger, glitch, Sighting {
-        line,
-        places: next_shown.counter.places(),
-        time,
-      })
+      and fixes.is_in_agreement(shown.logger, glitch, fix)
 
     backs_glitch or are_twins(next_shown, next_spared, glitch)
   }
 
   some((after_shown, _)) = fed(shown, line, entry) else return
   some((after_spared, _)) = fed(spared, line, entry) else return
-  prove after_shown.is_at_same_line(after_spared) and glitch.line < after_shown.next_line
   match entry {
     :record(reading, values) => twins_take_a_record(
       shown,
@@ -64,8 +59,8 @@ pub proof fn twins_stay_twins(
       glitch,
       Record { line, reading, values },
     )
-    :fix(_, some(time)) => {
-      fix = Sighting { line, places: after_shown.counter.places(), time }
+    :fix(_, some(_)) => {
+      fix = sighted(shown, line, entry) else return
       if shown.referee.suspects.has(glitch) and fixes.is_in_agreement(shown.logger, glitch, fix) {
         return
       }

@@ -76,6 +76,17 @@ spec fn Mender.has_accepted(self, earlier: Mender, fix: Sighting) -> Bool {
     and @gauge == earlier.gauge.after_accepting(@logger, fix)
 }
 
+// Whether nothing waits, and no fix that's kept is from before `origin`.
+spec fn Mender.can_recount_from(self, origin: Places) -> Bool {
+  @holding.waiting.size == 0
+    and @before_trial is none
+    and @referee.suspects.size == 0
+    and @counter.has_passed(@logger, origin)
+    and origin.precedes(@referee.witnesses.early.places)
+    and origin.precedes(@referee.witnesses.late.places)
+    and if @gauge.mark is some(mark) { origin.precedes(mark.places) }
+}
+
 // Whether `fix` is the first in its run, and the referee would accept it.
 spec fn can_try(logger: Logger, referee: Referee, fix: Sighting) -> Bool {
   referee.is_ready_for(logger, fix.line, fix.places)
@@ -122,6 +133,15 @@ fn fed(mender: Mender, line: Size, entry: Entry) -> (Mender, List<Notice>)? {
   var next = mender
   notices = next.feed(line, entry) catch _ { return none }
   (next, notices)
+}
+
+// The fix on a line as the referee would see it, if it has a time and a counter that's possible.
+fn sighted(mender: Mender, line: Size, entry: Entry) -> Sighting? {
+  proved require mender.is_ready_for(line)
+
+  :fix(reading, some(time)) = entry else return none
+  (moved, _) = try counted_on(mender.counter, mender.logger, reading, false)
+  Sighting { line, places: moved.places(), time }
 }
 
 fn finished(mender: Mender) -> Mender {

@@ -20,10 +20,10 @@ spec fn Mender.has_dated_nothing_from(self, fix: Sighting) -> Bool {
 spec fn Mender.is_rid_of(self, fix: Sighting) -> Bool {
   @has_dated_nothing_from(fix)
     and fix.line < @next_line
-    and @settled().anchor != fix
-    and @referee.anchor != fix
-    and @gauge.mark != fix
-    and not @referee.suspects.has(fix)
+    and fix.line < @settled().anchor.line
+    and fix.line < @referee.anchor.line
+    and (if @gauge.mark is some(mark) { fix.line < mark.line })
+    and every suspect in @referee.suspects { fix.line < suspect.line }
 }
 
 pub proof fn a_trial_starts_unused(logger: Logger) {
@@ -57,8 +57,7 @@ pub proof fn a_withdrawal_leaves_no_trace(mender: Mender, line: Size, entry: Ent
   }
 
   some((after, _)) = fed(mender, line, entry) else return
-  :fix(_, some(time)) = entry else return
-  fix = Sighting { line, places: after.counter.places(), time }
+  fix = sighted(mender, line, entry) else return
   follow_a_fix(mender, after, fix, mender.referee.judge(mender.logger, fix), fix)
 }
 
@@ -87,8 +86,8 @@ proof fn follow_a_line(mender: Mender, line: Size, entry: Entry, unwanted: Sight
   match entry {
     :record(reading, values) =>
       follow_a_record(mender, after, Record { line, reading, values }, unwanted)
-    :fix(_, some(time)) => {
-      fix = Sighting { line, places: after.counter.places(), time }
+    :fix(_, some(_)) => {
+      fix = sighted(mender, line, entry) else return
       follow_a_fix(mender, after, fix, mender.referee.judge(mender.logger, fix), unwanted)
     }
     else => prove after.keeps_up(mender, unwanted)

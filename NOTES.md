@@ -24,6 +24,7 @@ None.
 12. Without `learn_s`, no rate is measured, and a second counts as a second.
 13. `learn_s` never changes a fix's fate, a record's basis or the order of the replies.
 14. A count that the fixes have overruled never gets a later line refused.
+15. What I send after my stream has ended never costs me a reply.
 
 ## Other rules
 
@@ -66,3 +67,5 @@ None.
 - A shutdown, or a day of silence after `READY`, ends the stream with its estimates and an `ERROR`. In a
   shutdown, a client has about three seconds to read them.
 - A client that reads nothing for a minute while replies wait is disconnected.
+- A client that has all of its replies and doesn't close is let go after a day of silence, or a minute if
+  it never got `READY`. A full server takes its place after five seconds.

@@ -91,6 +91,9 @@ are RFC 3339. The first line is `LOGGER` and its settings:
 | `disputed` | lies between fixes that conflict |
 | `estimated` | couldn't wait for a fix, since the buffer filled or the stream ended. It has only a range if there was no fix since the last restart |
 
+After the last reply, the server closes its sending side. Whatever else you send is read and thrown
+away, so the rest of a file can go on arriving while you read.
+
 ### A run's first fix is on trial
 
 A run begins at the start of the stream, or at a `RESTART` reply. Nothing can check its first accepted
@@ -273,8 +276,10 @@ Only tested:
 - That uncertainties and ranges are no wider than they need to be, and the reason for a rejection.
 - The rest of the wire format, including how times are read and written, and the `LOGGER` settings.
 - That each line gets from the socket to the mender, and each released record back to the socket,
-  however a connection ends. test/run.stet tries that at full size. **This can fail** when a torn line
-  ends the stream on a slow link: see bug 2 in REVIEWS.md.
+  however a connection ends. test/run.stet tries that at full size.
+- That what's sent after a stream's end costs no reply (15). test/after_end.stet tries each way that a
+  line can end one. slow/slow_link.stet takes over a minute, so run it by hand, after `stet build`:
+  `PROGRAM=tmp/main PORT=9000 stet run slow/slow_link.stet`.
 
 The proofs don't cover the listener library, or running out of memory or processor time. Any of those
 ending a connection would cost its held records. The one guard that's only checked at run time is that
@@ -316,6 +321,9 @@ restart or a conflict.
 **Torn lines and broken connections.** A torn line that's malformed ends the stream, with an `ERROR`
 that names it, unless `salvage` sets it aside. Held records and lines set aside don't outlive their
 connection, so send the file again if that breaks.
+
+**Slow readers.** A client that reads nothing for a minute while replies wait is disconnected. The server
+sees reading only in large steps, so a client as slow as 9,600 baud may be taken for one.
 
 **Salvage.** The input can't always show which line is wrong.
 

@@ -5,7 +5,11 @@ import /test/link
 
 fn main() {
   link.with_server(port => {
-    _ = tasks.all(() => check_torn_line(port), () => check_padding(port))
+    _ = tasks.all(
+      () => check_torn_line(port),
+      () => check_padding(port),
+      () => check_deaf_client(port),
+    )
   })
 }
 
@@ -22,4 +26,17 @@ fn check_padding(port: net.Port) {
   client = net.connect("127.0.0.1", port)
   replies = link.replies_while(client, () => link.write_slowly(client, file))
   link.expect_replies(replies, 9_000, "DONE")
+}
+
+// A client that has stopped reading can't keep its connection by sending more, whether or not the
+// server has written its last reply.
+fn check_deaf_client(port: net.Port) {
+  _ = tasks.map([2_500, 100_000], records => {
+    client = net.connect("127.0.0.1", port)
+    client.add("{link.winter(records, step: 60).join("")}END\n")
+    start = Clock.monotonic()
+    link.write_slowly(client, link.padding(1_000_000)) catch _ {}
+    lasted = Clock.monotonic() - start
+    if not 60s <= lasted <= 80s { panic("a client that read nothing was kept for {lasted}") }
+  })
 }

@@ -85,6 +85,13 @@ test "a shutdown releases what's held, even partway through a line" {
   })
 }
 
+test "a shutdown doesn't wait for a client that has all of its replies" {
+  with_server(() => {
+    expect send("a", "{one_record}END\nmore") == "READY\nACCEPTED 2\n{its_estimate}DONE\n"
+    shut_down()
+  })
+}
+
 test "a client that goes silent for a day gets what's held" {
   unfinished = each("", "REC 70")
   with_server(() => {

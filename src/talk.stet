@@ -3,6 +3,7 @@ import net
 import tasks
 import server/listener { Connection, EndReason }
 import ./counter { BadReading }
+import ./logger { Logger }
 import ./mender { Mender }
 import ./protocol { BadLine }
 import ./salvage { Damaged, Doubted, Salvage }
@@ -29,8 +30,12 @@ pub fn handle_connection(edit connection: Connection) {
   claim after mend_stream(_, _, _) returned _ { Mender.finish called and send_replies called }
   claim before Mender.feed(_, _, _) { Mender.finish never called }
 
-  logger = protocol.parse_logger(next_line(edit connection)) catch BadLine(bad) {
-    return connection.send("ERROR 1 {bad.reason}\n")
+  // However a stream ends, the listener isn't left to close on a client that's still sending.
+  claim if succeeds { hang_up returned _ }
+
+  logger = read_logger(edit connection) catch BadLine(bad) {
+    connection.send("ERROR 1 {bad.reason}\n")
+    return hang_up(edit connection)
   }
 
   connection.send("READY\n")
@@ -41,13 +46,71 @@ pub fn handle_connection(edit connection: Connection) {
   mender.finish()
 
   // A shutdown cancels a connection that's between lines, but this one still owes its records.
-  as_cleanup(() => {
+  socket = connection.socket
+  as_cleanup(() => discarding_input(socket, () => {
     send_replies(edit connection, notices, edit mender, edit salvage)
     for salvaged in salvage.take_rest() { connection.send(protocol.damaged_line(salvaged)) }
     connection.send("{last_line}\n")
     connection.flush()
     connection.mark_idle()
+  }))
+
+  hang_up(edit connection)
+}
+
+fn read_logger(edit connection: Connection) -> Logger {
+  line = next_line(edit connection) catch :too_long {
+    fail BadLine { reason: explain_end(:too_long) }
+  }
+
+  protocol.parse_logger(line)
+}
+
+// A client may not get on with reading until the rest of its file has been taken, so that's thrown
+// away while `send` runs.
+fn discarding_input(socket: net.ConnId, send: fn() fails EndReason) fails EndReason {
+  tasks.cancel_when(send, () => {
+    var unwanted = List<u8>()
+    while Net.read(socket, edit unwanted, batch_size) is :ok(_) { unwanted.clear() }
+    _ = tasks.sleep(forever)  // Returning would cancel `send`.
   })
+}
+
+// Input that reaches a closed socket resets it, which loses the replies that haven't been read. So
+// this closes only the sending side, and throws input away until the client closes its own. In a
+// shutdown, the listener does the waiting.
+fn hang_up(edit connection: Connection) fails EndReason {
+  connection.flush()
+  Net.shutdown(connection.socket)
+  {
+    if not wait_for_delivery(edit connection) { return }
+
+    // The client's system has every reply now, so a full server may have this place back.
+    connection.evict_when_full = :any_idle
+    while not listener.is_draining() {
+      connection.mark_idle()
+      _ = connection.read_some(batch_size)
+    }
+  } catch :closed | :idle | :draining | :full {}
+}
+
+// Throws input away until the client's system has all that was sent. Returns false if the client
+// stops reading first, or a shutdown begins.
+fn wait_for_delivery(edit connection: Connection) -> Bool fails EndReason {
+  var undelivered = Net.unacked_bytes(connection.socket), last_progress = Clock.monotonic()
+  while undelivered > 0 {
+    has_stalled = Clock.monotonic() - last_progress > options.write_timeout
+    if has_stalled or listener.is_draining() { return false }
+    connection.skip(connection.buffered_size())
+    connection.mark_idle()
+    _ = connection.wait_for_input_or(shutdown_began, 1s, listener.is_draining)
+
+    left = Net.unacked_bytes(connection.socket)
+    if left < undelivered { last_progress = Clock.monotonic() }
+    undelivered = left
+  }
+
+  true
 }
 
 // Returns, however the input stops, so that the records that are held can still be sent. The result

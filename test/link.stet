@@ -34,10 +34,13 @@ pub fn padding(size: Int) -> List<u8> { List.filled(size, u8(0xff)) }
 // Returns the replies that are read while `write` runs. Like many clients, it gives up if a write
 // fails.
 pub fn replies_while<E>(client: net.Conn, write: concurrent fn() fails E) -> Text {
-  tasks.cancel_when(() => read_slowly(client), () => {
-    write() catch _ { return }
-    _ = tasks.sleep(5m)
-  })
+  tasks.cancel_when(
+    () => read_slowly(client),
+    () => {
+      write() catch _ { return }
+      _ = tasks.sleep(5m)
+    },
+  )
 }
 
 pub fn write_slowly(client: net.Conn, bytes: [u8]) {

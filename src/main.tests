@@ -588,6 +588,42 @@ test "a torn line comes back between the records on either side of it" {
   expect_replies(lines, replies, settings: "salvage=10")
 }
 
+test "a fix with a record joined to it is torn, and one that's cut short is only rejected" {
+  lines = """
+    FIX 5000 2026-04-01T00:00:00Z
+    FIX 5600 2026-04-01T00:REC 600 temp=-51.3
+    REC 1200 b
+    FIX 1500 2026-04-04T23:
+    FIX 1800 2026-04-05T00:00:00Z
+    """
+  replies = """
+    ACCEPTED 2
+    RESTART 4
+    REJECTED 5 unreadable
+    ACCEPTED 6
+    DAMAGED 3 2026-03-01T00:00:00.000Z 2026-04-04T23:50:02.122Z torn {lines.lines()[1]}
+    TIME 4 1200 2026-04-04T23:50:00.000Z 2.122 extrapolated b
+    """
+  expect_replies(lines, replies, settings: "salvage=10")
+}
+
+test "without salvage, a record that's joined to a fix ends the stream" {
+  lines = """
+    FIX 5000 2026-04-01T00:00:00Z
+    REC 5600 mode=REC 2
+    FIX 6200 2026-04-01T00:20:00ZREC 600 temp=-51.3
+    REC 1200 b
+    """
+  replies = """
+    ACCEPTED 2
+    TIME 3 5600 2026-04-01T00:10:00.000Z 2.122 estimated mode=REC 2
+    ERROR 4 a record is joined to the fix
+    """
+  with_server(() => {
+    expect send("a", "{header} gap_s=1200\n{lines}\nEND\n") == "READY\n{replies}\n"
+  })
+}
+
 test "once the allowance is used up, lines are treated as without it" {
   lines = """
     FIX 5000 2026-04-01T00:00:00Z

@@ -941,7 +941,7 @@ fn damaged_stream(seed: u64, damage: Int) -> List<Text> {
     match harm {
       some(6) => {}
       some(7) => lines.push(line.first_bytes(rng.below(line.size)))
-      some(8) => lines.push("REC 7{line}")
+      some(8) => lines.push("{["REC 7", "FIX 7 ", "FIX 7 2026-03-"][rng.below(3)]}{line}")
       some(9) => lines.push(line.pad_end(4_090 + rng.below(20), '.'))
       else => lines.push(line)
     }
@@ -952,7 +952,8 @@ fn damaged_stream(seed: u64, damage: Int) -> List<Text> {
 
 fn counter_in(line: Str) -> Int? {
   ["REC" | "FIX", counter, ..] = line.split(' ').list() else return none
-  if line.size > 4_096 { none } else { counter.to_int() }
+  is_joined = line.starts_with("FIX") and line.contains("REC ")
+  if line.size > 4_096 or is_joined { none } else { counter.to_int() }
 }
 
 // What's known of the counter after the lines that are believed.

@@ -94,6 +94,12 @@ pub fn parse_request(line: [u8]) -> Request fails BadLine {
     succeeds and result is :entry(:record(_, _))
   }
 
+  // A fix with a sound counter may have any time, except one that would swallow a record.
+  claim if line.starts_with("FIX ") and line[4..].cut(' ').0.to_int() is not none {
+    has_record = (line[4..].cut(' ').1 else []).contains("REC ")
+    if has_record { fails } else { succeeds and result is :entry(:fix(_, _)) }
+  }
+
   (command, arguments) = line.cut(' ')
   (counter, rest) = (arguments else []).cut(' ')
   if command == "REC" {

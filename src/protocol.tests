@@ -69,6 +69,16 @@ test "a garbled time spoils only that fix" {
   expect parse_request(each("FIX 17", "FIX 17 0000-00-00T00:00:00Z")) == :entry(:fix(17, none))
 }
 
+test "wherever a line that isn't a record is torn, a record that's joined to it isn't lost" (
+  reading: u32,
+  values: List<u8>,
+) {
+  line = each("FIX 5600 2026-04-01T00:10:00Z ", "FIX -1 no lock", "RESTART ", "END ")
+  for size in 1..=line.size {
+    expect parse_request(concat([line[..size], "REC {reading} ", values])) fails BadLine { .. }
+  }
+}
+
 test "a released record is written with its values last" {
   record = Record { line: 4, reading: 17, values: [' ', 0xff] }
   expect record_line(Released { record, when: :time(2_500, 1_020), basis: :interpolated })

@@ -55,7 +55,8 @@ None.
 - A range with no later fix ends at `until`, or in the year 9999 if it begins after `until`.
 - A line that's malformed or too long ends the stream, as does a counter that's too wide or has run for
   longer than the deployment, unless `salvage` has room to set it aside. A fix whose time is garbled is
-  only rejected.
+  only rejected, unless that time contains `REC `. The `ERROR` is then `a record is joined to the fix`,
+  if the counter is a whole number.
 - Only a `REINSTATED … conflict` overrules a count. What's been counted since the latest fix so
   reinstated is then all that counts toward the deployment's length.
 - A negative counter is `impossible`. One that doesn't fit in a signed 64-bit number is `torn`.

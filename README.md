@@ -183,7 +183,7 @@ once `salvage` lines have been, the rest are treated as without it.
 
 | Reason | The line |
 |-|-|
-| `torn` | is malformed. A fix with a sound counter and a garbled time is only `REJECTED` |
+| `torn` | is malformed. A fix with a sound counter and a garbled time is only `REJECTED`, unless that time contains `REC `, which shows that a record is joined to it |
 | `long` | is over 4,096 bytes. The next one begins after its line ending |
 | `impossible` | has a counter that's too wide, or would have run for longer than the deployment |
 | `stray` | has a counter that's out of line with its neighbors |
@@ -210,6 +210,8 @@ The numbers are those of the rules in NOTES.md. A restart is *known* if it gets 
   none is left when the stream ends. Its values are read from its line, and written at the end of its
   reply, byte for byte. It's refused only if its line is bad, or its counter is too wide or has
   outlasted the deployment, and set aside only as below.
+- **No fix swallows a record (1).** A fix whose time contains `REC ` is a malformed line, and no other
+  time makes it one.
 - **An overruled count gets no line refused (14).** A `REINSTATED … conflict` drops all that was counted
   before the reinstated fix, however often that happens, and no other reply drops any.
 - **No line causes a panic or an endless loop (1),** from parsing it to wording its replies. Every

@@ -121,7 +121,11 @@ fn parse_reading(text: [u8]) -> Int {
   text.to_int() else fail BadLine { reason: "the counter must be a whole number" }
 }
 
-fn parse_fix_time(text: [u8]) -> FixTime? { FixTime.of((try time.parse(text.trim())).ms()) }
+// A garbled time spoils only its fix, unless the line was torn and a record was written after it.
+fn parse_fix_time(text: [u8]) -> FixTime? {
+  if text.contains("REC ") { fail BadLine { reason: "a record is joined to the fix" } }
+  FixTime.of((try time.parse(text.trim())).ms())
+}
 
 // ## Replies
 

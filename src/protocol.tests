@@ -67,6 +67,7 @@ test "each kind of line is read" {
 
 test "a garbled time spoils only that fix" {
   expect parse_request(each("FIX 17", "FIX 17 0000-00-00T00:00:00Z")) == :entry(:fix(17, none))
+  expect parse_request("FIX 17 {each("20REC", "rec 6", "NO RECEPTION")}") == :entry(:fix(17, none))
 }
 
 test "wherever a line that isn't a record is torn, a record that's joined to it isn't lost" (

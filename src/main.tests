@@ -334,6 +334,53 @@ test "a counter that leaps is believed, and pointed out" {
   expect_replies(lines, replies)
 }
 
+// ## Outages that only a rejected fix shows
+
+// `replies` has each record's true time in place of its uncertainty, which has to reach that time
+// and be under four days.
+fn expect_truths_in_reach(settings: Str, lines: Str, replies: Str) {
+  with_server(() => {
+    got = send("a", "{header} {settings}\n{lines}\nEND\n")
+    wanted = "READY\n{replies}\nDONE\n"
+    expect got.lines().size == wanted.lines().size
+    for at, reply in got.lines() {
+      var words = wanted.lines()[at].words().list()
+      if dated(reply) is some(record) {
+        truth = time.parse(words[4]) else panic("that's a time")
+        expect record.earliest <= truth.ms() <= record.latest
+        expect (record.latest - record.earliest) / 2 < 96h.ms()
+        words[4] = reply.words().list()[4]
+      }
+
+      expect reply == words.join(" ")
+    }
+  })
+}
+
+test "a rejected fix is allowed for, though it takes a hidden restart on each side of it" {
+  lines = """
+    FIX 30 2026-04-01T00:00:00Z
+    REC 600 a
+    FIX 1200 2026-04-04T00:20:00Z
+    REC 2200 b
+    REC 3200 c
+    REC 60 d
+    FIX 30 2026-04-04T00:56:50Z
+    """
+  replies = """
+    ACCEPTED 2
+    REJECTED 4 late
+    ROLLOVER 7
+    RESTART 8
+    ACCEPTED 8
+    TIME 3 600 2026-04-01T00:09:30.000Z 2026-04-04T00:10:00Z extrapolated a
+    TIME 5 2200 2026-04-01T00:36:10.000Z 2026-04-04T00:36:40Z extrapolated b
+    TIME 6 3200 2026-04-01T00:52:50.000Z 2026-04-04T00:53:20Z extrapolated c
+    TIME 7 60 2026-04-01T01:08:46.000Z 2026-04-04T00:55:20Z extrapolated d
+    """
+  expect_truths_in_reach("bits=12 gap_s=1024", lines, replies)
+}
+
 // ## The clock's measured rate
 
 const daily = "gap_s=100000 learn_s=86400"

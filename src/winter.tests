@@ -539,6 +539,87 @@ test "fixes that can't both be good aren't both believed, unless a reinstatement
   }
 }
 
+// ## Outages that only a rejected fix shows
+
+// Its counter is never far from its top or its bottom, so many of its restarts hide.
+const narrow: Logger = Logger { ..cold, bits: 8, gap_s: 64, fix_ms: 200 }
+
+// A loose contact restarts the logger often, for days or for no time at all, and none is noted.
+fn flickering(seed: u64) -> List<Written> {
+  var it = Instrument {
+    logger: narrow,
+    rng: random.new(seed),
+    true_us: 2 * day * 1_000,
+    clock_us: 0,
+  }
+
+  for _ in 0..1_000 {
+    if it.rng.below(5) == 0 {
+      outage_ms = if it.rng.below(2) == 0 { 0 } else { it.rng.below(2 * day) }
+      _ = it.lose_power(outage_ms)
+    } else {
+      it.pause()
+    }
+
+    if it.rng.below(3) == 0 { it.write_fix() } else { it.write_record() }
+  }
+
+  it.lines
+}
+
+data Story { lines: List<Written>, places: List<Place>, believed: List<Int> }
+
+fn Story.hides_restart(self, first: Int, last: Int) -> Bool {
+  @lines[last].boots - @lines[first].boots > @places[last].run - @places[first].run
+}
+
+// Whether the time between two lines is too far from their count for drift and errors to explain.
+fn Story.shows_restart(self, first: Int?, last: Int?) -> Bool {
+  (some(from), some(to)) = (first, last) else return false
+  excess = @lines[to].true_ms - @lines[from].true_ms - (@places[to].uptime - @places[from].uptime)
+  margin = 3_000 + (@places[to].uptime - @places[from].uptime) / 100
+  excess < -margin or (excess > margin and @places[from].run == @places[to].run)
+}
+
+// Whether good fixes show a restart on the record's own stretch of lines, or show one next to a
+// stretch that hides none. The believed fixes on either side have to be good.
+fn Story.is_shown(self, record: Int) -> Bool {
+  above = @believed.last_where(line => line < record)
+  below = @believed.first_where(line => line > record)
+  if [above, below].any(fix => fix is some(line) and @lines[line].is_wrong_fix(narrow)) {
+    return false
+  }
+
+  first = above else 0
+  last = below else (@lines.size - 1)
+  good = List
+    .filled_by(last - first + 1, i => first + i)
+    .filter(line => @lines[line].entry is :fix(_, _) and not @lines[line].is_wrong_fix(narrow))
+  good.any(fix => if fix < record {
+    good.any(later => later > record and @shows_restart(fix, later))
+      or (@shows_restart(above, fix) and not @hides_restart(fix, last))
+  } else {
+    @shows_restart(fix, below) and not @hides_restart(first, fix)
+  })
+}
+
+fn expect_true_where_shown(lines: [Written]) {
+  entries = lines.map(line => line.entry)
+  story = Story {
+    lines,
+    places: likely_places(narrow, lines),
+    believed: believed_lines(narrow, entries),
+  }
+
+  expect_true(lines, mend(narrow, entries).filter(each => story.is_shown(each.record.line)))
+}
+
+test "an outage that a good fix shows is allowed for, whatever restarts hide around it" (
+  seed: u64,
+) {
+  expect_true_where_shown(flickering(seed))
+}
+
 // ## The clock's measured rate
 
 // A winter's fixes are about 800 seconds apart.

@@ -25,6 +25,8 @@ None.
 13. `learn_s` never changes a fix's fate, a record's basis or the order of the replies.
 14. A count that the fixes have overruled never gets a later line refused.
 15. What I send after my stream has ended never costs me a reply.
+16. If a good fix shows an outage, its rejection never puts the truth beyond my uncertainties and
+    ranges, within the limits that README.md gives.
 
 ## Other rules
 
@@ -45,7 +47,8 @@ None.
   be reinstated after that.
 - A rejected fix's counter still counts, as any line's does. Rule 5 is about its time.
 - When a hidden restart is found, a record that could be on either side of it gets an `enclosed` range.
-- While a hidden restart could explain a rejected fix, uncertainties and ranges allow for it.
+- While hidden restarts, above or below a rejected fix, could reconcile it with the believed fixes on
+  either side, uncertainties and ranges allow for it. A fix that none could explain widens nothing.
 - An uncertainty is a worst case, and not a standard deviation.
 - The time counted for a rate is in whole milliseconds, as it is for interpolation. A rate is measured
   across a rollover, a leap or a repeat, and is used even if it's zero or negative.

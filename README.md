@@ -267,8 +267,7 @@ Only tested:
 - That rounding a real clock's ticks loses no more than rule 4's proof allows, and that `from` rightly
   stands in for a good fix until the first one comes. src/winter.tests checks these against simulated
   loggers whose true times are known.
-- That the truth stays in reach when only a rejected fix shows a hidden restart. **This can fail,** by
-  the whole outage: see bug 1 in REVIEWS.md.
+- That the truth stays in reach when only a rejected fix shows a hidden restart (16).
 - That a trial leaves the allowance for rejected fixes as it was, and that a withdrawn fix leaves
   the answers that the good fixes alone would give.
 - That the counter remembers each run's first record, and so finds its repeats, and that no restart

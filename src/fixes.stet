@@ -200,8 +200,8 @@ pub spec fn Referee.suspects_with(self, logger: Logger, fix: Sighting) -> [Sight
 
 pub spec fn Referee.has_room(self) -> Bool { @suspects.size < 64 }
 
-// Whether a rejected fix may yet be right: a hidden restart would explain it, and `next`, which is
-// the fix that has just been accepted, doesn't contradict it.
+// Whether a rejected fix may yet be right: hidden restarts would reconcile it with the believed
+// fixes above it, and with `next`, which is the one below.
 pub fn Referee.may_be_right(self, logger: Logger, suspect: Sighting, next: Sighting?) -> Bool {
   proved require @anchor.places.precedes(suspect.places)
   proved require if next is some(fix) { suspect.places.precedes(fix.places) }
@@ -209,10 +209,18 @@ pub fn Referee.may_be_right(self, logger: Logger, suspect: Sighting, next: Sight
   claim never panics
   claim result
     == (@admits(:wary, logger, suspect)
-      and if next is some(fix) { accounts_for(:likely, logger, suspect, fix) })
+      and if next is some(fix) { accounts_for(:wary, logger, suspect, fix) })
 
-  if next is some(fix) and objection_in(:likely, logger, suspect, fix) is not none { return false }
+  if next is some(fix) and objection_in(:wary, logger, suspect, fix) is not none { return false }
   @restart_explains(logger, suspect)
+}
+
+// The likely view, unless it takes a hidden restart to get from `fix` to `next`.
+pub fn view_between(logger: Logger, fix: Sighting, next: Sighting?) -> View {
+  proved require if next is some(later) { fix.places.precedes(later.places) }
+
+  later = next else return :likely
+  if objection_in(:likely, logger, fix, later) is none { :likely } else { :wary }
 }
 
 // Whether the logger's clock, in that view of its counter, can get from one fix to the other.

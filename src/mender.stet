@@ -620,7 +620,7 @@ fn Mender.allow_for_suspects(self, bounds: Bounds, held: Held, next: Sighting?) 
     if_right = if held.record.line < suspect.line {
       date_in(:wary, @logger, held.places, referee.anchor, suspect)
     } else {
-      date_in(:likely, @logger, held.places, suspect, next)
+      date_in(fixes.view_between(@logger, suspect, next), @logger, held.places, suspect, next)
     }
 
     widened = widened.union(if_right.bounds)

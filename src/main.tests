@@ -381,6 +381,31 @@ test "a rejected fix is allowed for, though it takes a hidden restart on each si
   expect_truths_in_reach("bits=12 gap_s=1024", lines, replies)
 }
 
+test "a fix that was rejected on a withdrawn one's word is allowed for" {
+  lines = """
+    FIX 52800 2026-09-01T00:00:00Z
+    REC 56400 a
+    FIX 60000 2026-04-01T02:00:00Z
+    REC 63600 b
+    REC 3600 c
+    FIX 3660 2026-04-05T00:01:00Z
+    FIX 10860 2026-04-05T02:01:00Z
+    """
+  replies = """
+    ACCEPTED 2
+    REJECTED 4 early
+    ROLLOVER 6
+    REJECTED 7 early
+    WITHDRAWN 2
+    REINSTATED 7 conflict
+    ACCEPTED 8
+    TIME 3 56400 2026-04-04T20:27:44.000Z 2026-04-01T01:00:00Z extrapolated a
+    TIME 5 63600 2026-04-04T22:27:44.000Z 2026-04-01T03:00:00Z extrapolated b
+    TIME 6 3600 2026-04-05T00:00:00.000Z 2026-04-05T00:00:00Z extrapolated c
+    """
+  expect_truths_in_reach("bits=16 gap_s=7200", lines, replies)
+}
+
 // ## The clock's measured rate
 
 const daily = "gap_s=100000 learn_s=86400"

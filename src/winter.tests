@@ -620,6 +620,27 @@ test "an outage that a good fix shows is allowed for, whatever restarts hide aro
   expect_true_where_shown(flickering(seed))
 }
 
+// Makes some fixes late, by minutes or days, wherever one may go on trial.
+fn with_late_fixes(lines: [Written], seed: u64) -> List<Written> {
+  places = likely_places(narrow, lines)
+  var rng = random.new(seed), spoiled = copy lines, last_run = 0
+  for at, line in lines {
+    :fix(reading, some(ms)) = line.entry else continue
+    if places[at].run != last_run and rng.below(2) == 0 {
+      most = [600_000, 9 * day][rng.below(2)]
+      spoiled[at].entry = :fix(reading, ms + 30_000 + rng.below(most))
+    }
+
+    last_run = places[at].run
+  }
+
+  spoiled
+}
+
+test "it's allowed for when the fix above it is withdrawn, too" (seed: u64) {
+  expect_true_where_shown(with_late_fixes(flickering(seed), seed))
+}
+
 // ## The clock's measured rate
 
 // A winter's fixes are about 800 seconds apart.

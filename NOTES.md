@@ -40,8 +40,8 @@ None.
   outside the deployment never is. If it agrees with several, the first is reinstated.
 - After a withdrawal, the reinstated fix is checked against what was believed before the trial. If only
   a hidden restart reconciles them, the records are dated as for one. If it's too early even for
-  `from`, they're `disputed`. Uncertainties still allow for fixes that were rejected above the
-  withdrawn one.
+  `from`, they're `disputed`. Uncertainties still allow for fixes that were rejected above or
+  below the withdrawn one, unless they fit the believed fixes and each other with no hidden restart.
 - A boot that's noted above the first record or fix may have come before `from`.
 - A rejected fix is forgotten once a later one is accepted, even if that one is then withdrawn. It can't
   be reinstated after that.

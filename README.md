@@ -106,6 +106,11 @@ against it, but the records above it go on waiting, and count toward the buffer'
   counter. The waiting records are dated from the believed fix before it, if any, and the two that
   outvoted it, and are `disputed` only if those conflict too. Other rejected fixes stay rejected.
 
+So a withdrawn fix leaves the answers that the good fixes alone would give, so long as every good fix
+that was rejected during its trial ends up believed, and no other wrong fix came then. A good one that
+stays rejected moves no time, so a record may get a different time or basis. But if it shows an outage,
+uncertainties and ranges allow for that.
+
 ### Boots of one record each
 
 When a run's first records all have the same counter, of at most `gap_s` in ticks and before any
@@ -269,7 +274,7 @@ Only tested:
   loggers whose true times are known.
 - That the truth stays in reach when only a rejected fix shows a hidden restart (16).
 - That a trial leaves the allowance for rejected fixes as it was, and that a withdrawn fix leaves
-  the answers that the good fixes alone would give.
+  the answers that the good fixes alone would give, when none of them stays rejected.
 - That the counter remembers each run's first record, and so finds its repeats, and that no restart
   is missed but those listed below.
 - That a receiver whose time sticks or creeps is found out. A fix has to fit the earlier believed
@@ -343,6 +348,6 @@ and a range that was cut to fit could leave out the truth.
 
 In src/, `talk` runs a connection and `protocol` reads and writes its lines. `mender` takes each line
 through `counter` (rollovers and restarts), `fixes` (which to believe), `gauge` (the clock's rate), `dating`
-(times and bounds) and `holding` (the buffer). `salvage` keeps damaged lines from it, and hands them
-back. `logger` has the settings. src/proofs/ has the mender's lemmas, which prove rules 5, 6 and 13 a
-line at a time.
+(times and bounds), `hints` (the rejected fixes to allow for) and `holding` (the buffer). `salvage` keeps
+damaged lines from it, and hands them back. `logger` has the settings. src/proofs/ has the mender's
+lemmas, which prove rules 5, 6 and 13 a line at a time.

@@ -29,6 +29,15 @@ pub spec fn Sighting.precedes(self, later: Sighting) -> Bool {
   @line < later.line and @places.precedes(later.places)
 }
 
+// Whether their places are in the order of their lines.
+pub spec fn are_in_step(sightings: [Sighting]) -> Bool {
+  every first in sightings {
+    every second in sightings {
+      if first.line < second.line { first.precedes(second) }
+    }
+  }
+}
+
 // Each fix may be a little off, so a receiver whose time crept away could pass for ever if it were
 // only checked against the last one. Of the believed fixes since the last reinstatement, these two
 // leave a later one the least room to be early, and to be late.
@@ -207,20 +216,34 @@ pub fn Referee.may_be_right(self, logger: Logger, suspect: Sighting, next: Sight
   proved require if next is some(fix) { suspect.places.precedes(fix.places) }
 
   claim never panics
-  claim result
-    == (@admits(:wary, logger, suspect)
-      and if next is some(fix) { accounts_for(:wary, logger, suspect, fix) })
+  claim result == @reconciles(:wary, logger, suspect, next)
 
   if next is some(fix) and objection_in(:wary, logger, suspect, fix) is not none { return false }
   @restart_explains(logger, suspect)
 }
 
-// The likely view, unless it takes a hidden restart to get from `fix` to `next`.
-pub fn view_between(logger: Logger, fix: Sighting, next: Sighting?) -> View {
-  proved require if next is some(later) { fix.places.precedes(later.places) }
+// Whether the clock, in that view of its counter, can get to `fix` and then on to `next`.
+pub spec fn Referee.reconciles(
+  self,
+  view: View,
+  logger: Logger,
+  fix: Sighting,
+  next: Sighting?,
+) -> Bool {
+  @admits(view, logger, fix) and if next is some(later) { accounts_for(view, logger, fix, later) }
+}
 
-  later = next else return :likely
-  if objection_in(:likely, logger, fix, later) is none { :likely } else { :wary }
+// Whether it takes a hidden restart to get from one fix to the other.
+pub fn show_restart(logger: Logger, first: Sighting, second: Sighting) -> Bool {
+  proved require first.places.precedes(second.places)
+
+  claim never panics
+  claim result
+    == (accounts_for(:wary, logger, first, second)
+      and not accounts_for(:likely, logger, first, second))
+
+  objection_in(:likely, logger, first, second) is not none
+    and objection_in(:wary, logger, first, second) is none
 }
 
 // Whether the logger's clock, in that view of its counter, can get from one fix to the other.

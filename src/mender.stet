@@ -5,6 +5,7 @@ import ./counter { BadReading, Counter, Move, Places, View }
 import ./dating { Bounds, Dating, FixTime, Rate }
 import ./fixes { Cause, Objection, Referee, Sighting, Verdict, Witnesses }
 import ./gauge { Gauge }
+import ./hints { Hint }
 import ./holding { Held, Holding, Record, Released }
 import ./logger { Logger }
 
@@ -35,6 +36,13 @@ pub type Notice =
 
 // What there is to go on, besides the anchor, when a record is released.
 type Evidence = nothing | next_fix(Sighting) | reinstated_fix(Sighting, Cause)
+
+fn Evidence.fix(self) -> Sighting? {
+  match self {
+    :nothing => none
+    :next_fix(fix) | :reinstated_fix(fix, _) => fix
+  }
+}
 
 // What a released record was dated from.
 data Source { held: Held, anchor: Sighting, rate: Rate?, evidence: Evidence }
@@ -329,12 +337,13 @@ pub fn Mender.finish(edit self) {
   claim @sources == all_sources and @before_trial is none and @gauge == old @gauge
 
   @let_fix_stand()
+  hinted = @hints_for(:nothing)
   while not @holding.waiting.is_empty() {
     invariant @sources + @sources_of(@holding.waiting.items(), @referee.anchor, :nothing)
       == all_sources
     decreases @holding.waiting.size
 
-    @release_oldest(:nothing)
+    @release_oldest(:nothing, hinted)
   }
 }
 
@@ -390,10 +399,11 @@ fn Mender.take_record(edit self, take record: Record) {
   if not @holding.is_overfull(@logger.hold) { return }
 
   @let_fix_stand()
+  hinted = @hints_for(:nothing)
   while @holding.is_overfull(@logger.hold) {
     decreases @holding.waiting.size
 
-    @release_oldest(:nothing)
+    @release_oldest(:nothing, hinted)
   }
 }
 
@@ -570,6 +580,7 @@ fn Mender.release_above(edit self, fix: Sighting, evidence: Evidence) {
   claim @sources == old @sources + @sources_of(above(waited, fix), anchor, evidence)
   claim @holding.waiting.items() == below(waited, fix)
 
+  hinted = @hints_for(evidence)
   while @holding.waiting.first() is some(held) and held.record.line < fix.line {
     invariant @has_only_released(old self) and @can_use(evidence)
     invariant below(@holding.waiting.items(), fix) == below(waited, fix)
@@ -577,12 +588,13 @@ fn Mender.release_above(edit self, fix: Sighting, evidence: Evidence) {
       == old @sources + @sources_of(above(waited, fix), anchor, evidence)
     decreases @holding.waiting.size
 
-    @release_oldest(evidence)
+    @release_oldest(evidence, hinted)
   }
 }
 
-fn Mender.release_oldest(edit self, evidence: Evidence) {
+fn Mender.release_oldest(edit self, evidence: Evidence, hinted: [Hint]) {
   proved require @holding.waiting.size > 0 and @can_use(evidence)
+  proved require @can_allow_for(hinted, evidence)
   proved require if evidence.fix() is some(fix) { @holding.waiting[0].record.line < fix.line }
 
   spec waited = (old @holding.waiting).items()
@@ -596,31 +608,66 @@ fn Mender.release_oldest(edit self, evidence: Evidence) {
   held = @holding.waiting[0]
   anchor = @settled().anchor
   dated = date(@logger, held.places, anchor, @gauge.rate, evidence)
-  possible = match evidence {
-    :nothing => @allow_for_suspects(dated.bounds, held, none)
-    :next_fix(fix) => @allow_for_suspects(dated.bounds, held, fix)
-    :reinstated_fix(_, _) => dated.bounds
-  }
-
+  possible = @allow_for(hinted, dated.bounds, held, evidence)
   @sources = proof_only(@sources + [Source { held, anchor, rate: @gauge.rate, evidence }])
   @holding.release_oldest(dated, possible)
 }
 
-// A rejected fix never moves a time. But while it may be right, the bounds have to allow for that.
-fn Mender.allow_for_suspects(self, bounds: Bounds, held: Held, next: Sighting?) -> Bounds {
-  proved require @holding.waiting.has(held)
-  proved require if next is some(fix) { @can_use(:next_fix(fix)) and held.record.line < fix.line }
+// The rejected fixes that the records dated from this evidence have to allow for.
+fn Mender.hints_for(self, evidence: Evidence) -> List<Hint> {
+  proved require @can_use(evidence)
+
+  claim never panics
+  claim terminates
+  claim @can_allow_for(result, evidence)
+
+  referee = @settled()
+  match evidence {
+    :nothing => hints.among(@logger, referee, referee.suspects, none)
+    :next_fix(fix) => hints.among(@logger, referee, @rejected_above(fix), fix)
+    // These bounds don't rely on the count, so they hold the truth if the two fixes are good.
+    :reinstated_fix(_, _) => []
+  }
+}
+
+// Those since the last fix that stood. If `fix` has outvoted one on trial, they include those that
+// were rejected on that one's word.
+fn Mender.rejected_above(self, fix: Sighting) -> List<Sighting> {
+  proved require @can_use(:next_fix(fix))
+
+  claim never panics
+  claim terminates
+  claim hints.are_between(@settled().anchor, result, fix)
+  claim every held in @holding.waiting {
+    every each in result { is_in_step(held, each) }
+  }
+
+  var rejected = @referee.suspects.filter(each => each.line < fix.line)
+  if @before_trial is some(earlier) { rejected.extend(earlier.suspects) }
+  rejected
+}
+
+// Widens a record's bounds to hold those that it would have if any of these fixes were right.
+fn Mender.allow_for(
+  self,
+  hinted: [Hint],
+  bounds: Bounds,
+  held: Held,
+  evidence: Evidence,
+) -> Bounds {
+  proved require @holding.waiting.has(held) and @can_use(evidence)
+  proved require @can_allow_for(hinted, evidence)
+  proved require if evidence.fix() is some(fix) { held.record.line < fix.line }
 
   claim never panics
 
-  referee = @settled()
   var widened = bounds
-  for suspect in referee.suspects {
-    if not referee.may_be_right(@logger, suspect, next) { continue }
-    if_right = if held.record.line < suspect.line {
-      date_in(:wary, @logger, held.places, referee.anchor, suspect)
+  for hint in hinted {
+    view = hint.view_at(held.record.line)
+    if_right = if held.record.line < hint.fix.line {
+      date_in(view, @logger, held.places, @settled().anchor, hint.fix)
     } else {
-      date_in(fixes.view_between(@logger, suspect, next), @logger, held.places, suspect, next)
+      date_in(view, @logger, held.places, hint.fix, evidence.fix())
     }
 
     widened = widened.union(if_right.bounds)

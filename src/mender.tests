@@ -297,6 +297,26 @@ test "a rejected fix above a withdrawn one still widens the uncertainty" {
   expect final_times(start + [fix(300, 90_000)] + end)[1] == :time(5_346_000, 3_309_512)
 }
 
+test "a fix below a withdrawn one widens nothing if no restart explains it, or none is needed" {
+  (start, rejected, rest) = each(
+    ([fix(1_000, 90_000), rec(1_100)], fix(1_200, 7_000), rec(1_300)),
+    ([fix(4_000, 90_000), rec(100)], fix(1_200, 7_000), Entry.restart),
+  )
+  end = [rest, fix(1_400, 20_000), fix(1_600, 20_200)]
+  expect transcript(cold, start + [rejected] + end).has("withdrawn(0)")
+  expect final_times(start + [rejected] + end) == final_times(start + [:fix(1_200, none)] + end)
+}
+
+// The logger restarted at once after 4,000, and was down for an hour before 150. The count has the
+// record 96 seconds too late, and only the two rejected fixes show that it can't be trusted.
+test "two fixes below a withdrawn one may show a restart between them" {
+  start = [fix(1_000, 5_000), :restart, fix(3_900, 90_000)]
+  outage = [fix(4_000, 9_000), rec(50), fix(150, 12_800), :restart]
+  [when] = final_times(start[..] + outage + [fix(100, 20_000), fix(300, 20_200)])
+    else panic("there's one record")
+  expect when.earliest() <= 9_050_000 <= when.latest()
+}
+
 test "a rejected fix is remembered through 63 glitches, and no more" {
   count = each(63, 64)
   glitches = List.filled_by(count, i => fix(500, 1_000 - 10 * i))

@@ -1,13 +1,6 @@
 // What the mender's helpers rely on, and what follows from its claims.
 part of mender
 
-spec fn Evidence.fix(self) -> Sighting? {
-  match self {
-    :nothing => none
-    :next_fix(fix) | :reinstated_fix(fix, _) => fix
-  }
-}
-
 spec fn Evidence.can_follow(self, logger: Logger, anchor: Sighting) -> Bool {
   match self {
     :nothing => true
@@ -100,8 +93,18 @@ spec fn Mender.can_use(self, evidence: Evidence) -> Bool {
   evidence.can_follow(@logger, @settled().anchor)
     and (every held in @holding.waiting { is_in_step(held, fix) })
     and if evidence is :next_fix(_) {
-      every suspect in @settled().suspects { suspect.places.precedes(fix.places) }
+      @referee.anchor.places.precedes(fix.places) and every each in @referee.suspects {
+        if each.line < fix.line { each.precedes(fix) }
+      }
     }
+}
+
+// Whether those records can be dated from each hint's fix too.
+spec fn Mender.can_allow_for(self, hinted: [Hint], evidence: Evidence) -> Bool {
+  every hint in hinted {
+    hint.fits(@logger, @settled().anchor, evidence.fix())
+      and every held in @holding.waiting { is_in_step(held, hint.fix) }
+  }
 }
 
 proof fn below_both(records: [Held], first: Sighting, second: Sighting) {

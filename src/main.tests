@@ -406,6 +406,24 @@ test "a fix that was rejected on a withdrawn one's word is allowed for" {
   expect_truths_in_reach("bits=16 gap_s=7200", lines, replies)
 }
 
+// Line 3 is wrong, and no restart could hide above it. Line 5 is too soon to bear it out.
+test "a rejected fix is allowed for, though it agrees with one that can't be right" {
+  lines = """
+    FIX 60000 2026-04-01T00:00:00Z
+    FIX 64936 2026-04-03T23:50:00Z
+    REC 600 a
+    FIX 1200 2026-04-04T00:20:00Z
+    """
+  replies = """
+    ACCEPTED 2
+    REJECTED 3 late
+    ROLLOVER 4
+    REJECTED 5 late
+    TIME 4 600 2026-04-01T01:42:16.000Z 2026-04-04T00:10:00Z estimated a
+    """
+  expect_truths_in_reach("bits=16 gap_s=7200", lines, replies)
+}
+
 // ## The clock's measured rate
 
 const daily = "gap_s=100000 learn_s=86400"

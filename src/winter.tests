@@ -620,6 +620,11 @@ test "an outage that a good fix shows is allowed for, whatever restarts hide aro
   expect_true_where_shown(flickering(seed))
 }
 
+// Lines 712 and 715 are rejected fixes that agree, with a restart of a second or two between them.
+test "it's allowed for when only the later of two fixes that agree reaches the truth" {
+  expect_true_where_shown(flickering(15_971_533_037_695_653_590))
+}
+
 // Makes some fixes late, by minutes or days, wherever one may go on trial.
 fn with_late_fixes(lines: [Written], seed: u64) -> List<Written> {
   places = likely_places(narrow, lines)

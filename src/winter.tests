@@ -646,6 +646,26 @@ test "it's allowed for when the fix above it is withdrawn, too" (seed: u64) {
   expect_true_where_shown(with_late_fixes(flickering(seed), seed))
 }
 
+// Turns some records into fixes that agree with the good fix on the next line, though there may be
+// an outage between them.
+fn with_forerunners(lines: [Written], seed: u64) -> List<Written> {
+  places = likely_places(narrow, lines)
+  var rng = random.new(seed), spoiled = copy lines
+  for at in 1..lines.size {
+    (:record(reading, _), :fix(_, some(ms))) = (lines[at - 1].entry, lines[at].entry) else continue
+    counted_back = ms - (places[at].uptime - places[at - 1].uptime)
+    if rng.below(2) == 0 {
+      spoiled[at - 1].entry = :fix(reading, counted_back - rng.below(1_400))
+    }
+  }
+
+  spoiled
+}
+
+test "it's allowed for when a wrong fix agrees with it, too" (seed: u64) {
+  expect_true_where_shown(with_forerunners(flickering(seed), seed))
+}
+
 // ## The clock's measured rate
 
 // A winter's fixes are about 800 seconds apart.

@@ -256,6 +256,9 @@ The numbers are those of the rules in NOTES.md. A restart is *known* if it gets 
 - **A lone rejected fix moves no time (5),** wherever it comes. If no later fix agrees with it, every
   record gets the time and the basis that it would if that fix were unreadable. Only uncertainties and
   ranges may differ. This needs fewer than 64 rejected fixes to be waiting at once.
+- **Which rejected fixes count (16).** One that's weighed against the believed fixes on either side is
+  picked to be allowed for if it takes hidden restarts to reconcile them, and never if none could. That
+  each one is weighed, and that the bounds then reach the truth, is only tested.
 - **Which counters are set aside (9, 11).** While `salvage` has room, a record or fix is `impossible`
   exactly when it would be refused, in doubt exactly when it would get `RESTART` or `LEAP`, and `stray`
   exactly by the three tests. Any other is taken in unchanged, in line order. Without `salvage`, a
@@ -318,7 +321,8 @@ deployment. After a `REINSTATED … conflict`, that's counted only from the late
 that reply, a wrong counter can still get sound lines refused, even the fixes that would overrule it.
 
 **Rejected fixes.** The last 64 that disagree with each other are remembered. A good one that's older
-than those can't be reinstated, and uncertainties no longer allow for it.
+than those can't be reinstated, and uncertainties no longer allow for it. They also allow for the last
+64 that agreed with an earlier one, back as far as the oldest that's remembered.
 
 **Rates.** A rate is only a guess, since the cold changes it, and a short `learn_s` mostly measures the
 fixes' own errors. A day suits daily fixes. A rate stays in use until another is measured, even after a

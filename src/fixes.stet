@@ -89,28 +89,32 @@ pub type Cause =
 pub type Verdict = accepted | rejected(Objection) | confirms(Sighting, Cause)
 
 // One fix that disagrees with the anchor or a witness is taken for a glitch. It's kept as a
-// suspect, though, since a second one that agrees with it outvotes them. The suspects are oldest
-// first.
+// suspect, though, since a second one that agrees with it outvotes them. One that agrees but can't
+// bear it out is kept as an echo, which has no say in any verdict. Both lists are oldest first.
 pub type Referee {
   pub readonly anchor: Sighting,
   pub readonly witnesses: Witnesses,
   pub readonly suspects: List<Sighting> = [],
+  pub readonly echoes: List<Sighting> = [],
 }
   claim @witnesses.precede(@anchor)
-  claim @suspects.size <= max_suspects
-  claim every suspect in @suspects { @anchor.places.precedes(suspect.places) }
+  claim @suspects.size <= max_suspects and @echoes.size <= max_suspects
+  claim every fix in @rejected() { @anchor.places.precedes(fix.places) }
+  claim are_in_step(@rejected())
   claim every later in 0..@suspects.size {
     every earlier in 0..later { @suspects[earlier].precedes(@suspects[later]) }
   }
+
+pub spec fn Referee.rejected(self) -> [Sighting] { @suspects + @echoes }
 
 // Whether all that the referee has seen is in the deployment, and came before this line and place.
 pub spec fn Referee.is_ready_for(self, logger: Logger, line: Int, places: Places) -> Bool {
   @anchor.in_view(:likely).is_in_deployment(logger)
     and @anchor.places.precedes(places)
-    and every suspect in @suspects {
-      suspect.in_view(:likely).is_in_deployment(logger)
-        and suspect.line < line
-        and suspect.places.precedes(places)
+    and every fix in @rejected() {
+      fix.in_view(:likely).is_in_deployment(logger)
+        and fix.line < line
+        and fix.places.precedes(places)
     }
 }
 
@@ -167,35 +171,47 @@ pub fn Referee.disagreement_with(self, logger: Logger, fix: Sighting) -> Cause? 
   if @restart_explains(logger, fix) { :restart } else { :conflict }
 }
 
-// Makes `fix` the anchor, which settles the suspects up to it.
+// Makes `fix` the anchor, which settles the rejected fixes up to it.
 pub fn Referee.believe(edit self, fix: Sighting, witnesses: Witnesses) {
   proved require witnesses.precede(fix)
-  proved require every suspect in @suspects {
-    if suspect.line > fix.line { fix.places.precedes(suspect.places) }
+  proved require every other in @rejected() {
+    if other.line > fix.line { fix.places.precedes(other.places) }
   }
 
   claim @anchor == fix and @suspects == (old @suspects).filter(suspect => suspect.line > fix.line)
-  claim @witnesses == witnesses
+  claim @witnesses == witnesses and @echoes == (old @echoes).filter(echo => echo.line > fix.line)
 
   @anchor = fix
   @witnesses = witnesses
   @suspects.retain(suspect => suspect.line > fix.line)
+  @echoes.retain(echo => echo.line > fix.line)
 }
 
-// Of rejected fixes that agree, the first is kept, so that frequent ones get to be independent.
-// One that agrees with none is kept beside them, since it may be the glitch and they may be right.
+// Of rejected fixes that agree, the first is the suspect, so that frequent ones get to be
+// independent. The rest are echoes, since one of those may be right though the first is wrong. One
+// that agrees with no suspect joins them, since it may be the glitch and they may be right.
 pub fn Referee.remember_rejected(edit self, logger: Logger, fix: Sighting) {
   proved require @is_ready_for(logger, fix.line, fix.places)
 
   claim never panics
   claim @anchor == old @anchor and @witnesses == old @witnesses
   claim @is_ready_for(logger, fix.line + 1, fix.places)
-  claim every suspect in @suspects { suspect == fix or (old @suspects).has(suspect) }
+  claim every kept in @rejected() { kept == fix or (old self).rejected().has(kept) }
   claim @suspects == (old self).suspects_with(logger, fix)
+  claim @echoes == (old self).echoes_with(logger, fix)
 
   if not is_in_deployment(logger, fix.time) { return }
-  if @suspects.any(suspect => agree(logger, suspect, fix)) { return }
-  if @suspects.size == max_suspects { @suspects.remove(0) }
+  if @suspects.any(suspect => agree(logger, suspect, fix)) {
+    if @echoes.size == max_suspects { @echoes.remove(0) }
+    return @echoes.push(fix)
+  }
+
+  if @suspects.size == max_suspects {
+    @suspects.remove(0)
+    oldest = @suspects[0].line
+    @echoes.retain(echo => echo.line > oldest)
+  }
+
   @suspects.push(fix)
 }
 
@@ -205,6 +221,16 @@ pub spec fn Referee.suspects_with(self, logger: Logger, fix: Sighting) -> [Sight
     and every suspect in @suspects { not is_in_agreement(logger, suspect, fix) }
   if not is_new { return @suspects }
   (if @has_room() { @suspects[..] } else { @suspects[1..] }) + [fix]
+}
+
+// **An echo is forgotten only once there are 64 later echoes, or 64 later suspects.**
+pub spec fn Referee.echoes_with(self, logger: Logger, fix: Sighting) -> [Sighting] {
+  if not fix.in_view(:likely).is_in_deployment(logger) { return @echoes }
+  if any suspect in @suspects { is_in_agreement(logger, suspect, fix) } {
+    return (if @echoes.size < 64 { @echoes[..] } else { @echoes[1..] }) + [fix]
+  }
+
+  if @has_room() { @echoes } else { @echoes.filter(echo => echo.line > @suspects[1].line) }
 }
 
 pub spec fn Referee.has_room(self) -> Bool { @suspects.size < 64 }

@@ -85,16 +85,16 @@ pub type Mender {
   }
 
   claim every held in @holding.waiting {
-    every suspect in @referee.suspects { is_in_step(held, suspect) }
+    every fix in @referee.rejected() { is_in_step(held, fix) }
   }
 
   claim if @before_trial is some(earlier) {
     can_try(@logger, earlier, @referee.anchor)
       and @referee.anchor.line < @next_line
-      and (every suspect in @referee.suspects { @referee.anchor.line < suspect.line })
+      and (every fix in @referee.rejected() { @referee.anchor.line < fix.line })
       and (every held in @holding.waiting { is_in_step(held, @referee.anchor) })
       and every held in @holding.waiting {
-        every suspect in earlier.suspects { is_in_step(held, suspect) }
+        every fix in earlier.rejected() { is_in_step(held, fix) }
       }
   }
 
@@ -237,11 +237,12 @@ spec fn Mender.took_record(self, earlier: Mender, record: Record) -> Bool {
 
 // **A fix that's believed decides every record, each dated from the believed fix on either side of
 // it,** and frees them unless it goes on trial. One that's rejected frees none, and only the
-// referee's suspects know of it.
+// referee's suspects and echoes know of it.
 spec fn Mender.took_fix(self, earlier: Mender, fix: Sighting, verdict: Verdict) -> Bool {
   anchor = earlier.referee.anchor
   if verdict is :rejected(_) {
     return @referee.suspects == earlier.referee.suspects_with(@logger, fix)
+      and @referee.echoes == earlier.referee.echoes_with(@logger, fix)
       and @referee.anchor == anchor
       and @referee.witnesses == earlier.referee.witnesses
       and @before_trial == earlier.before_trial
@@ -270,7 +271,7 @@ spec fn Mender.took_fix(self, earlier: Mender, fix: Sighting, verdict: Verdict) 
     and @before_trial == (if is_on_trial { some(earlier.referee) } else { none })
     and (if is_on_trial { @sources == earlier.promised() })
     and (if is_on_trial { @holding.waiting.items() == earlier.undecided() })
-    and @referee.suspects.size == 0
+    and @referee.rejected().size == 0
     and if verdict is :confirms(suspect, :conflict) {
       suspect.places.precedes(fix.places)
         and @referee.anchor == fix.since(suspect.places)
@@ -522,6 +523,7 @@ fn Mender.reinstate(edit self, suspect: Sighting, cause: Cause) {
   claim @holding.waiting.items() == below((old @holding.waiting).items(), suspect)
   claim @referee.anchor == suspect and @referee.witnesses == Witnesses(suspect)
   claim @referee.suspects == (old @referee.suspects).filter(each => each.line > suspect.line)
+  claim @referee.echoes == (old @referee.echoes).filter(each => each.line > suspect.line)
   claim @gauge == (old @gauge).marked_at(suspect)
 
   proof below_both(@holding.waiting.items(), @referee.anchor, suspect)
@@ -623,7 +625,7 @@ fn Mender.hints_for(self, evidence: Evidence) -> List<Hint> {
 
   referee = @settled()
   match evidence {
-    :nothing => hints.among(@logger, referee, referee.suspects, none)
+    :nothing => hints.among(@logger, referee, referee.suspects + referee.echoes, none)
     :next_fix(fix) => hints.among(@logger, referee, @rejected_above(fix), fix)
     // These bounds don't rely on the count, so they hold the truth if the two fixes are good.
     :reinstated_fix(_, _) => []
@@ -642,8 +644,8 @@ fn Mender.rejected_above(self, fix: Sighting) -> List<Sighting> {
     every each in result { is_in_step(held, each) }
   }
 
-  var rejected = @referee.suspects.filter(each => each.line < fix.line)
-  if @before_trial is some(earlier) { rejected.extend(earlier.suspects) }
+  var rejected = (@referee.suspects + @referee.echoes).filter(each => each.line < fix.line)
+  if @before_trial is some(earlier) { rejected.extend(earlier.suspects + earlier.echoes) }
   rejected
 }
 

@@ -325,6 +325,19 @@ test "a rejected fix is remembered through 63 glitches, and no more" {
   expect said.has("reinstated(70, restart)") == (count == 64)
 }
 
+test "a fix that agrees with a rejected one is allowed for through 63 glitches, and no more" {
+  count = each(63, 64)
+  glitches = List.filled_by(count, i => fix(500, 1_000 - 10 * i))
+  when = final_times(hidden_restart() + [fix(500, 9_100)] + glitches)[3]
+  expect (when.latest() >= 9_100_000) == (count == 63)
+}
+
+test "a fix that agrees with the believed ones on either side widens nothing" {
+  end = [rec(550), fix(600, 9_200)]
+  expect final_times(hidden_restart() + [fix(500, each(9_097, 9_103))] + end)
+    == final_times(hidden_restart() + [:fix(500, none)] + end)
+}
+
 // The last fix is so early that the record after it waits for the start of the range above it.
 test "a rejected fix that widens a range doesn't move the time after it" {
   rest = [:restart, rec(100), :restart, Entry.fix(0, 5_290_100), rec(0)]

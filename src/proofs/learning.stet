@@ -38,10 +38,12 @@ pub proof fn menders_stay_alike(first: Mender, second: Mender, line: Size, entry
   match entry {
     :record(reading, values) =>
       both_take_a_record(first, second, after_first, after_second, Record { line, reading, values })
-    :fix(_, some(_)) => {
+    :fix(reading, some(_)) => {
       fix = sighted(first, line, entry) else return
       verdict = first.referee.judge(first.logger, fix)
       prove verdict == second.referee.judge(second.logger, fix)
+      (moved, _) = counted_on(first.counter, first.logger, reading, false) else return
+      prove after_first.has_recounted(moved, verdict) and after_second.has_recounted(moved, verdict)
       both_take_a_fix(first, second, after_first, after_second, fix, verdict)
     }
     else => prove are_alike(after_first, after_second)

@@ -59,7 +59,7 @@ pub proof fn twins_stay_twins(
       glitch,
       Record { line, reading, values },
     )
-    :fix(_, some(_)) => {
+    :fix(reading, some(_)) => {
       fix = sighted(shown, line, entry) else return
       if shown.referee.suspects.has(glitch) and fixes.is_in_agreement(shown.logger, glitch, fix) {
         return
@@ -67,6 +67,8 @@ pub proof fn twins_stay_twins(
 
       twins_judge_alike(shown.logger, shown.referee, spared.referee, glitch, fix)
       verdict = shown.referee.judge(shown.logger, fix)
+      (moved, _) = counted_on(shown.counter, shown.logger, reading, false) else return
+      prove after_shown.has_recounted(moved, verdict) and after_spared.has_recounted(moved, verdict)
       twins_take_a_fix(shown, spared, after_shown, after_spared, glitch, fix, verdict)
     }
     else => prove are_twins(after_shown, after_spared, glitch)

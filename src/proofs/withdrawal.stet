@@ -56,9 +56,11 @@ pub proof fn a_withdrawal_leaves_no_trace(mender: Mender, line: Size, entry: Ent
     named == mender.referee.anchor.line and next.is_rid_of(mender.referee.anchor)
   }
 
-  some((after, _)) = fed(mender, line, entry) else return
+  some((after, said)) = fed(mender, line, entry) else return
   fix = sighted(mender, line, entry) else return
-  follow_a_fix(mender, after, fix, mender.referee.judge(mender.logger, fix), fix)
+  verdict = mender.referee.judge(mender.logger, fix)
+  prove said.has(:withdrawn(named)) == mender.notices_for(verdict).has(:withdrawn(named))
+  follow_a_fix(mender, after, fix, verdict, fix)
 }
 
 pub proof fn a_withdrawn_fix_stays_out(mender: Mender, fix: Sighting, line: Size, entry: Entry) {

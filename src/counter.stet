@@ -95,6 +95,8 @@ pub fn Counter.since(self, logger: Logger, origin: Places) -> Counter {
 
   claim never panics
   claim result.follows(logger) and result.places() == @places().since(origin)
+  claim result.likely.milliticks == @likely.milliticks - origin.likely.uptime * logger.hz
+  claim result == Counter { ..self, likely: result.likely, wary: result.wary }
 
   Counter {
     ..self,

@@ -49,6 +49,7 @@ None.
 - When a hidden restart is found, a record that could be on either side of it gets an `enclosed` range.
 - While hidden restarts, above or below a rejected fix, could reconcile it with the believed fixes on
   either side, uncertainties and ranges allow for it. A fix that none could explain widens nothing.
+- A `disputed` range isn't widened for a rejected fix, since no restart reconciles the fixes around it.
 - An uncertainty is a worst case, and not a standard deviation.
 - The time counted for a rate is in whole milliseconds, as it is for interpolation. A rate is measured
   across a rollover, a leap or a repeat, and is used even if it's zero or negative.

@@ -1,5 +1,8 @@
 # Reviews
 
+Bugs 1 to 3 below have since been fixed, and so have two of the gaps: a torn fix that swallowed a record,
+and a withdrawal that threw away a good fix. The other gaps remain.
+
 ## 2027-01-07, at 8761a6d
 
 Two bugs were found, and neither is in `learn_s`. Line 1 below is always

@@ -217,7 +217,7 @@ The numbers are those of the rules in NOTES.md. A restart is *known* if it gets 
   outlasted the deployment, and set aside only as below.
 - **No fix swallows a record (1).** A fix whose time contains `REC ` is a malformed line, and no other
   time makes it one.
-- **An overruled count gets no line refused (14).** A `REINSTATED … conflict` drops all that was counted
+- **An overruled count gets no line refused (10).** A `REINSTATED … conflict` drops all that was counted
   before the reinstated fix, however often that happens, and no other reply drops any.
 - **No line causes a panic or an endless loop (1),** from parsing it to wording its replies. Every
   released time is one that RFC 3339 can write.
@@ -231,18 +231,18 @@ The numbers are those of the rules in NOTES.md. A restart is *known* if it gets 
 - **The right fixes (3).** A fix that's believed releases every waiting record, at once or when its
   trial ends, and each is dated from the nearest believed fix on either side. It's interpolated only if
   no known restart is between them.
-- **Trials (6, 7).** A fix goes on trial, stands and is withdrawn just as described above. No record
+- **Trials (6).** A fix goes on trial, stands and is withdrawn just as described above. No record
   is dated from a withdrawn fix, before or afterward. When a fix stands, the records above it are
   dated from the same fixes as if it had had no trial.
-- **Repeats (8).** No record is extrapolated back across a repeat that the counter has found.
+- **Repeats (7).** No record is extrapolated back across a repeat that the counter has found.
 - **The drift is spread evenly.** An interpolated time is on the straight line between its fixes, to
   the nearest millisecond. It's moved only to stay within what the fixes, `drift_ppm` and `fix_ms`
   allow, or to keep time from running backward.
-- **Rates (3, 6, 12).** The mark moves and rates are measured just as described above, so never across
+- **Rates (3, 6).** The mark moves and rates are measured just as described above, so never across
   a known restart, or by or from a withdrawn fix. A record that's counted on gets its fix's time plus
   its count at that fix's latest rate, and is moved only for the same two reasons. Without
   `learn_s`, no record has a rate, and a second counts as a second.
-- **`learn_s` changes no fix's fate and no record's basis (13),** and each line that isn't set aside
+- **`learn_s` changes no fix's fate and no record's basis (9),** and each line that isn't set aside
   releases the same records. Times, uncertainties and the ends of ranges may differ, even for an
   `interpolated` record that has to keep up with an estimate above it.
 - **The truth is in reach (4)** of the uncertainty or the range, if the record was written between
@@ -256,26 +256,26 @@ The numbers are those of the rules in NOTES.md. A restart is *known* if it gets 
 - **A lone rejected fix moves no time (5),** wherever it comes. If no later fix agrees with it, every
   record gets the time and the basis that it would if that fix were unreadable. Only uncertainties and
   ranges may differ. This needs fewer than 64 rejected fixes to be waiting at once.
-- **Which rejected fixes count (16).** One that's weighed against the believed fixes on either side is
+- **Which rejected fixes count (4).** One that's weighed against the believed fixes on either side is
   picked to be allowed for if it takes hidden restarts to reconcile them, and never if none could. That
   each one is weighed, and that the bounds then reach the truth, is only tested.
-- **Which counters are set aside (9, 11).** While `salvage` has room, a record or fix is `impossible`
+- **Which counters are set aside (8).** While `salvage` has room, a record or fix is `impossible`
   exactly when it would be refused, in doubt exactly when it would get `RESTART` or `LEAP`, and `stray`
   exactly by the three tests. Any other is taken in unchanged, in line order. Without `salvage`, a
   stray or the line after it would have got a `LEAP` or an `ERROR`.
-- **No damaged line is lost (10).** No more are set aside than `salvage` allows. Each is handed back
+- **No damaged line is lost (1).** No more are set aside than `salvage` allows. Each is handed back
   once, in order and unchanged, and its text ends its reply. It comes with the nearest record below it,
   or at the end of the stream, and has the times described above.
 
 Only tested:
 - That torn and long lines are set aside, that the right line settles a doubt, and that the replies are
-  then sent in the right order, which rules 9 to 11 also need. src/main.tests compares the server with a
+  then sent in the right order, which rules 1 and 8 also need. src/main.tests compares the server with a
   plain model on damaged streams, and with itself without `salvage`.
 - That `learn_s` doesn't change which lines are set aside, or the order in which replies are sent.
 - That rounding a real clock's ticks loses no more than rule 4's proof allows, and that `from` rightly
   stands in for a good fix until the first one comes. src/winter.tests checks these against simulated
   loggers whose true times are known.
-- That the truth stays in reach when only a rejected fix shows a hidden restart (16).
+- That the truth stays in reach when only a rejected fix shows a hidden restart (4).
 - That a trial leaves the allowance for rejected fixes as it was, and that a withdrawn fix leaves
   the answers that the good fixes alone would give, when none of them stays rejected.
 - That the counter remembers each run's first record, and so finds its repeats, and that no restart
@@ -286,7 +286,7 @@ Only tested:
 - The rest of the wire format, including how times are read and written, and the `LOGGER` settings.
 - That each line gets from the socket to the mender, and each released record back to the socket,
   however a connection ends. test/run.stet tries that at full size.
-- That what's sent after a stream's end costs no reply (15). test/after_end.stet tries each way that a
+- That what's sent after a stream's end costs no reply (11). test/after_end.stet tries each way that a
   line can end one. slow/slow_link.stet takes over a minute, so run it by hand, after `stet build`:
   `PROGRAM=tmp/main PORT=9000 stet run slow/slow_link.stet`.
 
@@ -354,4 +354,4 @@ In src/, `talk` runs a connection and `protocol` reads and writes its lines. `me
 through `counter` (rollovers and restarts), `fixes` (which to believe), `gauge` (the clock's rate), `dating`
 (times and bounds), `hints` (the rejected fixes to allow for) and `holding` (the buffer). `salvage` keeps
 damaged lines from it, and hands them back. `logger` has the settings. src/proofs/ has the mender's
-lemmas, which prove rules 5, 6 and 13 a line at a time.
+lemmas, which prove rules 5, 6 and 9 a line at a time.

@@ -312,6 +312,27 @@ test "boots of one record each get ranges, unlike a repeat that doesn't open its
   expect_replies(lines, replies)
 }
 
+test "a watch crystal's counter rolls over, and then rises across a noted restart" {
+  lines = """
+    FIX 4275306496 2026-04-01T00:00:00Z
+    REC 16384 a
+    FIX 19660800 2026-04-01T00:20:00.120Z
+    RESTART
+    REC 29491200 b
+    FIX 39321600 2026-04-05T00:00:00Z
+    """
+  replies = """
+    ACCEPTED 2
+    ROLLOVER 3
+    ACCEPTED 4
+    TIME 3 16384 2026-04-01T00:10:00.560Z 0.083 interpolated a
+    RESTART 6
+    ACCEPTED 7
+    TIME 6 29491200 2026-04-04T23:55:00.000Z 0.083 extrapolated b
+    """
+  expect_replies_with("hz=32768 gap_s=1200 fix_ms=20", lines, replies)
+}
+
 test "a counter that leaps is believed, and pointed out" {
   lines = """
     FIX 5000 2026-04-01T00:00:00Z
@@ -422,6 +443,61 @@ test "a rejected fix is allowed for, though it agrees with one that can't be rig
     TIME 4 600 2026-04-01T01:42:16.000Z 2026-04-04T00:10:00Z estimated a
     """
   expect_truths_in_reach("bits=16 gap_s=7200", lines, replies)
+}
+
+// Line 6 adds about two seconds to the uncertainties of b and c.
+test "a rejected fix that's too soon to bear another out is allowed for too" {
+  lines = """
+    FIX 60000 2026-04-01T00:00:00Z
+    REC 63600 a
+    REC 600 b
+    FIX 1200 2026-04-04T00:20:00Z
+    FIX 1260 2026-04-04T00:21:02Z
+    REC 1800 c
+    """
+  replies = """
+    ACCEPTED 2
+    ROLLOVER 4
+    REJECTED 5 late
+    REJECTED 6 late
+    TIME 3 63600 2026-04-01T01:00:00.000Z 2.722 estimated a
+    TIME 4 600 2026-04-01T01:42:16.000Z 253668.134 estimated b
+    TIME 7 1800 2026-04-01T02:02:16.000Z 253668.110 estimated c
+    """
+  expect_replies_with("bits=16 gap_s=7200", lines, replies)
+}
+
+// Lines 6 and 8 each fit the fixes that end up believed, so only b's range is widened.
+test "a restart between two rejected fixes widens only the records between them" {
+  lines = """
+    FIX 20000 2026-04-01T00:00:00Z
+    RESTART
+    FIX 60000 2026-09-01T00:00:00Z
+    REC 60600 a
+    FIX 61200 2026-04-03T00:00:00Z
+    REC 600 b
+    FIX 1200 2026-04-05T00:00:00Z
+    RESTART
+    FIX 600 2026-04-09T00:00:00Z
+    FIX 7800 2026-04-09T02:00:00Z
+    """
+  replies = """
+    ACCEPTED 2
+    RESTART 4
+    LEAP 4
+    ACCEPTED 4
+    REJECTED 6 early
+    ROLLOVER 7
+    REJECTED 8 early
+    RESTART 10
+    REJECTED 10 early
+    WITHDRAWN 4
+    REINSTATED 10 conflict
+    ACCEPTED 11
+    RANGE 5 60600 2026-04-01T16:49:45.878Z 2026-04-08T22:07:47.349Z enclosed a
+    RANGE 7 600 2026-04-01T17:09:45.638Z 2026-04-08T23:40:02.242Z enclosed b
+    """
+  expect_replies_with("bits=16 gap_s=7200", lines, replies)
 }
 
 // ## The clock's measured rate
@@ -644,6 +720,29 @@ test "a hidden restart isn't measured, and the fix that reveals it measures from
     TIME 7 529600 2026-04-21T12:00:06.000Z 12.642 estimated b
     """
   expect_replies_with("gap_s=86400 learn_s=86400", lines, replies)
+}
+
+test "after a conflict, a fix exactly learn_s past the reinstated one measures a rate" {
+  lines = """
+    FIX 300001 2026-04-01T00:00:00Z
+    FIX 559201 2026-04-02T00:00:00Z
+    REC 688801 a
+    FIX 818402 2026-04-03T01:00:00Z
+    FIX 1077602 2026-04-04T01:00:05Z
+    FIX 1336802 2026-04-05T01:00:16Z
+    REC 1466402 b
+    """
+  replies = """
+    ACCEPTED 2
+    ACCEPTED 3
+    REJECTED 5 late
+    REINSTATED 5 conflict
+    ACCEPTED 6
+    RANGE 4 688801 2026-04-01T23:59:59.000Z 2026-04-03T01:00:01.000Z disputed a
+    ACCEPTED 7
+    TIME 8 1466402 2026-04-05T13:00:20.000Z 13.976 estimated b
+    """
+  expect_replies_with("hz=3 gap_s=86400 learn_s=172800", lines, replies)
 }
 
 // ## Salvage
@@ -921,6 +1020,28 @@ test "a line in doubt gets no replies until one comes that isn't blank" {
   })
 }
 
+test "a fix with a record joined to it settles the line in doubt, and uses up the allowance" {
+  lines = """
+    FIX 5000 2026-04-01T00:00:00Z
+    REC 600 a
+    FIX 1200 2026-04-REC 1800 b
+    FIX 2400 2026-04-05T00:00:00Z
+    FIX 30REC 3600 c
+    """
+  replies = """
+    ACCEPTED 2
+    RESTART 3
+    LEAP 5
+    ACCEPTED 5
+    TIME 3 600 2026-04-04T23:30:00.000Z 2.362 extrapolated a
+    DAMAGED 4 2026-04-04T23:29:57.638Z 2026-12-01T00:00:00.000Z torn FIX 1200 2026-04-REC 1800 b
+    ERROR 6 the counter must be a whole number
+    """
+  with_server(() => {
+    expect send("a", "{header} gap_s=1200 salvage=1\n{lines}\nEND\n") == "READY\n{replies}\n"
+  })
+}
+
 test "no line is in doubt without room to set it aside" {
   with_server(() => {
     expect send("a", "{header}\n{leaping}") == "READY\nACCEPTED 2\nLEAP 3\n"
@@ -1003,6 +1124,31 @@ test "a count that the fixes have overruled makes no later line impossible" {
     DAMAGED 11 2026-08-24T00:09:57.878Z 2026-12-01T00:00:00.000Z impossible REC 40000000 e
     """
   expect_replies_with("salvage=10", lines, replies)
+}
+
+// Record b has the last counter that fits.
+test "after a withdrawal, the deployment's length is counted from the reinstated fix" {
+  lines = """
+    FIX 20000000 2026-03-02T00:00:00Z
+    FIX 28640000 2026-03-03T00:00:00Z
+    FIX 37280000 2026-06-11T00:00:00Z
+    REC 45920000 a
+    REC 52404753 b
+    REC 52404754 c
+    """
+  replies = """
+    ACCEPTED 2
+    REJECTED 3 early
+    WITHDRAWN 2
+    REINSTATED 3 conflict
+    ACCEPTED 4
+    TIME 5 45920000 2026-09-19T00:00:00.000Z 1730.347 estimated a
+    TIME 6 52404753 2026-12-03T01:19:13.000Z 3027.557 estimated b
+    ERROR 7 the counter has run for longer than the deployment
+    """
+  with_server(() => {
+    expect send("a", "{header} gap_s=8640000\n{lines}\nEND\n") == "READY\n{replies}\n"
+  })
 }
 
 // ## Damaged streams, against a plain model of salvage

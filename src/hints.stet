@@ -1,8 +1,9 @@
 // A rejected fix never moves a time. But while hidden restarts could make it right, the bounds of
 // the records around it have to allow for that.
 import ./counter { View }
-import ./fixes { Referee, Sighting }
+import ./fixes { Sighting }
 import ./logger { Logger }
+import ./referee { Referee }
 
 // A rejected fix that shows a hidden restart, if it's right. The count can't be trusted from line
 // `wary_from` down to it, and `below` is the view in which the next believed fix can follow it.

@@ -3,11 +3,12 @@ part proofs/mender, proofs/lone_fix, proofs/withdrawal, proofs/strays, proofs/le
 
 import ./counter { BadReading, Counter, Move, Places, View }
 import ./dating { Bounds, Dating, FixTime, Rate }
-import ./fixes { Cause, Objection, Referee, Sighting, Verdict, Witnesses }
+import ./fixes { Objection, Sighting }
 import ./gauge { Gauge }
 import ./hints { Hint }
 import ./holding { Held, Holding, Record, Released }
 import ./logger { Logger }
+import ./referee { Cause, Referee, Verdict, Witnesses }
 
 // A line of the logger's. A fix has no time if the receiver wrote something that isn't one.
 pub type Entry =

@@ -78,7 +78,7 @@ pub type Mender {
   // All that it keeps is in the order of the lines, so no uptime is counted backward.
   claim @counter.follows(@logger) and @counter.places().wary.run <= @next_line + 1
   claim @referee.is_ready_for(@logger, @next_line, @counter.places())
-  claim every suspect in @referee.suspects { @counter.has_passed(@logger, suspect.places) }
+  claim every suspect in @referee.rejected.suspects { @counter.has_passed(@logger, suspect.places) }
   claim every held in @holding.waiting {
     (@before_trial?.anchor else @referee.anchor).places.precedes(held.places)
       and held.places.precedes(@counter.places())
@@ -86,16 +86,16 @@ pub type Mender {
   }
 
   claim every held in @holding.waiting {
-    every fix in @referee.rejected() { is_in_step(held, fix) }
+    every fix in @referee.rejected.items() { is_in_step(held, fix) }
   }
 
   claim if @before_trial is some(earlier) {
     can_try(@logger, earlier, @referee.anchor)
       and @referee.anchor.line < @next_line
-      and (every fix in @referee.rejected() { @referee.anchor.line < fix.line })
+      and (every fix in @referee.rejected.items() { @referee.anchor.line < fix.line })
       and (every held in @holding.waiting { is_in_step(held, @referee.anchor) })
       and every held in @holding.waiting {
-        every fix in earlier.rejected() { is_in_step(held, fix) }
+        every fix in earlier.rejected.items() { is_in_step(held, fix) }
       }
   }
 
@@ -237,13 +237,12 @@ spec fn Mender.took_record(self, earlier: Mender, record: Record) -> Bool {
 }
 
 // **A fix that's believed decides every record, each dated from the believed fix on either side of
-// it,** and frees them unless it goes on trial. One that's rejected frees none, and only the
-// referee's suspects and echoes know of it.
+// it,** and frees them unless it goes on trial. One that's rejected frees none, and is only
+// remembered among the referee's rejected fixes.
 spec fn Mender.took_fix(self, earlier: Mender, fix: Sighting, verdict: Verdict) -> Bool {
   anchor = earlier.referee.anchor
   if verdict is :rejected(_) {
-    return @referee.suspects == earlier.referee.suspects_with(@logger, fix)
-      and @referee.echoes == earlier.referee.echoes_with(@logger, fix)
+    return @referee.rejected.has_remembered(earlier.referee.rejected, @logger, fix)
       and @referee.anchor == anchor
       and @referee.witnesses == earlier.referee.witnesses
       and @before_trial == earlier.before_trial
@@ -272,7 +271,7 @@ spec fn Mender.took_fix(self, earlier: Mender, fix: Sighting, verdict: Verdict) 
     and @before_trial == (if is_on_trial { some(earlier.referee) } else { none })
     and (if is_on_trial { @sources == earlier.promised() })
     and (if is_on_trial { @holding.waiting.items() == earlier.undecided() })
-    and @referee.rejected().size == 0
+    and @referee.rejected.items().size == 0
     and if verdict is :confirms(suspect, :conflict) {
       suspect.places.precedes(fix.places)
         and @referee.anchor == fix.since(suspect.places)
@@ -430,7 +429,7 @@ fn Mender.take_fix(edit self, line: Size, time: FixTime) -> List<Notice> {
       is_first_in_run = fix.places.likely.run != @referee.anchor.places.likely.run
       if is_first_in_run { @put_on_trial(fix) } else { @accept(fix) }
     }
-    :rejected(_) => @referee.remember_rejected(@logger, fix)
+    :rejected(_) => @referee.reject(@logger, fix)
     :confirms(suspect, cause) => {
       @reinstate(suspect, cause)
       @accept(fix)
@@ -514,7 +513,7 @@ fn Mender.let_fix_stand(edit self) {
 // has outvoted the witnesses. If it conflicts with a fix on trial, that one is withdrawn, and the
 // records are dated by the referee that never saw it.
 fn Mender.reinstate(edit self, suspect: Sighting, cause: Cause) {
-  proved require @referee.suspects.has(suspect)
+  proved require @referee.rejected.suspects.has(suspect)
   proved require Evidence.reinstated_fix(suspect, cause).can_follow(@logger, @referee.anchor)
 
   claim never panics
@@ -523,8 +522,7 @@ fn Mender.reinstate(edit self, suspect: Sighting, cause: Cause) {
   claim @sources == (old self).sources_above(suspect, cause) and @before_trial is none
   claim @holding.waiting.items() == below((old @holding.waiting).items(), suspect)
   claim @referee.anchor == suspect and @referee.witnesses == Witnesses(suspect)
-  claim @referee.suspects == (old @referee.suspects).filter(each => each.line > suspect.line)
-  claim @referee.echoes == (old @referee.echoes).filter(each => each.line > suspect.line)
+  claim @referee.rejected.is_rest_of(old @referee.rejected, suspect)
   claim @gauge == (old @gauge).marked_at(suspect)
 
   proof below_both(@holding.waiting.items(), @referee.anchor, suspect)
@@ -626,7 +624,7 @@ fn Mender.hints_for(self, evidence: Evidence) -> List<Hint> {
 
   referee = @settled()
   match evidence {
-    :nothing => hints.among(@logger, referee, referee.suspects + referee.echoes, none)
+    :nothing => hints.among(@logger, referee, referee.rejected.list(), none)
     :next_fix(fix) => hints.among(@logger, referee, @rejected_above(fix), fix)
     // These bounds don't rely on the count, so they hold the truth if the two fixes are good.
     :reinstated_fix(_, _) => []
@@ -645,8 +643,8 @@ fn Mender.rejected_above(self, fix: Sighting) -> List<Sighting> {
     every each in result { is_in_step(held, each) }
   }
 
-  var rejected = (@referee.suspects + @referee.echoes).filter(each => each.line < fix.line)
-  if @before_trial is some(earlier) { rejected.extend(earlier.suspects + earlier.echoes) }
+  var rejected = @referee.rejected.list().filter(each => each.line < fix.line)
+  if @before_trial is some(earlier) { rejected.extend(earlier.rejected.list()) }
   rejected
 }
 

@@ -3,9 +3,7 @@ import ./counter { Places, View }
 import ./dating
 import ./fixes { Objection, Sighting }
 import ./logger { Logger }
-
-// Every record that's released is checked against each suspect, so there has to be a limit.
-const max_suspects = 64
+import ./rejected { Rejected }
 
 // Each fix may be a little off, so a receiver whose time crept away could pass for ever if it were
 // only checked against the last one. Of the believed fixes since the last reinstatement, these two
@@ -57,30 +55,21 @@ pub type Cause =
 // A fix that `confirms` a rejected one is accepted along with it.
 pub type Verdict = accepted | rejected(Objection) | confirms(Sighting, Cause)
 
-// One fix that disagrees with the anchor or a witness is taken for a glitch. It's kept as a
-// suspect, though, since a second one that agrees with it outvotes them. One that agrees but can't
-// bear it out is kept as an echo, which has no say in any verdict. Both lists are oldest first.
+// One fix that disagrees with the anchor or a witness is taken for a glitch. It's remembered,
+// though, since a second one that agrees with it outvotes them.
 pub type Referee {
-  pub readonly anchor: Sighting,
+  pub readonly anchor: Sighting,  // the latest fix that's believed
   pub readonly witnesses: Witnesses,
-  pub readonly suspects: List<Sighting> = [],
-  pub readonly echoes: List<Sighting> = [],
+  pub readonly rejected: Rejected = Rejected(),
 }
   claim @witnesses.precede(@anchor)
-  claim @suspects.size <= max_suspects and @echoes.size <= max_suspects
-  claim every fix in @rejected() { @anchor.places.precedes(fix.places) }
-  claim fixes.are_in_step(@rejected())
-  claim every later in 0..@suspects.size {
-    every earlier in 0..later { @suspects[earlier].precedes(@suspects[later]) }
-  }
-
-pub spec fn Referee.rejected(self) -> [Sighting] { @suspects + @echoes }
+  claim every fix in @rejected.items() { @anchor.places.precedes(fix.places) }
 
 // Whether all that the referee has seen is in the deployment, and came before this line and place.
 pub spec fn Referee.is_ready_for(self, logger: Logger, line: Int, places: Places) -> Bool {
   @anchor.in_view(:likely).is_in_deployment(logger)
     and @anchor.places.precedes(places)
-    and every fix in @rejected() {
+    and every fix in @rejected.items() {
       fix.in_view(:likely).is_in_deployment(logger)
         and fix.line < line
         and fix.places.precedes(places)
@@ -108,7 +97,7 @@ pub fn Referee.judge(self, logger: Logger, fix: Sighting) -> Verdict {
   claim never panics
   claim (result is :accepted) == @admits(:likely, logger, fix)
   claim if result is :confirms(suspect, cause) {
-    @suspects.has(suspect)
+    @rejected.suspects.has(suspect)
       and fixes.accounts_for(:likely, logger, suspect, fix)
       and (cause is :restart) == @admits(:wary, logger, suspect)
   }
@@ -116,14 +105,14 @@ pub fn Referee.judge(self, logger: Logger, fix: Sighting) -> Verdict {
   // **A fix that isn't admitted is believed only if it bears out a suspect,** and then it always
   // is. The suspect is the first in its run that's a gap before it, is earlier and accounts for it.
   claim if result is not :accepted {
-    match @suspects.first_where(each => fixes.is_borne_out(logger, each, fix)) {
+    match @rejected.suspects.first_where(each => fixes.is_borne_out(logger, each, fix)) {
       some(first) => result is :confirms(suspect, _) and suspect == first
       none => result is :rejected(_)
     }
   }
 
   complaint = @objection_to(:likely, logger, fix) else return :accepted
-  suspect = @suspects.first_where(each => fixes.bears_out(logger, each, fix))
+  suspect = @rejected.suspects.first_where(each => fixes.bears_out(logger, each, fix))
     else return :rejected(complaint)
   :confirms(suspect, if @restart_explains(logger, suspect) { :restart } else { :conflict })
 }
@@ -143,81 +132,43 @@ pub fn Referee.disagreement_with(self, logger: Logger, fix: Sighting) -> Cause? 
 // Makes `fix` the anchor, which settles the rejected fixes up to it.
 pub fn Referee.believe(edit self, fix: Sighting, witnesses: Witnesses) {
   proved require witnesses.precede(fix)
-  proved require every other in @rejected() {
+  proved require every other in @rejected.items() {
     if other.line > fix.line { fix.places.precedes(other.places) }
   }
 
-  claim @anchor == fix and @suspects == (old @suspects).filter(suspect => suspect.line > fix.line)
-  claim @witnesses == witnesses and @echoes == (old @echoes).filter(echo => echo.line > fix.line)
+  claim @anchor == fix and @witnesses == witnesses and @rejected.is_rest_of(old @rejected, fix)
 
   @anchor = fix
   @witnesses = witnesses
-  @suspects.retain(suspect => suspect.line > fix.line)
-  @echoes.retain(echo => echo.line > fix.line)
+  @rejected.forget_through(fix)
 }
 
-// Of rejected fixes that agree, the first is the suspect, so that frequent ones get to be
-// independent. The rest are echoes, since one of those may be right though the first is wrong. One
-// that agrees with no suspect joins them, since it may be the glitch and they may be right.
-pub fn Referee.remember_rejected(edit self, logger: Logger, fix: Sighting) {
+pub fn Referee.reject(edit self, logger: Logger, fix: Sighting) {
   proved require @is_ready_for(logger, fix.line, fix.places)
 
   claim never panics
   claim @anchor == old @anchor and @witnesses == old @witnesses
   claim @is_ready_for(logger, fix.line + 1, fix.places)
-  claim every kept in @rejected() { kept == fix or (old self).rejected().has(kept) }
-  claim @suspects == (old self).suspects_with(logger, fix)
-  claim @echoes == (old self).echoes_with(logger, fix)
+  claim every kept in @rejected.items() { kept == fix or (old @rejected).items().has(kept) }
+  claim @rejected.has_remembered(old @rejected, logger, fix)
 
-  if not fixes.is_in_deployment(logger, fix.time) { return }
-  if @suspects.any(suspect => fixes.agree(logger, suspect, fix)) {
-    if @echoes.size == max_suspects { @echoes.remove(0) }
-    return @echoes.push(fix)
-  }
-
-  if @suspects.size == max_suspects {
-    @suspects.remove(0)
-    oldest = @suspects[0].line
-    @echoes.retain(echo => echo.line > oldest)
-  }
-
-  @suspects.push(fix)
+  @rejected.remember(logger, fix)
 }
-
-// **A rejected fix never takes another's place,** until there are too many to remember.
-pub spec fn Referee.suspects_with(self, logger: Logger, fix: Sighting) -> [Sighting] {
-  is_new = fix.in_view(:likely).is_in_deployment(logger)
-    and every suspect in @suspects { not fixes.is_in_agreement(logger, suspect, fix) }
-  if not is_new { return @suspects }
-  (if @has_room() { @suspects[..] } else { @suspects[1..] }) + [fix]
-}
-
-// **An echo is forgotten only once there are 64 later echoes, or 64 later suspects.**
-pub spec fn Referee.echoes_with(self, logger: Logger, fix: Sighting) -> [Sighting] {
-  if not fix.in_view(:likely).is_in_deployment(logger) { return @echoes }
-  if any suspect in @suspects { fixes.is_in_agreement(logger, suspect, fix) } {
-    return (if @echoes.size < 64 { @echoes[..] } else { @echoes[1..] }) + [fix]
-  }
-
-  if @has_room() { @echoes } else { @echoes.filter(echo => echo.line > @suspects[1].line) }
-}
-
-pub spec fn Referee.has_room(self) -> Bool { @suspects.size < 64 }
 
 // Whether a rejected fix may yet be right: hidden restarts would reconcile it with the believed
 // fixes above it, and with `next`, which is the one below.
-pub fn Referee.may_be_right(self, logger: Logger, suspect: Sighting, next: Sighting?) -> Bool {
-  proved require @anchor.places.precedes(suspect.places)
-  proved require if next is some(fix) { suspect.places.precedes(fix.places) }
+pub fn Referee.may_be_right(self, logger: Logger, fix: Sighting, next: Sighting?) -> Bool {
+  proved require @anchor.places.precedes(fix.places)
+  proved require if next is some(later) { fix.places.precedes(later.places) }
 
   claim never panics
-  claim result == @reconciles(:wary, logger, suspect, next)
+  claim result == @reconciles(:wary, logger, fix, next)
 
-  if next is some(fix) and fixes.objection_in(:wary, logger, suspect, fix) is not none {
+  if next is some(later) and fixes.objection_in(:wary, logger, fix, later) is not none {
     return false
   }
 
-  @restart_explains(logger, suspect)
+  @restart_explains(logger, fix)
 }
 
 // Whether the clock, in that view of its counter, can get to `fix` and then on to `next`.
@@ -232,8 +183,8 @@ pub spec fn Referee.reconciles(
     and if next is some(later) { fixes.accounts_for(view, logger, fix, later) }
 }
 
-fn Referee.restart_explains(self, logger: Logger, suspect: Sighting) -> Bool {
-  @objection_to(:wary, logger, suspect) is none
+fn Referee.restart_explains(self, logger: Logger, fix: Sighting) -> Bool {
+  @objection_to(:wary, logger, fix) is none
 }
 
 fn Referee.objection_to(self, view: View, logger: Logger, fix: Sighting) -> Objection? {

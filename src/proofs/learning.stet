@@ -83,7 +83,7 @@ proof fn both_take_a_fix(
   require after_first.logger == first.logger and after_second.logger == second.logger
   require after_first.counter == after_second.counter
   require after_first.next_line == after_second.next_line
-  require if verdict is :confirms(suspect, _) { first.referee.suspects.has(suspect) }
+  require if verdict is :confirms(suspect, _) { first.referee.rejected.suspects.has(suspect) }
   require after_first.took_fix(first, fix, verdict) and after_second.took_fix(second, fix, verdict)
 
   claim are_alike(after_first, after_second)

@@ -13,13 +13,14 @@ spec fn are_twins(shown: Mender, spared: Mender, glitch: Sighting) -> Bool {
     and shown.holding.waiting.items() == spared.holding.waiting.items()
     and shown.referee.anchor == spared.referee.anchor
     and shown.referee.witnesses == spared.referee.witnesses
-    and shown.referee.suspects.filter(suspect => suspect != glitch) == spared.referee.suspects
+    and shown.referee.rejected.suspects.filter(suspect => suspect != glitch)
+      == spared.referee.rejected.suspects
     and shown.before_trial?.anchor == spared.before_trial?.anchor
     and shown.before_trial?.witnesses == spared.before_trial?.witnesses
 }
 
 pub proof fn a_glitch_makes_twins(mender: Mender, line: Size, reading: Int, time: FixTime) {
-  require mender.is_ready_for(line) and mender.referee.has_room()
+  require mender.is_ready_for(line) and mender.referee.rejected.has_room()
 
   claim if fed(mender, line, :fix(reading, time)) is some((shown, notices))
       and notices.last() is some(:rejected(_)) {
@@ -35,14 +36,14 @@ pub proof fn twins_stay_twins(
   line: Size,
   entry: Entry,
 ) {
-  require are_twins(shown, spared, glitch) and shown.referee.has_room()
+  require are_twins(shown, spared, glitch) and shown.referee.rejected.has_room()
   require shown.is_ready_for(line) and spared.is_ready_for(line)
 
   claim (fed(shown, line, entry) is none) == (fed(spared, line, entry) is none)
   claim if fed(shown, line, entry) is some((next_shown, _))
       and fed(spared, line, entry) is some((next_spared, _)) {
     backs_glitch = sighted(shown, line, entry) is some(fix)
-      and shown.referee.suspects.has(glitch)
+      and shown.referee.rejected.suspects.has(glitch)
       and fixes.is_in_agreement(shown.logger, glitch, fix)
 
     backs_glitch or are_twins(next_shown, next_spared, glitch)
@@ -61,7 +62,8 @@ pub proof fn twins_stay_twins(
     )
     :fix(reading, some(_)) => {
       fix = sighted(shown, line, entry) else return
-      if shown.referee.suspects.has(glitch) and fixes.is_in_agreement(shown.logger, glitch, fix) {
+      if shown.referee.rejected.suspects.has(glitch)
+          and fixes.is_in_agreement(shown.logger, glitch, fix) {
         return
       }
 
@@ -103,7 +105,7 @@ proof fn twins_take_a_fix(
 ) {
   require are_twins(shown, spared, glitch) and after_shown.logger == shown.logger
   require after_shown.is_at_same_line(after_spared) and glitch.line < after_shown.next_line
-  require if verdict is :confirms(suspect, _) { shown.referee.suspects.has(suspect) }
+  require if verdict is :confirms(suspect, _) { shown.referee.rejected.suspects.has(suspect) }
   require after_shown.took_fix(shown, fix, verdict) and after_spared.took_fix(spared, fix, verdict)
 
   claim after_shown.sources == after_spared.sources
@@ -124,15 +126,15 @@ proof fn twins_judge_alike(
   fix: Sighting,
 ) {
   require shown.anchor == spared.anchor and shown.witnesses == spared.witnesses
-  require shown.has_room() and glitch.line < fix.line
-  require shown.suspects.filter(suspect => suspect != glitch) == spared.suspects
+  require shown.rejected.has_room() and glitch.line < fix.line
+  require shown.rejected.suspects.filter(suspect => suspect != glitch) == spared.rejected.suspects
   require shown.is_ready_for(logger, fix.line, fix.places)
   require spared.is_ready_for(logger, fix.line, fix.places)
-  require not (shown.suspects.has(glitch) and fixes.is_in_agreement(logger, glitch, fix))
+  require not (shown.rejected.suspects.has(glitch) and fixes.is_in_agreement(logger, glitch, fix))
 
   claim shown.judge(logger, fix) == spared.judge(logger, fix)
-  claim shown.suspects_with(logger, fix).filter(suspect => suspect != glitch)
-    == spared.suspects_with(logger, fix)
+  claim shown.rejected.suspects_with(logger, fix).filter(suspect => suspect != glitch)
+    == spared.rejected.suspects_with(logger, fix)
 }
 
 pub proof fn twins_finish_alike(shown: Mender, spared: Mender, glitch: Sighting) {

@@ -35,7 +35,7 @@ spec fn is_in_step(held: Held, fix: Sighting) -> Bool {
 spec fn Mender.has_just_read(self, line: Int) -> Bool {
   @next_line == line + 1
     and (every held in @holding.waiting { held.record.line < line })
-    and (every fix in @referee.rejected() { fix.line < line })
+    and (every fix in @referee.rejected.items() { fix.line < line })
     and if @before_trial is not none { @referee.anchor.line < line }
 }
 
@@ -65,7 +65,7 @@ spec fn Mender.has_accepted(self, earlier: Mender, fix: Sighting) -> Bool {
     and @holding.added == earlier.holding.added
     and @referee.anchor == fix
     and @referee.witnesses == earlier.referee.witnesses.joined_by(@logger, fix)
-    and @referee.rejected().size == 0
+    and @referee.rejected.items().size == 0
     and @gauge == earlier.gauge.after_accepting(@logger, fix)
 }
 
@@ -73,7 +73,7 @@ spec fn Mender.has_accepted(self, earlier: Mender, fix: Sighting) -> Bool {
 spec fn Mender.can_recount_from(self, origin: Places) -> Bool {
   @holding.waiting.size == 0
     and @before_trial is none
-    and @referee.rejected().size == 0
+    and @referee.rejected.items().size == 0
     and @counter.has_passed(@logger, origin)
     and origin.precedes(@referee.witnesses.early.places)
     and origin.precedes(@referee.witnesses.late.places)
@@ -93,7 +93,7 @@ spec fn Mender.can_use(self, evidence: Evidence) -> Bool {
   evidence.can_follow(@logger, @settled().anchor)
     and (every held in @holding.waiting { is_in_step(held, fix) })
     and if evidence is :next_fix(_) {
-      @referee.anchor.places.precedes(fix.places) and every each in @referee.rejected() {
+      @referee.anchor.places.precedes(fix.places) and every each in @referee.rejected.items() {
         if each.line < fix.line { each.precedes(fix) }
       }
     }

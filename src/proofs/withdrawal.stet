@@ -23,7 +23,7 @@ spec fn Mender.is_rid_of(self, fix: Sighting) -> Bool {
     and fix.line < @settled().anchor.line
     and fix.line < @referee.anchor.line
     and (if @gauge.mark is some(mark) { fix.line < mark.line })
-    and every suspect in @referee.suspects { fix.line < suspect.line }
+    and every suspect in @referee.rejected.suspects { fix.line < suspect.line }
 }
 
 pub proof fn a_trial_starts_unused(logger: Logger) {
@@ -111,7 +111,7 @@ proof fn follow_a_fix(
 ) {
   require mender.next_line <= fix.line < after.next_line and after.logger == mender.logger
   require mender.counter.places().precedes(fix.places)
-  require if verdict is :confirms(suspect, _) { mender.referee.suspects.has(suspect) }
+  require if verdict is :confirms(suspect, _) { mender.referee.rejected.suspects.has(suspect) }
   require after.took_fix(mender, fix, verdict)
 
   claim after.keeps_up(mender, unwanted)

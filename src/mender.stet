@@ -1,8 +1,9 @@
 // Mends one logger's stream, a line at a time.
 part proofs/mender, proofs/lone_fix, proofs/withdrawal, proofs/strays, proofs/learning
 
-import ./counter { BadReading, Counter, Move, Places, View }
+import ./counter { BadReading, Counter, Move, Places }
 import ./dating { Bounds, Dating, FixTime, Rate }
+import ./evidence { Evidence, date_in, is_between, weigh }
 import ./fixes { Objection, Sighting }
 import ./gauge { Gauge }
 import ./hints { Hint }
@@ -34,16 +35,6 @@ pub type Notice =
   | withdrawn(line: Size)
   // This fix is accepted, and so is the rejected one on that line.
   | reinstated(line: Size, cause: Cause)
-
-// What there is to go on, besides the anchor, when a record is released.
-type Evidence = nothing | next_fix(Sighting) | reinstated_fix(Sighting, Cause)
-
-fn Evidence.fix(self) -> Sighting? {
-  match self {
-    :nothing => none
-    :next_fix(fix) | :reinstated_fix(fix, _) => fix
-  }
-}
 
 // What a released record was dated from.
 data Source { held: Held, anchor: Sighting, rate: Rate?, evidence: Evidence }
@@ -552,23 +543,6 @@ fn Mender.recount_from(edit self, origin: Places) {
   @gauge = @gauge.since(origin)
 }
 
-// What a reinstated fix shows to a referee that hasn't judged it.
-fn weigh(logger: Logger, referee: Referee, fix: Sighting) -> Evidence {
-  proved require referee.anchor.places.precedes(fix.places)
-
-  claim never panics
-  claim result.fix() == fix and (result is :next_fix(_)) == referee.admits(:likely, logger, fix)
-  claim if result is :reinstated_fix(_, cause) {
-    (cause is :restart) == referee.admits(:wary, logger, fix)
-  }
-
-  if referee.disagreement_with(logger, fix) is some(cause) {
-    :reinstated_fix(fix, cause)
-  } else {
-    :next_fix(fix)
-  }
-}
-
 fn Mender.release_above(edit self, fix: Sighting, evidence: Evidence) {
   proved require evidence.fix() == fix and @can_use(evidence)
 
@@ -608,7 +582,7 @@ fn Mender.release_oldest(edit self, evidence: Evidence, hinted: [Hint]) {
 
   held = @holding.waiting[0]
   anchor = @settled().anchor
-  dated = date(@logger, held.places, anchor, @gauge.rate, evidence)
+  dated = evidence.date(@logger, held.places, anchor, @gauge.rate)
   possible = @allow_for(hinted, dated.bounds, held, evidence)
   @sources = proof_only(@sources + [Source { held, anchor, rate: @gauge.rate, evidence }])
   @holding.release_oldest(dated, possible)
@@ -675,44 +649,4 @@ fn Mender.allow_for(
   }
 
   widened
-}
-
-// Dates a record from the fixes that are believed and the rate that they measured, and nothing
-// else.
-fn date(
-  logger: Logger,
-  places: Places,
-  anchor: Sighting,
-  rate: Rate?,
-  evidence: Evidence,
-) -> Dating {
-  proved require is_between(logger, places, anchor, evidence)
-
-  claim never panics
-
-  match evidence {
-    :nothing => date_in(:likely, logger, places, anchor, none, rate)
-    :next_fix(fix) => date_in(:likely, logger, places, anchor, fix, rate)
-    :reinstated_fix(fix, :restart) => date_in(:wary, logger, places, anchor, fix, rate)
-    :reinstated_fix(fix, :conflict) =>
-      dating.date_in_dispute(logger, places.likely, anchor.in_view(:likely), fix.in_view(:likely))
-  }
-}
-
-fn date_in(
-  view: View,
-  logger: Logger,
-  places: Places,
-  before: Sighting,
-  after: Sighting?,
-  rate: Rate? = none,
-) -> Dating {
-  proved require dating.is_datable(
-    logger,
-    places.in_view(view),
-    before.in_view(view),
-    after?.in_view(view),
-  )
-
-  dating.date(logger, places.in_view(view), before.in_view(view), after?.in_view(view), rate)
 }

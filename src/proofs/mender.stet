@@ -1,26 +1,9 @@
 // What the mender's helpers rely on, and what follows from its claims.
 part of mender
 
-spec fn Evidence.can_follow(self, logger: Logger, anchor: Sighting) -> Bool {
-  match self {
-    :nothing => true
-    :next_fix(fix) => fixes.accounts_for(:likely, logger, anchor, fix)
-    :reinstated_fix(fix, :restart) => fixes.accounts_for(:wary, logger, anchor, fix)
-    :reinstated_fix(fix, :conflict) => fix.in_view(:likely).is_in_deployment(logger)
-  }
-}
-
-// Whether a record's place is between the anchor and the evidence, which can follow that anchor.
-spec fn is_between(logger: Logger, places: Places, anchor: Sighting, evidence: Evidence) -> Bool {
-  anchor.in_view(:likely).is_in_deployment(logger)
-    and anchor.places.precedes(places)
-    and evidence.can_follow(logger, anchor)
-    and if evidence.fix() is some(fix) { places.precedes(fix.places) }
-}
-
 spec fn Source.gives(self, logger: Logger, dating: Dating) -> Bool {
   is_between(logger, @held.places, @anchor, @evidence)
-    and dating == date(logger, @held.places, @anchor, @rate, @evidence)
+    and dating == @evidence.date(logger, @held.places, @anchor, @rate)
 }
 
 spec fn is_in_step(held: Held, fix: Sighting) -> Bool {
@@ -179,7 +162,7 @@ pub proof fn no_time_crosses_a_repeat(mender: Mender, at: Size) {
   require at < mender.sources.size and mender.holding.released()[at].basis is :extrapolated
 
   spec source = mender.sources[at]
-  spec view = if source.evidence is :reinstated_fix(_, :restart) { View.wary } else { :likely }
+  spec view = source.evidence.view()
   spec place = source.held.places.likely
 
   claim source.anchor.in_view(view).place.run == source.held.places.in_view(view).run
@@ -197,7 +180,7 @@ spec fn Source.could_be(
   truth: Int,
   true_after: Int,
 ) -> Bool {
-  view = if @evidence is :reinstated_fix(_, :restart) { View.wary } else { :likely }
+  view = @evidence.view()
   place = @held.places.in_view(view)
   before = @anchor.in_view(view)
   fits_before = before.is_good(logger, true_before)
@@ -233,7 +216,7 @@ pub proof fn truth_is_in_reach(
 
   logger = mender.logger
   Source { held, anchor, evidence, .. } = mender.sources[at]
-  view = if evidence is :reinstated_fix(_, :restart) { View.wary } else { :likely }
+  view = evidence.view()
   place = held.places.in_view(view)
   before = anchor.in_view(view)
   if evidence is :reinstated_fix(fix, :conflict) {
@@ -286,7 +269,7 @@ pub proof fn time_is_counted_on(mender: Mender, at: Size) {
 
   spec source = mender.sources[at]
   spec released = mender.holding.released()[at]
-  spec view = if source.evidence is :reinstated_fix(_, :restart) { View.wary } else { :likely }
+  spec view = source.evidence.view()
   spec place = source.held.places.in_view(view)
   spec before = source.anchor.in_view(view)
   spec bounds = mender.holding.datings[at].bounds

@@ -2,11 +2,11 @@
 part proofs/mender, proofs/lone_fix, proofs/withdrawal, proofs/strays, proofs/learning
 
 import ./counter { BadReading, Counter, Move, Places }
-import ./dating { Bounds, Dating, FixTime, Rate }
-import ./evidence { Evidence, date_in, is_between, weigh }
+import ./dating { Dating, FixTime, Rate }
+import ./evidence { Evidence, is_between, weigh }
 import ./fixes { Objection, Sighting }
 import ./gauge { Gauge }
-import ./hints { Hint }
+import ./hints { Hint, is_in_step }
 import ./holding { Held, Holding, Record, Released }
 import ./logger { Logger }
 import ./referee { Cause, Referee, Verdict, Witnesses }
@@ -583,7 +583,7 @@ fn Mender.release_oldest(edit self, evidence: Evidence, hinted: [Hint]) {
   held = @holding.waiting[0]
   anchor = @settled().anchor
   dated = evidence.date(@logger, held.places, anchor, @gauge.rate)
-  possible = @allow_for(hinted, dated.bounds, held, evidence)
+  possible = hints.allow_for(@logger, hinted, dated.bounds, held, anchor, evidence.fix())
   @sources = proof_only(@sources + [Source { held, anchor, rate: @gauge.rate, evidence }])
   @holding.release_oldest(dated, possible)
 }
@@ -596,57 +596,5 @@ fn Mender.hints_for(self, evidence: Evidence) -> List<Hint> {
   claim terminates
   claim @can_allow_for(result, evidence)
 
-  referee = @settled()
-  match evidence {
-    :nothing => hints.among(@logger, referee, referee.rejected.list(), none)
-    :next_fix(fix) => hints.among(@logger, referee, @rejected_above(fix), fix)
-    // These bounds don't rely on the count, so they hold the truth if the two fixes are good.
-    :reinstated_fix(_, _) => []
-  }
-}
-
-// Those since the last fix that stood. If `fix` has outvoted one on trial, they include those that
-// were rejected on that one's word.
-fn Mender.rejected_above(self, fix: Sighting) -> List<Sighting> {
-  proved require @can_use(:next_fix(fix))
-
-  claim never panics
-  claim terminates
-  claim hints.are_between(@settled().anchor, result, fix)
-  claim every held in @holding.waiting {
-    every each in result { is_in_step(held, each) }
-  }
-
-  var rejected = @referee.rejected.list().filter(each => each.line < fix.line)
-  if @before_trial is some(earlier) { rejected.extend(earlier.rejected.list()) }
-  rejected
-}
-
-// Widens a record's bounds to hold those that it would have if any of these fixes were right.
-fn Mender.allow_for(
-  self,
-  hinted: [Hint],
-  bounds: Bounds,
-  held: Held,
-  evidence: Evidence,
-) -> Bounds {
-  proved require @holding.waiting.has(held) and @can_use(evidence)
-  proved require @can_allow_for(hinted, evidence)
-  proved require if evidence.fix() is some(fix) { held.record.line < fix.line }
-
-  claim never panics
-
-  var widened = bounds
-  for hint in hinted {
-    view = hint.view_at(held.record.line)
-    if_right = if held.record.line < hint.fix.line {
-      date_in(view, @logger, held.places, @settled().anchor, hint.fix)
-    } else {
-      date_in(view, @logger, held.places, hint.fix, evidence.fix())
-    }
-
-    widened = widened.union(if_right.bounds)
-  }
-
-  widened
+  hints.gather(@logger, @referee, @before_trial, evidence)
 }

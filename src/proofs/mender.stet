@@ -6,14 +6,6 @@ spec fn Source.gives(self, logger: Logger, dating: Dating) -> Bool {
     and dating == @evidence.date(logger, @held.places, @anchor, @rate)
 }
 
-spec fn is_in_step(held: Held, fix: Sighting) -> Bool {
-  if held.record.line < fix.line {
-    held.places.precedes(fix.places)
-  } else {
-    fix.places.precedes(held.places)
-  }
-}
-
 // Whether the counter is at this line, and nothing else has taken it in yet.
 spec fn Mender.has_just_read(self, line: Int) -> Bool {
   @next_line == line + 1
@@ -75,11 +67,7 @@ spec fn Mender.can_use(self, evidence: Evidence) -> Bool {
   fix = evidence.fix() else return true
   evidence.can_follow(@logger, @settled().anchor)
     and (every held in @holding.waiting { is_in_step(held, fix) })
-    and if evidence is :next_fix(_) {
-      @referee.anchor.places.precedes(fix.places) and every each in @referee.rejected.items() {
-        if each.line < fix.line { each.precedes(fix) }
-      }
-    }
+    and if evidence is :next_fix(_) { hints.leads_up_to(@referee, fix) }
 }
 
 // Whether those records can be dated from each hint's fix too.

@@ -22,7 +22,7 @@ pub fn Places.in_view(self, view: View) -> Place {
 }
 
 // The same places, with their uptimes counted from `origin`.
-pub fn Places.since(self, origin: Places) -> Places {
+pub fn Places.recounted_from(self, origin: Places) -> Places {
   proved require origin.precedes(self)
 
   Places {
@@ -90,11 +90,11 @@ pub spec fn Counter.has_passed(self, logger: Logger, places: Places) -> Bool {
 }
 
 // The same counter, without what it had counted by `origin`.
-pub fn Counter.since(self, logger: Logger, origin: Places) -> Counter {
+pub fn Counter.recounted_from(self, logger: Logger, origin: Places) -> Counter {
   proved require @follows(logger) and @has_passed(logger, origin)
 
   claim never panics
-  claim result.follows(logger) and result.places() == @places().since(origin)
+  claim result.follows(logger) and result.places() == @places().recounted_from(origin)
   claim result.likely.milliticks == @likely.milliticks - origin.likely.uptime * logger.hz
   claim result == Counter { ..self, likely: result.likely, wary: result.wary }
 

@@ -16,10 +16,10 @@ pub fn Sighting.in_view(self, view: View) -> Fix {
   Fix { place: @places.in_view(view), time: @time }
 }
 
-pub fn Sighting.since(self, origin: Places) -> Sighting {
+pub fn Sighting.recounted_from(self, origin: Places) -> Sighting {
   proved require origin.precedes(@places)
 
-  Sighting { ..self, places: @places.since(origin) }
+  Sighting { ..self, places: @places.recounted_from(origin) }
 }
 
 pub spec fn Sighting.precedes(self, later: Sighting) -> Bool {

@@ -43,8 +43,8 @@ pub fn Gauge.marked_at(self, fix: Sighting) -> Gauge {
   Gauge { ..self, mark: fix }
 }
 
-pub fn Gauge.since(self, origin: Places) -> Gauge {
+pub fn Gauge.recounted_from(self, origin: Places) -> Gauge {
   proved require if @mark is some(mark) { origin.precedes(mark.places) }
 
-  Gauge { ..self, mark: @mark?.since(origin) }
+  Gauge { ..self, mark: @mark?.recounted_from(origin) }
 }

@@ -396,9 +396,9 @@ fn Mender.recount_from(edit self, origin: Places) {
 
   claim never panics
 
-  @counter = @counter.since(@logger, origin)
-  @referee.believe(@referee.anchor.since(origin), @referee.witnesses.since(origin))
-  @gauge = @gauge.since(origin)
+  @counter = @counter.recounted_from(@logger, origin)
+  @referee = @referee.recounted_from(origin)
+  @gauge = @gauge.recounted_from(origin)
 }
 
 fn Mender.release_above(edit self, fix: Sighting, evidence: Evidence) {

@@ -12,10 +12,10 @@ pub data Witnesses { early: Sighting, late: Sighting }
 
 pub fn Witnesses.new(fix: Sighting) -> Witnesses { Witnesses { early: fix, late: fix } }
 
-pub fn Witnesses.since(self, origin: Places) -> Witnesses {
+pub fn Witnesses.recounted_from(self, origin: Places) -> Witnesses {
   proved require origin.precedes(@early.places) and origin.precedes(@late.places)
 
-  Witnesses { early: @early.since(origin), late: @late.since(origin) }
+  Witnesses { early: @early.recounted_from(origin), late: @late.recounted_from(origin) }
 }
 
 pub spec fn Witnesses.precede(self, fix: Sighting) -> Bool {
@@ -153,6 +153,19 @@ pub fn Referee.reject(edit self, logger: Logger, fix: Sighting) {
   claim @rejected.has_remembered(old @rejected, logger, fix)
 
   @rejected.remember(logger, fix)
+}
+
+// The same referee, with the uptimes of its believed fixes counted from `origin`.
+pub fn Referee.recounted_from(take self, origin: Places) -> Referee {
+  proved require @rejected.items().size == 0
+  proved require origin.precedes(@witnesses.early.places)
+    and origin.precedes(@witnesses.late.places)
+
+  Referee {
+    ..self,
+    anchor: @anchor.recounted_from(origin),
+    witnesses: @witnesses.recounted_from(origin),
+  }
 }
 
 // Whether a rejected fix may yet be right: hidden restarts would reconcile it with the believed

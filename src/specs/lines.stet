@@ -123,9 +123,9 @@ spec fn Mender.took_fix(self, earlier: Mender, fix: Sighting, verdict: Verdict) 
     and @referee.rejected.items().size == 0
     and if verdict is :confirms(suspect, :conflict) {
       suspect.places.precedes(fix.places)
-        and @referee.anchor == fix.since(suspect.places)
-        and @referee.witnesses == joined.since(suspect.places)
-        and @gauge == measured.since(suspect.places)
+        and @referee.anchor == fix.recounted_from(suspect.places)
+        and @referee.witnesses == joined.recounted_from(suspect.places)
+        and @gauge == measured.recounted_from(suspect.places)
     } else {
       @referee.anchor == fix and @referee.witnesses == joined and @gauge == measured
     }
@@ -135,7 +135,7 @@ spec fn Mender.took_fix(self, earlier: Mender, fix: Sighting, verdict: Verdict) 
 // `moved` is the counter as the fix's line left it.
 spec fn Mender.has_recounted(self, moved: Counter, verdict: Verdict) -> Bool {
   if verdict is :confirms(suspect, :conflict) {
-    @counter == moved.since(@logger, suspect.places)
+    @counter == moved.recounted_from(@logger, suspect.places)
   } else {
     @counter == moved
   }

@@ -8,6 +8,7 @@ import cli
 import net
 import tasks
 import server/listener
+import ./input
 import ./talk
 
 data Options is cli.Cli {
@@ -24,7 +25,7 @@ fn main() {
     port => Console.line("listening on {address.line_with_port(port)}"),
     connection => talk.handle_connection(edit connection),
     talk.send_goodbye,
-    background: talk.announce_shutdown,
+    background: input.announce_shutdown,
   )
   if not has_listened { tasks.quit(1) }
 }

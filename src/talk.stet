@@ -2,16 +2,15 @@
 import net
 import tasks
 import server/listener { Connection, EndReason }
+import ./closing
 import ./counter { BadReading }
+import ./input
 import ./logger { Logger }
 import ./mender { Mender }
 import ./protocol { BadLine }
 import ./salvage { Damaged, Doubted, Salvage }
 
-const max_line_size = 4_096
 const batch_size = 32 << 10  // Released records are written about this many bytes at a time.
-
-const shutdown_began = tasks.Notify.new()
 
 // A full holding buffer that is released all at once was measured at 31 MB, and at 35 MB with as
 // many lines set aside as there can be.
@@ -31,11 +30,11 @@ pub fn handle_connection(edit connection: Connection) {
   claim before Mender.feed(_, _, _) { Mender.finish never called }
 
   // However a stream ends, the listener isn't left to close on a client that's still sending.
-  claim if succeeds { hang_up returned _ }
+  claim if succeeds { closing.hang_up returned _ }
 
   logger = read_logger(edit connection) catch BadLine(bad) {
     connection.send("ERROR 1 {bad.reason}\n")
-    return hang_up(edit connection)
+    return closing.hang_up(edit connection, options.write_timeout)
   }
 
   connection.send("READY\n")
@@ -47,7 +46,7 @@ pub fn handle_connection(edit connection: Connection) {
 
   // A shutdown cancels a connection that's between lines, but this one still owes its records.
   socket = connection.socket
-  as_cleanup(() => discarding_input(socket, () => {
+  as_cleanup(() => closing.discarding_input(socket, () => {
     send_replies(edit connection, notices, edit mender, edit salvage)
     for salvaged in salvage.take_rest() { connection.send(protocol.damaged_line(salvaged)) }
     connection.send("{last_line}\n")
@@ -55,62 +54,15 @@ pub fn handle_connection(edit connection: Connection) {
     connection.mark_idle()
   }))
 
-  hang_up(edit connection)
+  closing.hang_up(edit connection, options.write_timeout)
 }
 
 fn read_logger(edit connection: Connection) -> Logger {
-  line = next_line(edit connection) catch :too_long {
+  line = input.next_line(edit connection) catch :too_long {
     fail BadLine { reason: explain_end(:too_long) }
   }
 
   protocol.parse_logger(line)
-}
-
-// A client may not get on with reading until the rest of its file has been taken, so that's thrown
-// away while `send` runs.
-fn discarding_input(socket: net.ConnId, send: fn() fails EndReason) fails EndReason {
-  tasks.cancel_when(send, () => {
-    var unwanted = List<u8>()
-    while Net.read(socket, edit unwanted, batch_size) is :ok(_) { unwanted.clear() }
-    _ = tasks.sleep(forever)  // Returning would cancel `send`.
-  })
-}
-
-// Input that reaches a closed socket resets it, which loses the replies that haven't been read. So
-// this closes only the sending side, and throws input away until the client closes its own. In a
-// shutdown, the listener does the waiting.
-fn hang_up(edit connection: Connection) fails EndReason {
-  connection.flush()
-  Net.shutdown(connection.socket)
-  {
-    if not wait_for_delivery(edit connection) { return }
-
-    // The client's system has every reply now, so a full server may have this place back.
-    connection.evict_when_full = :any_idle
-    while not listener.is_draining() {
-      connection.mark_idle()
-      _ = connection.read_some(batch_size)
-    }
-  } catch :closed | :idle | :draining | :full {}
-}
-
-// Throws input away until the client's system has all that was sent. Returns false if the client
-// stops reading first, or a shutdown begins.
-fn wait_for_delivery(edit connection: Connection) -> Bool fails EndReason {
-  var undelivered = Net.unacked_bytes(connection.socket), last_progress = Clock.monotonic()
-  while undelivered > 0 {
-    has_stalled = Clock.monotonic() - last_progress > options.write_timeout
-    if has_stalled or listener.is_draining() { return false }
-    connection.skip(connection.buffered_size())
-    connection.mark_idle()
-    _ = connection.wait_for_input_or(shutdown_began, 1s, listener.is_draining)
-
-    left = Net.unacked_bytes(connection.socket)
-    if left < undelivered { last_progress = Clock.monotonic() }
-    undelivered = left
-  }
-
-  true
 }
 
 // Returns, however the input stops, so that the records that are held can still be sent. The result
@@ -128,12 +80,12 @@ fn mend_stream(edit connection: Connection, edit mender: Mender, edit salvage: S
     invariant are_ready_for(mender, salvage, line + 1)
 
     line += 1
-    text = next_line(edit connection) catch reason {
+    text = input.next_line(edit connection) catch reason {
       if reason is not :too_long or not salvage.has_room() { return last_reply(line, reason) }
       settle_doubt(edit connection, edit mender, edit salvage, none)
-      start = connection.buffered().first_items(max_line_size)
+      start = input.start_of_long_line(connection)
       salvage.set_aside(Damaged { line, reason: :long, text: start })
-      skip_long_line(edit connection) catch ending { return last_reply(line, ending) }
+      input.skip_long_line(edit connection) catch ending { return last_reply(line, ending) }
       continue
     }
 
@@ -200,41 +152,6 @@ fn believe(edit mender: Mender, take doubted: Doubted?) -> Text {
   Doubted { line, entry, .. } = (take doubted) else return ""
   notices = mender.feed(line, entry) catch _ { panic("a counter in doubt is possible") }
   protocol.notice_lines(line, notices)
-}
-
-// A shutdown stops the input at once, even partway through a line or while lines keep coming, so
-// that all of its time is left for sending the records that are held.
-fn next_line(edit connection: Connection) -> List<u8> fails EndReason {
-  connection.mark_idle()
-  if listener.is_draining() { fail EndReason.draining }
-  text = connection.read_line_or(
-    max_line_size, shutdown_began, listener.is_draining,
-  ) catch :closed {
-    size = connection.buffered_size()
-    if size == 0 { fail EndReason.closed }
-    if size > max_line_size { fail EndReason.too_long }
-    return connection.read_some(size)  // A last line needs no line ending.
-  }
-
-  text else fail EndReason.draining
-}
-
-// Unlike the connection's own `skip_line`, this stops for a shutdown, and needs no line ending.
-fn skip_long_line(edit connection: Connection) fails EndReason {
-  loop {
-    connection.skip(max_line_size)
-    _ = next_line(edit connection) catch :too_long { continue }
-    return
-  }
-}
-
-// Runs beside the connections, and wakes those that are waiting for the rest of a line.
-pub fn announce_shutdown() {
-  while not listener.is_draining() {
-    if tasks.sleep(100ms) is not :woke { return }
-  }
-
-  shutdown_began.wake_all()
 }
 
 fn last_reply(line: Size, reason: EndReason) -> Text {

@@ -12,6 +12,9 @@ import ./salvage { Damaged, Doubted, Salvage }
 
 const batch_size = 32 << 10  // Released records are written about this many bytes at a time.
 
+// A line's number is a Size, which is at most 2^56, so this is past the end of any stream.
+const past_every_line = (1 << 56) + 1
+
 // A full holding buffer that is released all at once was measured at 31 MB, and at 35 MB with as
 // many lines set aside as there can be.
 const memory_per_connection = 36 << 20
@@ -41,7 +44,9 @@ pub fn handle_connection(edit connection: Connection) {
   connection.idle_timeout = 24h  // A live logger may have little to say.
   var mender = Mender(logger), salvage = Salvage(logger)
   last_line = mend_stream(edit connection, edit mender, edit salvage)
-  notices = believe(edit mender, salvage.settle(mender.counter, none))
+
+  // The end settles a line in doubt too. Its replies wait for the cleanup, which can still send.
+  notices = settle_doubt(edit mender, edit salvage, none) else ""
   mender.finish()
 
   // A shutdown cancels a connection that's between lines, but this one still owes its records.
@@ -71,7 +76,7 @@ fn mend_stream(edit connection: Connection, edit mender: Mender, edit salvage: S
     fails EndReason {
   proved require are_ready_for(mender, salvage, 2)
 
-  claim if succeeds { are_ready_for(mender, salvage, (1 << 56) + 1) }
+  claim if succeeds { are_ready_for(mender, salvage, past_every_line) }
   claim Mender.finish never called
   claim before Mender.feed(_, _, _) { Mender.finish never called }
 
@@ -82,23 +87,21 @@ fn mend_stream(edit connection: Connection, edit mender: Mender, edit salvage: S
     line += 1
     text = input.next_line(edit connection) catch reason {
       if reason is not :too_long or not salvage.has_room() { return last_reply(line, reason) }
-      settle_doubt(edit connection, edit mender, edit salvage, none)
-      start = input.start_of_long_line(connection)
-      salvage.set_aside(Damaged { line, reason: :long, text: start })
+      long = Damaged { line, reason: :long, text: input.start_of_long_line(connection) }
+      set_aside(edit connection, edit mender, edit salvage, long)
       input.skip_long_line(edit connection) catch ending { return last_reply(line, ending) }
       continue
     }
 
     request = protocol.parse_request(text) catch bad {
       if not salvage.has_room() { return "ERROR {line} {bad.reason}" }
-      settle_doubt(edit connection, edit mender, edit salvage, none)
-      salvage.set_aside(Damaged { line, reason: :torn, text })
+      set_aside(edit connection, edit mender, edit salvage, Damaged { line, reason: :torn, text })
       continue
     }
 
     match take request {
       :entry(entry) => {
-        settle_doubt(edit connection, edit mender, edit salvage, entry.reading())
+        answer_doubt(edit connection, edit mender, edit salvage, entry.reading())
         passed = salvage.screen(mender.counter, line, text, entry) else continue
         notices = mender.feed(line, passed) catch bad {
           return "ERROR {line} {explain_reading(bad)}"
@@ -124,32 +127,45 @@ spec fn are_ready_for(mender: Mender, salvage: Salvage, line: Int) -> Bool {
     and mender.is_ready_for(salvage.doubted?.line else line)
 }
 
-// Any line that isn't blank settles the one in doubt, whose replies come before its own. This
-// is inline so that it's proved with what its caller knows of the line.
-inline fn settle_doubt(
+// Sets aside a line that's long or torn, which has no counter to hold against the one in doubt.
+// This and the next two are inline so that they're proved with what their caller knows of the line.
+inline fn set_aside(
+  edit connection: Connection,
+  edit mender: Mender,
+  edit salvage: Salvage,
+  take damaged: Damaged,
+) {
+  answer_doubt(edit connection, edit mender, edit salvage, none)
+  salvage.set_aside(damaged)
+}
+
+// Any line that isn't blank settles the one in doubt, whose replies come before its own.
+inline fn answer_doubt(
   edit connection: Connection,
   edit mender: Mender,
   edit salvage: Salvage,
   next: Int?,
 ) {
-  believed = salvage.settle(mender.counter, next) else return
-  notices = believe(edit mender, believed)
+  notices = settle_doubt(edit mender, edit salvage, next) else return
   send_replies(edit connection, notices, edit mender, edit salvage)
 }
 
-// Gives the mender a line that was in doubt, and returns its notices.
-fn believe(edit mender: Mender, take doubted: Doubted?) -> Text {
-  proved require if doubted is some(held) {
-    mender.is_ready_for(held.line)
-      and held.entry.reading() is some(reading)
-      and mender.counter.preview(mender.logger, reading) is not none
-  }
+// Gives the mender the line in doubt, if there is one and it isn't stray, and returns its notices.
+inline fn settle_doubt(edit mender: Mender, edit salvage: Salvage, next: Int?) -> Text? {
+  doubted = try salvage.settle(mender.counter, next)
+  feed_doubted(edit mender, doubted)
+}
+
+fn feed_doubted(edit mender: Mender, take doubted: Doubted) -> Text {
+  proved require mender.is_ready_for(doubted.line)
+  proved require doubted.entry.reading() is some(reading)
+    and mender.counter.preview(mender.logger, reading) is not none
 
   claim never panics
   claim Mender.finish never called
   claim before Mender.feed(_, _, _) { Mender.finish never called }
 
-  Doubted { line, entry, .. } = (take doubted) else return ""
+  Doubted { line, entry, .. } = take doubted
   notices = mender.feed(line, entry) catch _ { panic("a counter in doubt is possible") }
   protocol.notice_lines(line, notices)
 }

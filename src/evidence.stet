@@ -54,8 +54,9 @@ pub fn Evidence.date(
   }
 }
 
-// Dates a record from any two fixes, in one view of the counter.
-pub fn date_in(
+// Dates a record from any two fixes, in one view of the counter. It's inline for speed, since it
+// runs for every hint of every record.
+pub inline fn date_in(
   view: View,
   logger: Logger,
   places: Places,

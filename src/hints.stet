@@ -3,7 +3,7 @@
 // each record's bounds.
 import ./counter { View }
 import ./dating { Bounds }
-import ./evidence { Evidence, date_in }
+import ./evidence { Evidence, date_in, is_between }
 import ./fixes { Sighting }
 import ./holding { Held }
 import ./logger { Logger }
@@ -119,7 +119,7 @@ fn restart_above(
   claim terminates
   claim (result is :after_anchor) == (not referee.admits(:likely, logger, fix))
 
-  if referee.disagreement_with(logger, fix) is not none { return :after_anchor }
+  if not referee.would_accept(logger, fix) { return :after_anchor }
 
   // Two rejected fixes may each fit the believed ones, and yet show a restart between themselves.
   var first_at_odds = fix.line
@@ -145,20 +145,18 @@ fn view_below(logger: Logger, fix: Sighting, next: Sighting?) -> View {
 // ## Allowing for them
 
 // Widens a record's bounds to hold those that it would have if any of these fixes were right.
-// `anchor` and `next` are the believed fixes on either side of it.
+// `anchor` and `evidence` are what it was dated from.
 pub fn allow_for(
   logger: Logger,
   hinted: [Hint],
   bounds: Bounds,
   held: Held,
   anchor: Sighting,
-  next: Sighting?,
+  evidence: Evidence,
 ) -> Bounds {
-  proved require anchor.in_view(:likely).is_in_deployment(logger)
-  proved require anchor.places.precedes(held.places)
-  proved require if next is some(fix) { held.places.precedes(fix.places) }
+  proved require is_between(logger, held.places, anchor, evidence)
   proved require every hint in hinted {
-    hint.fits(logger, anchor, next) and is_in_step(held, hint.fix)
+    hint.fits(logger, anchor, evidence.fix()) and is_in_step(held, hint.fix)
   }
 
   claim never panics
@@ -168,7 +166,7 @@ pub fn allow_for(
     if_right = if held.record.line < hint.fix.line {
       date_in(hint.above.view_at(held.record.line), logger, held.places, anchor, hint.fix)
     } else {
-      date_in(hint.below, logger, held.places, hint.fix, next)
+      date_in(hint.below, logger, held.places, hint.fix, evidence.fix())
     }
 
     widened = widened.union(if_right.bounds)

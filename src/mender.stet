@@ -441,7 +441,7 @@ fn Mender.release_oldest(edit self, evidence: Evidence, hinted: [Hint]) {
   held = @holding.waiting[0]
   anchor = @settled().anchor
   dated = evidence.date(@logger, held.places, anchor, @gauge.rate)
-  possible = hints.allow_for(@logger, hinted, dated.bounds, held, anchor, evidence.fix())
+  possible = hints.allow_for(@logger, hinted, dated.bounds, held, anchor, evidence)
   @sources = proof_only(@sources + [Source { held, anchor, rate: @gauge.rate, evidence }])
   @holding.release_oldest(dated, possible)
 }

@@ -117,6 +117,13 @@ pub fn Referee.judge(self, logger: Logger, fix: Sighting) -> Verdict {
   :confirms(suspect, if @restart_explains(logger, suspect) { :restart } else { :conflict })
 }
 
+// Whether `fix` fits the believed fixes with no hidden restart.
+pub fn Referee.would_accept(self, logger: Logger, fix: Sighting) -> Bool {
+  proved require @anchor.places.precedes(fix.places)
+
+  @objection_to(:likely, logger, fix) is none
+}
+
 // Returns none if `fix` fits the believed fixes, and otherwise why it wouldn't if it were right.
 pub fn Referee.disagreement_with(self, logger: Logger, fix: Sighting) -> Cause? {
   proved require @anchor.places.precedes(fix.places)
@@ -125,7 +132,7 @@ pub fn Referee.disagreement_with(self, logger: Logger, fix: Sighting) -> Cause? 
   claim (result is none) == @admits(:likely, logger, fix)
   claim if result is some(cause) { (cause is :restart) == @admits(:wary, logger, fix) }
 
-  if @objection_to(:likely, logger, fix) is none { return none }
+  if @would_accept(logger, fix) { return none }
   if @restart_explains(logger, fix) { :restart } else { :conflict }
 }
 

@@ -17,9 +17,43 @@ fn send(connection: Str, text: Str) -> Text {
   write_bytes(connection, text, 1s).bytes().utf8_lossy()
 }
 
+fn shut_down() {
+  since = checkpoint()
+  send_sigterm()
+  expect since.exit_codes() == [0]
+  expect checkpoint().at - since.at < 1_000
+}
+
+// Sends a whole stream. `replies` are those between READY and the last.
+fn expect_replies(settings: Str, lines: Str, replies: Str, last_reply: Str = "DONE") {
+  with_server(() => {
+    expect send("a", "{header} {settings}\n{lines}\nEND\n") == "READY\n{replies}\n{last_reply}\n"
+  })
+}
+
+// Sends a stream whose settings get an error in place of READY.
+fn expect_refused(settings: Str, error: Str) {
+  with_server(() => {
+    expect send("a", "{header} {settings}\nEND\n") == "{error}\n"
+  })
+}
+
+// A record's line, and the times that its reply allows.
+data Dated { line: Int, earliest: Int, latest: Int }
+
+fn dated(reply: Str) -> Dated? {
+  [("TIME" | "RANGE"), number, _, first, second, ..] = reply.words().list() else return none
+  line = try number.to_int()
+  ms = (try time.parse(first)).ms()
+  if time.parse(second) is some(end) { return Dated { line, earliest: ms, latest: end.ms() } }
+  uncertainty = try second.replace(".", "").to_int()
+  Dated { line, earliest: ms - uncertainty, latest: ms + uncertainty }
+}
+
 test "a connection begins by describing its logger" {
   with_server(() => {
     expect send("a", "{header}\n") == "READY\n"
+    expect send("spaced", "{header} gap_s=1200 \n") == "READY\n"
 
     reply = write_bytes("b", "HELLO\n{header}\n", 1s)
     expect reply.bytes() == "ERROR 1 the first line must be LOGGER\n"
@@ -77,10 +111,7 @@ test "a shutdown releases what's held, even partway through a line" {
   unfinished = each("", "REC 70")
   with_server(() => {
     expect send("a", "{one_record}{unfinished}") == "READY\nACCEPTED 2\n"
-    since = checkpoint()
-    send_sigterm()
-    expect since.exit_codes() == [0]
-    expect checkpoint().at - since.at < 1_000
+    shut_down()
     expect send("a", "") == "{its_estimate}ERROR 4 the server is shutting down\n"
   })
 }
@@ -113,18 +144,15 @@ test "a client that never describes a logger is let go" {
 
 test "a glitch doesn't stop a rejected fix from being borne out" {
   (glitch, rejection) = each(("", ""), ("FIX 5000 2026-04-01T00:00:00Z", "REJECTED 6 early\n"))
-  winter = """
-    {header} bits=16 gap_s=7200
+  lines = """
     FIX 60000 2026-06-01T00:00:00Z
     REC 600 a
     FIX 1200 2026-06-09T00:00:00Z
     REC 4800 b
     {glitch}
     FIX 8400 2026-06-09T02:00:00Z
-    END
     """
-  mended = """
-    READY
+  replies = """
     ACCEPTED 2
     ROLLOVER 3
     REJECTED 4 late
@@ -132,9 +160,8 @@ test "a glitch doesn't stop a rejected fix from being borne out" {
     ACCEPTED 7
     RANGE 3 600 2026-06-01T00:09:57.878Z 2026-06-08T23:50:02.122Z enclosed a
     TIME 5 4800 2026-06-09T01:00:00.000Z 2.722 interpolated b
-    DONE
     """
-  with_server(() => { expect send("a", "{winter}\n") == "{mended}\n" })
+  expect_replies("bits=16 gap_s=7200", lines, replies)
 }
 
 test "the README's example" {
@@ -172,17 +199,6 @@ test "the README's example" {
   with_server(() => { expect send("a", "{winter}\n") == "{mended}\n" })
 }
 
-// Sends a whole stream. The replies are those between READY and DONE.
-fn expect_replies(lines: Str, replies: Str, settings: Str = "") {
-  expect_replies_with("gap_s=1200 {settings}", lines, replies)
-}
-
-fn expect_replies_with(settings: Str, lines: Str, replies: Str) {
-  with_server(() => {
-    expect send("a", "{header} {settings}\n{lines}\nEND\n") == "READY\n{replies}\nDONE\n"
-  })
-}
-
 const wrong_first_fix = """
   REC 5000 a
   FIX 5600 2026-09-01T00:00:00Z
@@ -203,7 +219,7 @@ test "a wrong first fix is withdrawn, and dates nothing" {
     TIME 4 6200 2026-04-01T00:10:00.000Z 2.122 extrapolated b
     TIME 6 7400 2026-04-01T00:30:00.000Z 2.122 interpolated c
     """
-  expect_replies(wrong_first_fix, replies)
+  expect_replies("gap_s=1200", wrong_first_fix, replies)
 }
 
 test "a run's only fix is outvoted from the next run" {
@@ -233,7 +249,7 @@ test "a run's only fix is outvoted from the next run" {
     RANGE 7 1800 2026-04-01T00:49:57.638Z 2026-04-09T23:40:02.242Z enclosed c
     TIME 8 600 2026-04-09T23:50:00.000Z 2.122 extrapolated d
     """
-  expect_replies(lines, replies)
+  expect_replies("gap_s=1200", lines, replies)
 }
 
 test "one fix stands by the next run's, and that one by the end of the stream" {
@@ -254,7 +270,7 @@ test "one fix stands by the next run's, and that one by the end of the stream" {
     TIME 4 600 2026-04-04T23:50:00.000Z 2.122 extrapolated b
     TIME 6 1800 2026-04-05T00:10:00.000Z 2.122 estimated c
     """
-  expect_replies(lines, replies)
+  expect_replies("gap_s=1200", lines, replies)
 }
 
 test "a full buffer makes a fix stand" {
@@ -267,7 +283,7 @@ test "a full buffer makes a fix stand" {
     ACCEPTED 7
     TIME 6 7400 2026-09-01T00:10:00.000Z 13218002.122 interpolated c
     """
-  expect_replies(wrong_first_fix, replies, settings: "hold=1")
+  expect_replies("gap_s=1200 hold=1", wrong_first_fix, replies)
 }
 
 test "a hidden restart withdraws nothing" {
@@ -286,7 +302,7 @@ test "a hidden restart withdraws nothing" {
     TIME 3 1200 2026-04-04T23:40:00.000Z 2.242 extrapolated a
     TIME 4 1800 2026-04-04T23:50:00.000Z 2.122 extrapolated b
     """
-  expect_replies(lines, replies)
+  expect_replies("gap_s=1200", lines, replies)
 }
 
 test "boots of one record each get ranges, unlike a repeat that doesn't open its run" {
@@ -309,7 +325,7 @@ test "boots of one record each get ranges, unlike a repeat that doesn't open its
     TIME 6 1200 2026-04-03T23:50:00.000Z 2.122 extrapolated d
     TIME 7 1200 2026-04-03T23:50:00.000Z 2.122 extrapolated e
     """
-  expect_replies(lines, replies)
+  expect_replies("gap_s=1200", lines, replies)
 }
 
 test "a watch crystal's counter rolls over, and then rises across a noted restart" {
@@ -330,7 +346,7 @@ test "a watch crystal's counter rolls over, and then rises across a noted restar
     ACCEPTED 7
     TIME 6 29491200 2026-04-04T23:55:00.000Z 0.083 extrapolated b
     """
-  expect_replies_with("hz=32768 gap_s=1200 fix_ms=20", lines, replies)
+  expect_replies("hz=32768 gap_s=1200 fix_ms=20", lines, replies)
 }
 
 test "a counter that leaps is believed, and pointed out" {
@@ -352,7 +368,7 @@ test "a counter that leaps is believed, and pointed out" {
     RANGE 5 7400 2026-04-04T03:21:27.729Z 2026-12-01T00:00:00.000Z estimated c
     RANGE 6 1200 2026-04-04T03:41:27.489Z 2026-12-01T00:00:00.000Z estimated d
     """
-  expect_replies(lines, replies)
+  expect_replies("gap_s=1200", lines, replies)
 }
 
 // ## Outages that only a rejected fix shows
@@ -464,7 +480,7 @@ test "a rejected fix that's too soon to bear another out is allowed for too" {
     TIME 4 600 2026-04-01T01:42:16.000Z 253668.134 estimated b
     TIME 7 1800 2026-04-01T02:02:16.000Z 253668.110 estimated c
     """
-  expect_replies_with("bits=16 gap_s=7200", lines, replies)
+  expect_replies("bits=16 gap_s=7200", lines, replies)
 }
 
 // Lines 6 and 8 each fit the fixes that end up believed, so only b's range is widened.
@@ -497,7 +513,7 @@ test "a restart between two rejected fixes widens only the records between them"
     RANGE 5 60600 2026-04-01T16:49:45.878Z 2026-04-08T22:07:47.349Z enclosed a
     RANGE 7 600 2026-04-01T17:09:45.638Z 2026-04-08T23:40:02.242Z enclosed b
     """
-  expect_replies_with("bits=16 gap_s=7200", lines, replies)
+  expect_replies("bits=16 gap_s=7200", lines, replies)
 }
 
 // ## The clock's measured rate
@@ -519,7 +535,7 @@ test "records are counted on at the rate that the fixes measured" {
     TIME 5 130600 2026-04-02T12:00:15.000Z 15.642 estimated b
     TIME 6 173800 2026-04-03T00:00:20.000Z 29.282 estimated c
     """
-  expect_replies_with(daily, lines, replies)
+  expect_replies(daily, lines, replies)
 }
 
 test "with learn_s=0, nothing is measured" {
@@ -533,7 +549,7 @@ test "with learn_s=0, nothing is measured" {
     ACCEPTED 3
     TIME 4 130600 2026-04-02T12:00:10.000Z 10.643 estimated b
     """
-  expect_replies_with("gap_s=100000 learn_s=0", lines, replies)
+  expect_replies("gap_s=100000 learn_s=0", lines, replies)
 }
 
 test "a record is counted on to a restart at the rate, and back to one without it" {
@@ -552,7 +568,7 @@ test "a record is counted on to a restart at the rate, and back to one without i
     TIME 4 329600 2026-04-02T12:00:15.000Z 15.642 extrapolated a
     TIME 5 600 2026-04-09T00:00:00.000Z 6.323 extrapolated b
     """
-  expect_replies_with(daily, lines, replies)
+  expect_replies(daily, lines, replies)
 }
 
 test "a fix that's too soon or rejected measures nothing" {
@@ -576,7 +592,7 @@ test "a fix that's too soon or rejected measures nothing" {
     REJECTED 8 late
     TIME 9 303400 2026-04-04T12:00:22.000Z 27.282 estimated c
     """
-  expect_replies_with("{daily} hold=1", lines, replies)
+  expect_replies("{daily} hold=1", lines, replies)
 }
 
 test "the latest rate is used, and a tie is rounded to even" {
@@ -594,7 +610,7 @@ test "the latest rate is used, and a tie is rounded to even" {
     TIME 5 217000 2026-04-03T12:00:10.001Z 10.643 estimated a
     TIME 6 303400 2026-04-04T12:00:10.003Z 27.925 estimated b
     """
-  expect_replies_with(daily, lines, replies)
+  expect_replies(daily, lines, replies)
 }
 
 test "a rate beyond drift_ppm moves a time no further than its bounds" {
@@ -610,7 +626,7 @@ test "a rate beyond drift_ppm moves a time no further than its bounds" {
     TIME 4 1900 2026-04-01T00:15:03.000Z 3.062 estimated a
     TIME 5 7600 2026-04-01T01:50:05.202Z 6.404 estimated b
     """
-  expect_replies_with("gap_s=100000 learn_s=600", lines, replies)
+  expect_replies("gap_s=100000 learn_s=600", lines, replies)
 }
 
 test "a reinstated fix becomes the mark, and measures nothing" {
@@ -633,14 +649,11 @@ test "a reinstated fix becomes the mark, and measures nothing" {
     RANGE 5 229600 2026-04-02T00:00:09.000Z 2026-04-03T01:00:01.000Z disputed a
     TIME 8 359200 2026-04-04T01:00:05.000Z 15.642 estimated b
     """
-  expect_replies_with("gap_s=43200 learn_s=86400", lines, replies)
+  expect_replies("gap_s=43200 learn_s=86400", lines, replies)
 }
 
 test "learn_s may be no more than 100,000,000" {
-  with_server(() => {
-    expect send("a", "{header} gap_s=100000 learn_s=100000001\nEND\n")
-      == "ERROR 1 learn_s is out of range\n"
-  })
+  expect_refused("gap_s=100000 learn_s=100000001", "ERROR 1 learn_s is out of range")
 }
 
 // Line 7 is a day past line 3, but the outage isn't measured. Line 10 measures 4 seconds a day.
@@ -670,7 +683,7 @@ test "a rate outlasts a restart, and the next is measured from the new run's fir
     TIME 9 129600 2026-04-10T00:00:04.000Z 2.002 interpolated d
     TIME 11 172800 2026-04-10T12:00:06.000Z 12.642 estimated e
     """
-  expect_replies_with("{daily} hold=1", lines, replies)
+  expect_replies("{daily} hold=1", lines, replies)
 }
 
 test "a withdrawn fix leaves no rate behind" {
@@ -696,7 +709,7 @@ test "a withdrawn fix leaves no rate behind" {
     TIME 4 329600 2026-04-02T12:00:15.000Z 15.642 extrapolated a
     TIME 8 172800 2026-04-10T00:00:05.000Z 15.642 estimated b
     """
-  expect_replies_with("gap_s=43200 learn_s=86400", lines, replies)
+  expect_replies("gap_s=43200 learn_s=86400", lines, replies)
 }
 
 // Line 6 measures 4 seconds a day from line 5, which is too late for record a.
@@ -719,7 +732,7 @@ test "a hidden restart isn't measured, and the fix that reveals it measures from
     TIME 4 229600 2026-04-02T12:00:15.000Z 15.642 extrapolated a
     TIME 7 529600 2026-04-21T12:00:06.000Z 12.642 estimated b
     """
-  expect_replies_with("gap_s=86400 learn_s=86400", lines, replies)
+  expect_replies("gap_s=86400 learn_s=86400", lines, replies)
 }
 
 test "after a conflict, a fix exactly learn_s past the reinstated one measures a rate" {
@@ -742,16 +755,13 @@ test "after a conflict, a fix exactly learn_s past the reinstated one measures a
     ACCEPTED 7
     TIME 8 1466402 2026-04-05T13:00:20.000Z 13.976 estimated b
     """
-  expect_replies_with("hz=3 gap_s=86400 learn_s=172800", lines, replies)
+  expect_replies("hz=3 gap_s=86400 learn_s=172800", lines, replies)
 }
 
 // ## Salvage
 
 test "no more than 1,000 lines may be set aside" {
-  with_server(() => {
-    expect send("a", "{header} gap_s=1200 salvage=1001\nEND\n")
-      == "ERROR 1 salvage is out of range\n"
-  })
+  expect_refused("gap_s=1200 salvage=1001", "ERROR 1 salvage is out of range")
 }
 
 test "a torn line comes back between the records on either side of it" {
@@ -774,7 +784,7 @@ test "a torn line comes back between the records on either side of it" {
     DAMAGED 6 2026-04-01T00:29:57.878Z 2026-04-04T23:50:02.122Z torn REC 74REC 600 c
     TIME 7 1200 2026-04-04T23:50:00.000Z 2.122 extrapolated d
     """
-  expect_replies(lines, replies, settings: "salvage=10")
+  expect_replies("gap_s=1200 salvage=10", lines, replies)
 }
 
 test "a fix with a record joined to it is torn, and one that's cut short is only rejected" {
@@ -793,7 +803,7 @@ test "a fix with a record joined to it is torn, and one that's cut short is only
     DAMAGED 3 2026-03-01T00:00:00.000Z 2026-04-04T23:50:02.122Z torn {lines.lines()[1]}
     TIME 4 1200 2026-04-04T23:50:00.000Z 2.122 extrapolated b
     """
-  expect_replies(lines, replies, settings: "salvage=10")
+  expect_replies("gap_s=1200 salvage=10", lines, replies)
 }
 
 test "without salvage, a record that's joined to a fix ends the stream" {
@@ -806,11 +816,9 @@ test "without salvage, a record that's joined to a fix ends the stream" {
   replies = """
     ACCEPTED 2
     TIME 3 5600 2026-04-01T00:10:00.000Z 2.122 estimated mode=REC 2
-    ERROR 4 a record is joined to the fix
     """
-  with_server(() => {
-    expect send("a", "{header} gap_s=1200\n{lines}\nEND\n") == "READY\n{replies}\n"
-  })
+  error = "ERROR 4 a record is joined to the fix"
+  expect_replies("gap_s=1200", lines, replies, last_reply: error)
 }
 
 test "once the allowance is used up, lines are treated as without it" {
@@ -833,18 +841,16 @@ test "once the allowance is used up, lines are treated as without it" {
     TIME 5 6800 2026-04-01T00:30:00.000Z 2.362 estimated b
     TIME 6 269544 2026-04-04T01:29:04.000Z 54.921 estimated c
     RANGE 7 8000 2026-04-04T03:41:27.489Z 2026-12-01T00:00:00.000Z estimated d
-    ERROR 8 expected REC, FIX, RESTART or END
     """
-  with_server(() => {
-    expect send("a", "{header} gap_s=1200 salvage=1\n{lines}\nEND\n") == "READY\n{replies}\n"
-  })
+  error = "ERROR 8 expected REC, FIX, RESTART or END"
+  expect_replies("gap_s=1200 salvage=1", lines, replies, last_reply: error)
 }
 
 const whole_deployment = "2026-03-01T00:00:00.000Z 2026-12-01T00:00:00.000Z"
 
 test "with no records, damaged lines come back in order, with the deployment's dates" {
   replies = "DAMAGED 2 {whole_deployment} torn  RE \nDAMAGED 4 {whole_deployment} torn FIX"
-  expect_replies(" RE \r\n\nFIX", replies, settings: "salvage=2")
+  expect_replies("gap_s=1200 salvage=2", " RE \r\n\nFIX", replies)
 }
 
 test "a damaged line's range goes past until if the last record's does" {
@@ -853,7 +859,7 @@ test "a damaged line's range goes past until if the last record's does" {
     TIME 3 5600 2026-12-01T00:09:00.000Z 2.122 estimated a
     DAMAGED 4 2026-12-01T00:08:57.878Z 2026-12-01T00:09:02.122Z torn RE
     """
-  expect_replies("FIX 5000 2026-11-30T23:59:00Z\nREC 5600 a\nRE", replies, settings: "salvage=1")
+  expect_replies("gap_s=1200 salvage=1", "FIX 5000 2026-11-30T23:59:00Z\nREC 5600 a\nRE", replies)
 }
 
 test "the first line is never set aside" {
@@ -879,7 +885,7 @@ test "damage at both ends, and a counter that outlasts the deployment, take no r
     TIME 6 7400 2026-04-01T00:30:00.000Z 2.362 estimated c
     DAMAGED 7 2026-04-01T00:29:57.638Z 2026-12-01T00:00:00.000Z torn FIX
     """
-  expect_replies(lines, replies, settings: "salvage=10 hold=1")
+  expect_replies("gap_s=1200 salvage=10 hold=1", lines, replies)
 }
 
 test "each reason uses up the allowance, and then ends the stream" {
@@ -921,13 +927,6 @@ test "a long line comes back though a shutdown or a silence cuts it short" {
   })
 }
 
-fn shut_down() {
-  since = checkpoint()
-  send_sigterm()
-  expect since.exit_codes() == [0]
-  expect checkpoint().at - since.at < 1_000
-}
-
 test "a record's counter that's too high is stray, and so is a fix's that's too low" {
   lines = """
     FIX 5000 2026-04-01T00:00:00Z
@@ -947,7 +946,7 @@ test "a record's counter that's too high is stray, and so is a fix's that's too 
     DAMAGED 6 2026-04-01T00:29:57.638Z 2026-04-01T00:50:02.122Z stray FIX 74 2026-04-01T00:40:00Z
     TIME 7 8000 2026-04-01T00:50:00.000Z 2.122 interpolated d
     """
-  expect_replies(lines, replies, settings: "salvage=10")
+  expect_replies("gap_s=1200 salvage=10", lines, replies)
 }
 
 test "a real restart and a real leap are believed" {
@@ -969,7 +968,7 @@ test "a real restart and a real leap are believed" {
     TIME 5 2500 2026-03-31T23:40:00.000Z 2.242 extrapolated d
     TIME 6 3100 2026-03-31T23:50:00.000Z 2.122 extrapolated e
     """
-  expect_replies(lines, replies, settings: each("salvage=10", ""))
+  expect_replies(each("gap_s=1200 salvage=10", "gap_s=1200"), lines, replies)
 }
 
 test "a stray at a rollover, and a counter that's too wide and leaves a leap behind" {
@@ -993,7 +992,7 @@ test "a stray at a rollover, and a counter that's too wide and leaves a leap beh
     DAMAGED 6 2026-04-01T00:29:57.638Z 2026-04-01T01:00:02.122Z impossible REC 65536 d
     TIME 7 2464 2026-04-01T01:00:00.000Z 2.122 interpolated e
     """
-  expect_replies(lines, replies, settings: "salvage=10 bits=16")
+  expect_replies("gap_s=1200 salvage=10 bits=16", lines, replies)
 }
 
 test "a wrong counter is believed if the line after it is torn" {
@@ -1007,7 +1006,7 @@ test "a wrong counter is believed if the line after it is torn" {
     RANGE 5 6800 2026-04-04T02:51:28.089Z 2026-12-01T00:00:00.000Z estimated b
     """
   lines = "FIX 5000 2026-04-01T00:00:00Z\nREC 267744 a\nRE\nREC 6800 b"
-  expect_replies(lines, replies, settings: "salvage=10")
+  expect_replies("gap_s=1200 salvage=10", lines, replies)
 }
 
 const leaping = "FIX 5000 2026-04-01T00:00:00Z\nREC 267744 a\n"
@@ -1035,11 +1034,9 @@ test "a fix with a record joined to it settles the line in doubt, and uses up th
     ACCEPTED 5
     TIME 3 600 2026-04-04T23:30:00.000Z 2.362 extrapolated a
     DAMAGED 4 2026-04-04T23:29:57.638Z 2026-12-01T00:00:00.000Z torn FIX 1200 2026-04-REC 1800 b
-    ERROR 6 the counter must be a whole number
     """
-  with_server(() => {
-    expect send("a", "{header} gap_s=1200 salvage=1\n{lines}\nEND\n") == "READY\n{replies}\n"
-  })
+  error = "ERROR 6 the counter must be a whole number"
+  expect_replies("gap_s=1200 salvage=1", lines, replies, last_reply: error)
 }
 
 test "no line is in doubt without room to set it aside" {
@@ -1087,7 +1084,7 @@ test "the README's salvage" {
     DAMAGED 7 2026-04-01T00:29:57.878Z 2026-04-04T23:50:02.122Z torn REC 80REC 600 temp=-51.3
     TIME 8 1200 2026-04-04T23:50:00.000Z 2.122 extrapolated temp=-50.9
     """
-  expect_replies(lines, replies, settings: "salvage=10")
+  expect_replies("gap_s=1200 salvage=10", lines, replies)
 }
 
 // Line 4 should have read 8643000, so line 5 seems to add a run of 100 days.
@@ -1123,7 +1120,7 @@ test "a count that the fixes have overruled makes no later line impossible" {
     TIME 10 15120600 2026-08-24T00:10:00.000Z 2.122 estimated d
     DAMAGED 11 2026-08-24T00:09:57.878Z 2026-12-01T00:00:00.000Z impossible REC 40000000 e
     """
-  expect_replies_with("salvage=10", lines, replies)
+  expect_replies("salvage=10", lines, replies)
 }
 
 // Record b has the last counter that fits.
@@ -1144,11 +1141,9 @@ test "after a withdrawal, the deployment's length is counted from the reinstated
     ACCEPTED 4
     TIME 5 45920000 2026-09-19T00:00:00.000Z 1730.347 estimated a
     TIME 6 52404753 2026-12-03T01:19:13.000Z 3027.557 estimated b
-    ERROR 7 the counter has run for longer than the deployment
     """
-  with_server(() => {
-    expect send("a", "{header} gap_s=8640000\n{lines}\nEND\n") == "READY\n{replies}\n"
-  })
+  error = "ERROR 7 the counter has run for longer than the deployment"
+  expect_replies("gap_s=8640000", lines, replies, last_reply: error)
 }
 
 // ## Damaged streams, against a plain model of salvage
@@ -1250,18 +1245,6 @@ fn lines_set_aside(lines: [Text], allowance: Int, replies: [Text] = []) -> List<
   }
 
   aside
-}
-
-// A record's line, and the times that its reply allows.
-data Dated { line: Int, earliest: Int, latest: Int }
-
-fn dated(reply: Str) -> Dated? {
-  [("TIME" | "RANGE"), number, _, first, second, ..] = reply.words().list() else return none
-  line = try number.to_int()
-  ms = (try time.parse(first)).ms()
-  if time.parse(second) is some(end) { return Dated { line, earliest: ms, latest: end.ms() } }
-  uncertainty = try second.replace(".", "").to_int()
-  Dated { line, earliest: ms - uncertainty, latest: ms + uncertainty }
 }
 
 // Adds the DAMAGED lines to the replies that the stream got with those lines blank.

@@ -20,6 +20,8 @@ const crude: Logger = Logger { ..cold, drift_ppm: 100_000 }
 // A line, with what really happened. `boots` counts the logger's restarts.
 data Written { entry: Entry, true_ms: Int, boots: Int }
 
+fn entries_of(lines: [Written]) -> List<Entry> { lines.map(line => line.entry) }
+
 type Instrument {
   logger: Logger,
   rng: random.Rng,
@@ -113,6 +115,44 @@ fn mend(logger: Logger, entries: [Entry]) -> List<Released> {
   released + mender.take_released()
 }
 
+// Returns the lines of the fixes that the technician is told were accepted or reinstated, and
+// weren't withdrawn.
+fn believed_lines(logger: Logger, entries: [Entry]) -> List<Int> {
+  var mender = Mender(logger), believed = List<Int>()
+  for line, entry in entries {
+    for notice in mender.feed(line, entry) {
+      if notice is :accepted { believed.push(line) }
+      if notice is :withdrawn(earlier) { expect believed.pop() == earlier }
+      if notice is :reinstated(earlier, _) { believed.extend([earlier, line]) }
+    }
+  }
+
+  believed
+}
+
+fn reinstated_lines(logger: Logger, entries: [Entry]) -> List<Int> {
+  var mender = Mender(logger), reinstated = List<Int>()
+  for line, entry in entries {
+    if mender.feed(line, entry).last() is some(:reinstated(earlier, _)) { reinstated.push(earlier) }
+  }
+
+  reinstated
+}
+
+// Where the counter alone puts each line, counting from the first.
+fn likely_places(logger: Logger, lines: [Written]) -> List<Place> {
+  var counter = Counter()
+  lines.map(line => {
+    if line.entry.reading() is some(reading) {
+      _ = counter.advance(logger, reading, line.entry is :record(_, _))
+    } else {
+      counter.note_restart()
+    }
+
+    counter.places().likely
+  })
+}
+
 fn expect_all_back_in_order(entries: [Entry], released: [Released]) {
   expect released.map(each => Entry.record(each.record.reading, each.record.values))
     == entries.filter(entry => entry is :record(_, _))
@@ -134,6 +174,15 @@ fn expect_true(lines: [Written], released: [Released]) {
   }
 }
 
+// Every record has to come back in order, with its true time in reach. Returns them.
+fn expect_mended(logger: Logger, lines: [Written]) -> List<Released> {
+  entries = entries_of(lines)
+  released = mend(logger, entries)
+  expect_all_back_in_order(entries, released)
+  expect_true(lines, released)
+  released
+}
+
 // The fixes on both sides of an interpolated record have to be from the same boot as it is.
 fn expect_no_interpolation_across_restarts(lines: [Written], released: [Released]) {
   for each in released.filter(each => each.basis is :interpolated) {
@@ -151,20 +200,14 @@ test "every record comes back with its true time in reach, whatever the buffer's
 ) {
   logger = Logger { ..each(cold, crystal, exact, crude), hold }
   lines = winter(logger, seed, may_hide: false)
-  entries = lines.map(line => line.entry)
-  released = mend(logger, entries)
-  expect_all_back_in_order(entries, released)
-  expect_true(lines, released)
+  released = expect_mended(logger, lines)
   expect_no_interpolation_across_restarts(lines, released)
 }
 
-test "the same holds when restarts hide in the counter" (seed: u64) {
+test "every record comes back with its true time in reach, though restarts hide" (seed: u64) {
   logger = each(cold, crystal, exact)
   lines = winter(logger, seed, may_hide: true)
-  entries = lines.map(line => line.entry)
-  released = mend(logger, entries)
-  expect_all_back_in_order(entries, released)
-  expect_true(lines, released)
+  released = expect_mended(logger, lines)
   expect_no_interpolation_across_restarts(lines, released)
 }
 
@@ -181,7 +224,7 @@ test "a stream may start anywhere, with dates that only just hold it" (seed: u64
   lines = if each(false, true) { from_next_boot(whole, start) } else { copy whole[Int(start)..] }
   [first, .., last] = lines else return
   logger = Logger { ..rated, from: first.true_ms, until: last.true_ms + 1 }
-  entries = lines.map(line => line.entry)
+  entries = entries_of(lines)
   expect_true(lines, mend(logger, entries))
   expect believed_lines(logger, entries).size == entries.count(entry => entry is :fix(_, _))
 }
@@ -210,11 +253,7 @@ fn with_glitches(logger: Logger, lines: [Written], seed: u64) -> List<Written> {
   for at, line in lines {
     glitched.push(line)
     if line.entry is :fix(_, _) { last_fix_boots = line.boots }
-    reading = match line.entry {
-      :record(reading, _) | :fix(reading, _) => reading
-      :restart => continue
-    }
-
+    reading = line.entry.reading() else continue
     if last_fix_boots is none or rng.below(3) != 0 { continue }
     is_late = last_fix_boots == line.boots and rng.below(2) == 0
     time = (if is_late { logger.until } else { logger.from + day / 2 }) - at * 60_000
@@ -242,14 +281,13 @@ test "glitches anywhere move no time, even while a hidden restart is being found
 ) {
   logger = Logger { ..each(cold, exact), hold }
   lines = with_glitches(logger, winter(logger, seed, may_hide: true), seed)
-  expect times_of(mend(logger, lines.map(line => line.entry)))
-    == times_of(mend(logger, garbled(logger, lines)))
+  expect times_of(mend(logger, entries_of(lines))) == times_of(mend(logger, garbled(logger, lines)))
 }
 
 test "glitches leave the true time in reach" (seed: u64) {
   logger = each(cold, exact)
   lines = with_glitches(logger, winter(logger, seed, may_hide: true), seed)
-  expect_true(lines, mend(logger, lines.map(line => line.entry)))
+  expect_true(lines, mend(logger, entries_of(lines)))
 }
 
 // The receiver has spells of being wrong by up to two days, either way. Its fixes agree with each
@@ -268,26 +306,11 @@ fn with_wrong_spells(lines: [Written], seed: u64) -> List<Written> {
   spoiled
 }
 
-// Returns the lines of the fixes that the technician is told were accepted or reinstated, and
-// weren't withdrawn.
-fn believed_lines(logger: Logger, entries: [Entry]) -> List<Int> {
-  var mender = Mender(logger), believed = List<Int>()
-  for line, entry in entries {
-    for notice in mender.feed(line, entry) {
-      if notice is :accepted { believed.push(line) }
-      if notice is :withdrawn(earlier) { expect believed.pop() == earlier }
-      if notice is :reinstated(earlier, _) { believed.extend([earlier, line]) }
-    }
-  }
-
-  believed
-}
-
 // A disputed range has to hold the truth if the believed fix after it is good. Any other record
 // needs the one before it to be good too. Returns the records that were checked.
 fn expect_true_beside_good_fixes(logger: Logger, seed: u64) -> List<Released> {
   lines = with_wrong_spells(winter(logger, seed, may_hide: false), seed)
-  entries = lines.map(line => line.entry)
+  entries = entries_of(lines)
   released = mend(logger, entries)
   expect_all_back_in_order(entries, released)
 
@@ -322,9 +345,9 @@ fn with_wrong_first_fixes(logger: Logger, lines: [Written], seed: u64) -> List<W
   for run in fix_lines.chunks_by(at => lines[at].boots) {
     [first, second, .., last] = run else continue
     if lines[last].true_ms - lines[second].true_ms < 2 * logger.gap_s * 1_000 { continue }
-    could_hide = lines[first + 1..second + 1].any(line => match line.entry {
-      :record(reading, _) | :fix(reading, _) => reading <= logger.gap_ticks()
-      :restart => true
+    could_hide = lines[first + 1..second + 1].any(line => {
+      reading = line.entry.reading() else return true
+      reading <= logger.gap_ticks()
     })
 
     is_late = could_hide or rng.below(2) == 0
@@ -341,7 +364,7 @@ test "a wrong first fix that's outvoted leaves every answer as the good fixes al
 ) {
   logger = each(cold, crystal, exact, crude)
   lines = with_wrong_first_fixes(logger, winter(logger, seed, may_hide: false), seed)
-  entries = lines.map(line => line.entry)
+  entries = entries_of(lines)
 
   // A good fix that was rejected on the wrong one's word stays rejected.
   believed = believed_lines(logger, entries)
@@ -389,16 +412,13 @@ fn with_false_starts(logger: Logger, lines: [Written], seed: u64) -> List<Writte
 test "boots of one record each leave the true time in reach" (seed: u64, hold: Hold) {
   logger = Logger { ..each(cold, crystal, exact), hold }
   lines = with_false_starts(logger, winter(logger, seed, may_hide: false), seed)
-  entries = lines.map(line => line.entry)
-  released = mend(logger, entries)
-  expect_all_back_in_order(entries, released)
-  expect_true(lines, released)
+  _ = expect_mended(logger, lines)
 }
 
-test "they do so when the fix below them is withdrawn, too" (seed: u64) {
+test "boots of one record each leave the true time in reach, above a withdrawn fix" (seed: u64) {
   spoiled = with_wrong_first_fixes(cold, winter(cold, seed, may_hide: false), seed)
   lines = with_false_starts(cold, spoiled, seed)
-  expect_true(lines, mend(cold, lines.map(line => line.entry)))
+  expect_true(lines, mend(cold, entries_of(lines)))
 }
 
 test "in a stream of nonsense, records still keep their order and times don't run backward" (
@@ -443,7 +463,7 @@ test "the technician is told of every step that's longer than the gap, and of no
   var mender = Mender(logger), previous: Int? = none
   for line, entry in damaged(logger, winter(logger, seed, may_hide: true), seed) {
     replies = mender.feed(line, entry).map(notice => protocol.notice_line(line, notice))
-    (:record(reading, _) | :fix(reading, _)) = entry else continue
+    reading = entry.reading() else continue
     has_restarted = replies.has("RESTART {line}\n")
     step = if previous is some(last) {
       reading - (if has_restarted { 0 } else { last })
@@ -604,7 +624,7 @@ fn Story.is_shown(self, record: Int) -> Bool {
 }
 
 fn expect_true_where_shown(lines: [Written]) {
-  entries = lines.map(line => line.entry)
+  entries = entries_of(lines)
   story = Story {
     lines,
     places: likely_places(narrow, lines),
@@ -621,7 +641,7 @@ test "an outage that a good fix shows is allowed for, whatever restarts hide aro
 }
 
 // Lines 712 and 715 are rejected fixes that agree, with a restart of a second or two between them.
-test "it's allowed for when only the later of two fixes that agree reaches the truth" {
+test "an outage is allowed for when only the later of two fixes that agree reaches the truth" {
   expect_true_where_shown(flickering(15_971_533_037_695_653_590))
 }
 
@@ -642,7 +662,9 @@ fn with_late_fixes(lines: [Written], seed: u64) -> List<Written> {
   spoiled
 }
 
-test "it's allowed for when the fix above it is withdrawn, too" (seed: u64) {
+test "an outage that a good fix shows is allowed for, though the fix above is withdrawn" (
+  seed: u64,
+) {
   expect_true_where_shown(with_late_fixes(flickering(seed), seed))
 }
 
@@ -662,7 +684,9 @@ fn with_forerunners(lines: [Written], seed: u64) -> List<Written> {
   spoiled
 }
 
-test "it's allowed for when a wrong fix agrees with it, too" (seed: u64) {
+test "an outage that a good fix shows is allowed for, though a wrong fix agrees with that one" (
+  seed: u64,
+) {
   expect_true_where_shown(with_forerunners(flickering(seed), seed))
 }
 
@@ -678,10 +702,7 @@ test "a measured rate leaves the true time in reach, and time running forward" (
 ) {
   logger = Logger { ..each(cold, crystal, exact, crude), hold, learn_s }
   lines = winter(logger, seed, may_hide: false)
-  entries = lines.map(line => line.entry)
-  released = mend(logger, entries)
-  expect_all_back_in_order(entries, released)
-  expect_true(lines, released)
+  _ = expect_mended(logger, lines)
 }
 
 test "glitches move no time that's counted on at a rate" (
@@ -691,8 +712,7 @@ test "glitches move no time that's counted on at a rate" (
 ) {
   logger = Logger { ..cold, hold, learn_s }
   lines = with_glitches(logger, winter(logger, seed, may_hide: true), seed)
-  expect times_of(mend(logger, lines.map(line => line.entry)))
-    == times_of(mend(logger, garbled(logger, lines)))
+  expect times_of(mend(logger, entries_of(lines))) == times_of(mend(logger, garbled(logger, lines)))
 }
 
 fn without_times(released: [Released]) -> List<(Int, Basis, Bool)> {
@@ -719,49 +739,24 @@ test "learn_s changes no fix's fate, no record's basis and no reply's place" (
 // A believed fix, and the latest rate as of that fix, which is `passed` over `counted`.
 data Paced { line: Int, time: Int, uptime: Int, is_reinstated: Bool, passed: Int, counted: Int }
 
-// Where the counter alone puts each line, counting from the first.
-fn likely_places(logger: Logger, lines: [Written]) -> List<Place> {
-  var counter = Counter()
-  lines.map(line => {
-    if line.entry.reading() is some(reading) {
-      _ = counter.advance(logger, reading, line.entry is :record(_, _))
-    } else {
-      counter.note_restart()
-    }
-
-    counter.places().likely
-  })
-}
-
-// Returns the uptime at each line, and the lines of the fixes that are reinstated.
-fn follow(logger: Logger, lines: [Written]) -> (List<Int>, List<Int>) {
-  var mender = Mender(logger), reinstated = List<Int>()
-  for at, line in lines {
-    if mender.feed(at, line.entry).last() is some(:reinstated(earlier, _)) {
-      reinstated.push(earlier)
-    }
-  }
-
-  (likely_places(logger, lines).map(place => place.uptime), reinstated)
-}
-
 // A plain model of the mark, which knows when the logger really restarted.
 fn paced_fixes(logger: Logger, lines: [Written]) -> List<Paced> {
-  (uptimes, reinstated) = follow(logger, lines)
+  places = likely_places(logger, lines)
+  reinstated = reinstated_lines(logger, entries_of(lines))
   var paced = List<Paced>(), mark: Paced? = none, passed = 1, counted = 1
-  for line in believed_lines(logger, lines.map(line => line.entry)) {
+  for line in believed_lines(logger, entries_of(lines)) {
     :fix(_, some(time)) = lines[line].entry else panic("only a fix is believed")
     is_reinstated = reinstated.has(line)
     var is_mark = true
     if mark is some(from) and lines[from.line].boots == lines[line].boots and not is_reinstated {
-      is_mark = uptimes[line] - from.uptime >= logger.learn_s * 1_000
+      is_mark = places[line].uptime - from.uptime >= logger.learn_s * 1_000
       if is_mark {
         passed = time - from.time
-        counted = uptimes[line] - from.uptime
+        counted = places[line].uptime - from.uptime
       }
     }
 
-    fix = Paced { line, time, uptime: uptimes[line], is_reinstated, passed, counted }
+    fix = Paced { line, time, uptime: places[line].uptime, is_reinstated, passed, counted }
     if is_mark { mark = fix }
     paced.push(fix)
   }
@@ -783,10 +778,10 @@ fn Paced.count_on(self, logger: Logger, uptime: Int, below: Paced?) -> Int {
 
 // Returns the records that were counted on at a rate other than 1.
 fn expect_modeled_rates(logger: Logger, lines: [Written]) -> List<Released> {
-  (uptimes, _) = follow(logger, lines)
+  places = likely_places(logger, lines)
   fixes = paced_fixes(logger, lines)
   var floor = 0, rated = List<Released>()
-  for each in mend(logger, lines.map(line => line.entry)) {
+  for each in mend(logger, entries_of(lines)) {
     at = each.record.line
 
     // An estimate left before a later fix could reinstate the one above it.
@@ -796,7 +791,7 @@ fn expect_modeled_rates(logger: Logger, lines: [Written]) -> List<Released> {
       is_extrapolated = each.basis is :extrapolated and lines[above.line].boots == lines[at].boots
       if is_extrapolated or is_estimate {
         below = if is_extrapolated { fixes.first_where(fix => fix.line > at) } else { none }
-        expect ms == max(floor, above.count_on(logger, uptimes[at], below))
+        expect ms == max(floor, above.count_on(logger, places[at].uptime, below))
         if above.passed != above.counted { rated.push(each) }
       }
     }
@@ -816,13 +811,16 @@ test "records are counted on as a plain model has it, while restarts hide" (
   _ = expect_modeled_rates(logger, winter(logger, seed, may_hide: true))
 }
 
-test "they're counted on as it has it, while fixes are withdrawn" (seed: u64, learn_s: Learning) {
+test "records are counted on as a plain model has it, while fixes are withdrawn" (
+  seed: u64,
+  learn_s: Learning,
+) {
   logger = Logger { ..each(cold, crystal, crude), learn_s }
   lines = with_wrong_first_fixes(logger, winter(logger, seed, may_hide: false), seed)
   _ = expect_modeled_rates(logger, lines)
 }
 
-test "those winters count many records on at a rate" {
+test "the winters drawn for the model of rates count many records on at a rate" {
   logger = Logger { ..cold, hold: 10, learn_s: 1_000 }
   rated = List.filled_by(10, seed => expect_modeled_rates(logger, winter(logger, u64(seed), true)))
   basis = each(Basis.estimated, Basis.extrapolated)

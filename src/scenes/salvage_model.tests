@@ -148,7 +148,7 @@ test "a damaged stream is answered as if the lines set aside were blank, and tho
   })
 }
 
-test "those streams have every kind of damage" {
+test "the streams drawn for the model of salvage have every kind of damage" {
   aside = List.filled_by(100, seed => lines_set_aside(damaged_stream(u64(seed), 20), 12)).join([])
   reason = each("torn", "long", "impossible", "stray")
   expect aside.count(each => each.reason == reason) >= 15

@@ -1,4 +1,4 @@
-// A client on a 115,200 baud link, for the scripts that need one.
+// What the scripts share: the built server, and a client on a 115,200 baud link.
 import exec
 import net
 import settings
@@ -11,15 +11,27 @@ const piece_time = 50ms
 
 // Starts the built server, and stops it when `check` returns.
 pub fn with_server<E>(check: fn(net.Port) fails E) {
+  server = start_server()
+  check(server.port)
+  server.stop()
+}
+
+pub type Server { pub readonly port: net.Port, process: exec.Child }
+
+// Starts the built server, and waits until it's listening.
+pub fn start_server() -> Server {
   program = Env.get("PROGRAM") else panic("PROGRAM isn't set")
   port = settings.port("PORT") else panic("PORT isn't set")
   command = exec.any_program(program, ["--listen", "127.0.0.1:{port}"])
-  :started(server) = exec.start(command, exec.Start { output: :pipe, error: :inherit })
+  :started(process) = exec.start(command, exec.Start { output: :pipe, error: :inherit })
     else panic("the server didn't start")
-  if Exec.stream(server, :output)?.next() is none { panic("the server didn't start") }
+  if Exec.stream(process, :output)?.next() is none { panic("the server didn't start") }
 
-  check(port)
-  if exec.stop(server, :term, 10s) is not :exited(0) { panic("the server didn't stop cleanly") }
+  Server { port, process }
+}
+
+pub fn Server.stop(self) {
+  if exec.stop(@process, :term, 10s) is not :exited(0) { panic("the server didn't stop cleanly") }
 }
 
 // A fix, and then `count` records that are `step` seconds apart.

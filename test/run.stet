@@ -1,38 +1,46 @@
 // A check of the built server, for what a simulation can't show: real sockets, speed and memory.
-import exec
 import net
-import settings
 import tasks
 import time
+import ./link { Server, header }
 
-const header = "LOGGER from=2026-03-01T00:00:00Z until=2026-12-01T00:00:00Z"
 const first_fix = "FIX 0 2026-06-01T00:00:00Z"
 const default_hold = 100_000
 
 fn main() {
-  program = Env.get("PROGRAM") else panic("PROGRAM isn't set")
-  port = settings.port("PORT") else panic("PORT isn't set")
-  command = exec.any_program(program, ["--listen", "127.0.0.1:{port}"])
-  :started(server) = exec.start(command, exec.Start { output: :pipe, error: :inherit })
-    else panic("the server didn't start")
-  if Exec.stream(server, :output)?.next() is none { panic("the server didn't start") }
+  server = link.start_server()
+  check_several_loggers(server.port)
+  check_longest_lines(server.port)
+  check_rejected_fixes(server.port)
+  check_trial(server.port)
+  check_unended_last_line(server.port)
+  check_salvage(server.port)
+  check_rate(server.port)
+  check_flipped_bit(server.port)
+  check_shutdown(server)
+}
 
-  // Several loggers at once overflow their buffers. The last line has no line ending.
+// Several loggers at once overflow their buffers. The last line has no line ending.
+fn check_several_loggers(port: net.Port) {
   _ = tasks.map_index(4, i => {
     values = "{i}".repeat(80)
     input = "{stream(250_000, values)}FIX 250000 2026-06-03T21:26:50Z"
     output = exchange(net.connect("127.0.0.1", port), input)
     check(output, values, estimated: 250_000 - default_hold, interpolated: default_hold, "DONE")
   })
+}
 
-  // The longest lines fill the buffer's 8 MiB long before they reach its count.
-  values = "x".repeat(4_096 - "REC 9999 ".size)
+// The longest lines fill the buffer's 8 MiB long before they reach its count.
+fn check_longest_lines(port: net.Port) {
+  values = longest_values()
   fitting = (8 << 20) / values.size
   input = "{stream(10_000, values)}FIX 10000 2026-06-01T02:46:41Z\nEND\n"
   output = exchange(net.connect("127.0.0.1", port), input)
   check(output, values, estimated: 10_000 - fitting, interpolated: fitting, "DONE")
+}
 
-  // Each record in a full buffer has to allow for as many rejected fixes as can be remembered.
+// Each record in a full buffer has to allow for as many rejected fixes as can be remembered.
+fn check_rejected_fixes(port: net.Port) {
   var doubted = stream(default_hold, "doubted")
   for i in 0..64 {
     doubted.add(
@@ -42,9 +50,11 @@ fn main() {
 
   widened = exchange(net.connect("127.0.0.1", port), doubted)
   check(widened, "doubted", estimated: default_hold, interpolated: 0, "DONE")
+}
 
-  // A full buffer waits on a fix that's on trial. It's dated from that fix if one more record makes
-  // it stand, and from the two that outvote it otherwise.
+// A full buffer waits on a fix that's on trial. It's dated from that fix if one more record makes
+// it stand, and from the two that outvote it otherwise.
+fn check_trial(port: net.Port) {
   var tried = "{header}\n"
   for reading in 0..default_hold { tried.add("REC {reading} tried\n") }
   tried.add("FIX 100000 2026-09-02T03:46:40Z\n")
@@ -55,8 +65,11 @@ fn main() {
       .count(line => line.contains(" 2026-{month}-") and line.ends_with("extrapolated tried"))
     if dated != default_hold { panic("{dated} records were dated from the right fix") }
   }
+}
 
-  // A last line with no line ending has the same limit as any other.
+// A last line with no line ending has the same limit as any other.
+fn check_unended_last_line(port: net.Port) {
+  values = longest_values()
   longest = "{stream(1, values)}REC 0001 {values}"
   if not exchange(net.connect("127.0.0.1", port), longest).ends_with("{values}\nDONE\n") {
     panic("the longest last line was refused")
@@ -64,23 +77,6 @@ fn main() {
 
   too_long = exchange(net.connect("127.0.0.1", port), "{longest}x")
   check(too_long, values, estimated: 1, interpolated: 0, "ERROR 4 the line is too long")
-
-  check_salvage(port)
-  check_rate(port)
-  check_flipped_bit(port)
-
-  // A shutdown sends a full buffer, though the client is partway through a line.
-  client = net.connect("127.0.0.1", port)
-  client.add("{stream(default_hold, "held")}FIX 100000 garbled\nREC 1".bytes)
-  var replies = List<u8>()
-  while not replies.ends_with("unreadable\n") {
-    replies.extend(client.next() else panic("the connection closed early"))
-  }
-
-  (stopped, rest) = tasks.all(() => exec.stop(server, :term, 10s), () => read_to_end(client))
-  if stopped is not :exited(0) { panic("the server didn't stop cleanly") }
-  last_line = "ERROR 100004 the server is shutting down"
-  check(rest, "held", estimated: default_hold, interpolated: 0, last_line)
 }
 
 // As many of the longest lines as may be set aside wait among a full buffer's records. The first is
@@ -145,6 +141,23 @@ fn check_flipped_bit(port: net.Port) {
     if not output.ends_with(ending) { panic("the winter didn't end as it should") }
   }
 }
+
+// A shutdown sends a full buffer, though the client is partway through a line.
+fn check_shutdown(server: Server) {
+  client = net.connect("127.0.0.1", server.port)
+  client.add("{stream(default_hold, "held")}FIX 100000 garbled\nREC 1".bytes)
+  var replies = List<u8>()
+  while not replies.ends_with("unreadable\n") {
+    replies.extend(client.next() else panic("the connection closed early"))
+  }
+
+  (_, rest) = tasks.all(() => server.stop(), () => read_to_end(client))
+  last_line = "ERROR 100004 the server is shutting down"
+  check(rest, "held", estimated: default_hold, interpolated: 0, last_line)
+}
+
+// These fill a line whose counter has four digits.
+fn longest_values() -> Text { "x".repeat(4_096 - "REC 9999 ".size) }
 
 // One record a second, after a fix.
 fn stream(count: Int, values: Str) -> Text {

@@ -313,12 +313,20 @@ restart explains the fixes that disagree with it. If it's far too late, the time
 until the truth catches up. A `REINSTATED … conflict` with no `WITHDRAWN` is the sign of that. Remove
 the wrong fix and send the file again.
 
+A run's wrong first fix isn't withdrawn if each later boot has only one fix, or if the wrong fix comes
+twice. In the first case, the only sign is that the good fixes after it are rejected. A stale first fix,
+with a time from before the outage, can pass for a hidden restart, so check the fix above a
+`REINSTATED … restart` too. In each case, remove the wrong fix and send the file again.
+
 Two fixes that agree are trusted even if both are wrong. They can get a good fix withdrawn, and the
 times and `disputed` ranges that they give may then miss the truth.
 
 **Wrong counters that are believed.** A line is refused if the counter has run for longer than the
 deployment. After a `REINSTATED … conflict`, that's counted only from the latest fix so reinstated. Until
 that reply, a wrong counter can still get sound lines refused, even the fixes that would overrule it.
+
+A counter that's just one tick behind the line above looks like a restart, and can get a good fix
+withdrawn. A `RESTART` with a `LEAP` is the sign of that. Use `salvage`, or correct the line.
 
 **Rejected fixes.** The last 64 that disagree with each other are remembered. A good one that's older
 than those can't be reinstated, and uncertainties no longer allow for it. They also allow for the last
@@ -328,9 +336,21 @@ than those can't be reinstated, and uncertainties no longer allow for it. They a
 fixes' own errors. A day suits daily fixes. A rate stays in use until another is measured, even after a
 restart or a conflict.
 
-**Torn lines and broken connections.** A torn line that's malformed ends the stream, with an `ERROR`
-that names it, unless `salvage` sets it aside. Held records and lines set aside don't outlive their
-connection, so send the file again if that breaks.
+**Torn lines.** A line that's torn in its values hides the record that's joined to it, even with
+`salvage`. The two come back as one record, with the first one's time. A long line can hide a record too,
+since only its first 4,096 bytes come back. Look for `REC ` in the middle of a line, and split it there.
+
+**Joined files.** All that follows `END` is dropped, and the reply is still `DONE`. If there's no `END`
+between two files, `salvage` takes the second `LOGGER` for a torn line, and dates its records as the first
+logger's. Send each file on a connection of its own.
+
+**Clients that wait.** The bash client above never closes its sending side, so it waits if `END` has no
+line ending. End the file with a newline.
+
+**Broken connections and stopping the server.** Held records and lines set aside don't outlive their
+connection. SIGTERM and Ctrl-C send them first, but a shutdown with many full buffers and rejected fixes
+can run out of time. SIGHUP, as from closing the server's terminal, sends nothing. Start the server with
+`nohup`, and let streams end before you stop it. If a reply has no `DONE` or `ERROR`, send the file again.
 
 **Slow readers.** A client that reads nothing for a minute while replies wait is disconnected. The server
 sees reading only in large steps, so a client as slow as 9,600 baud may be taken for one.

@@ -26,8 +26,7 @@ README.md defines the words that are used here, and refers to the numbered rules
 
 ### Counters
 
-- Only records repeat a run's opening counter. A fix above or among them neither counts as a repeat nor
-  stops one.
+- A fix above or among a run's first records neither counts as a repeat nor stops one.
 - A boot that's noted above the first record or fix may have come before `from`.
 
 ### Rejected fixes

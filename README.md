@@ -1,16 +1,22 @@
 # Mending a logger's clock
 
-A TCP server that corrects the timestamps on a field logger's records, from the satellite fixes among
-them. It holds records until the next fix, tells rollovers from restarts, rejects implausible fixes
-and spreads the drift between good ones. It saves nothing and has no sign-in, so keep it on the
-station's own network.
+A data logger that's left out through an Antarctic winter keeps poor time. Its clock drifts in the cold,
+and starts again from zero whenever the battery fails. This program is a TCP server that works out when
+each of the logger's records was really written, from the occasional satellite times among them. You send
+it the logger's lines, and each record comes back with a corrected time and an uncertainty, or with a
+range of possible times.
+
+## Mending a file
+
+Build the server and start it. It saves nothing and has no sign-in, so keep it on the station's own
+network.
 
     stet build
     tmp/main --listen 127.0.0.1:9000
 
-## An example
-
-Put this in winter.txt:
+Put these lines in winter.txt. The first describes the logger. Each `REC` is a *record*, which has the
+reading of the logger's clock, called its *counter*, and then the values that were measured. Each `FIX`
+is a satellite *fix*, which has the counter and the true time.
 
     LOGGER from=2026-03-01T00:00:00Z until=2026-12-01T00:00:00Z bits=16 gap_s=7200 drift_ppm=500
     FIX 60000 2026-06-01T00:00:00Z
@@ -25,7 +31,7 @@ Put this in winter.txt:
     REC 7260 temp=-37.2
     END
 
-Send it with any client that reads while it writes, such as netcat or this:
+From another terminal, send it with any client that reads while it writes, such as netcat or this:
 
     bash -c 'exec 3<>/dev/tcp/127.0.0.1/9000; cat winter.txt >&3 & cat <&3'
 
@@ -46,6 +52,42 @@ The reply is:
     TIME 9 60 2026-06-09T11:00:00.000Z 3.803 extrapolated temp=-38.0
     TIME 11 7260 2026-06-09T13:00:00.000Z 3.803 estimated temp=-37.2
     DONE
+
+### Reading the reply
+
+The first number in a reply is that of a line in your file. So the first `TIME` says that the record on
+line 3, whose counter read 63600, was written at 01:00:01 UTC on June 1, give or take 3.604 seconds. Then
+come its *basis*, which says how that time was found, and its values.
+
+- The fixes on lines 2 and 6 are accepted, and show that the clock lost three seconds in three hours.
+  Lines 3 and 4 are `interpolated` between them. The counter passed its top before line 4.
+- The fix on line 5 is rejected, since 1980 is outside the dates on line 1.
+- The logger restarted before line 8, and again before line 9. Nothing shows how long it was off each
+  time, so line 8 is `enclosed`, and gets only a `RANGE` with its earliest and latest possible times.
+  Lines 7 and 9 are `extrapolated`, each from the one fix on its own side of the restarts.
+- No fix follows line 11, so its time is `estimated` from the last one.
+- `DONE` says that every record has come back.
+
+## Words used here
+
+- A *stream* is the lines that are sent on one connection. Earlier lines are *above* later ones. The
+  *deployment* is the time from `from` to `until`.
+- A *rollover* is the counter passing its top and going on from zero. A *restart*, or *boot*, is the
+  logger starting again after an *outage* of unknown length. A counter that falls has rolled over if it
+  could have passed its top within the setting `gap_s`, and otherwise the logger restarted. One that
+  stays the same or rises has run on, however far it rose.
+- A restart is *hidden* if you don't note it, and the counter then rises, stays the same or seems to roll
+  over. Only the fixes can show it.
+- A *run* is the lines from the start of the stream, or from a `RESTART` reply, to the next such reply.
+- A *repeat* is a record with the same counter as its run's first record, if that's at most `gap_s` in
+  ticks and there has been no rollover. It may have been a boot of its own.
+- A fix is *accepted* if the counter can account for its time, and otherwise it's *rejected*. A rejected
+  fix is *reinstated* if a later one bears it out, and that one is then accepted. A run's first accepted
+  fix can be *withdrawn*, if two later ones outvote it.
+- A fix is *believed* if it has been accepted or reinstated, and not withdrawn. Times come only from
+  believed fixes. A counter is believed if it's taken as written.
+- Records are *held* in a *buffer* until a fix below them is believed. If the buffer fills, the oldest are
+  released early, as estimates.
 
 ## The protocol
 
@@ -79,7 +121,7 @@ are RFC 3339. The first line is `LOGGER` and its settings:
 | `LEAP line` | The counter has risen by more than `gap_s` since the record or fix before, or reads more than that just after a restart. It's believed, since lines may be missing, but check it for a flipped bit. This follows the line's `RESTART`, and precedes its other replies. The first record or fix never gets one |
 | `ACCEPTED line`, `REJECTED line why` | A fix's fate. It's `unreadable`, `outside` the deployment, or too `early` or `late` for the counter |
 | `REINSTATED line why` | A later fix bore out that rejected one. There was a hidden `restart`, or a `conflict` with the fixes before it |
-| `WITHDRAWN line` | That fix was on trial, and the two fixes in the `REINSTATED … conflict` that follows have outvoted it |
+| `WITHDRAWN line` | That fix was on trial, as described below, and the two fixes in the `REINSTATED … conflict` that follows have outvoted it |
 | `DAMAGED line earliest latest reason text` | A line that `salvage` set aside |
 | `DONE`, `ERROR line message` | The last reply. Every record on an earlier line has come back before it |
 
@@ -87,18 +129,21 @@ are RFC 3339. The first line is `LOGGER` and its settings:
 |-|-|
 | `interpolated` | lies between two fixes, with no restart between them |
 | `extrapolated` | is counted from the one fix on its side of a restart |
-| `enclosed` | has a restart on each side, or a restart and the start of the stream, with no fix between. A repeat may stand for the later restart |
+| `enclosed` | has a restart on each side, or a restart and the start of the stream, with no fix between. A repeat may stand for the later restart. A record that could be on either side of a hidden restart that's found is `enclosed` too |
 | `disputed` | lies between fixes that conflict |
 | `estimated` | couldn't wait for a fix, since the buffer filled or the stream ended. It has only a range if there was no fix since the last restart |
+
+A line that's malformed or too long ends the stream with an `ERROR`, unless `salvage` sets it aside. So
+does a counter that's too wide, or has run for longer than the deployment.
 
 After the last reply, the server closes its sending side. Whatever else you send is read and thrown
 away, so the rest of a file can go on arriving while you read.
 
 ### A run's first fix is on trial
 
-A run begins at the start of the stream, or at a `RESTART` reply. Nothing can check its first accepted
-fix closely, so that one is on trial, unless it came with a reinstatement. Later fixes are judged
-against it, but the records above it go on waiting, and count toward the buffer's limits.
+Nothing can check a run's first accepted fix closely, so that one is *on trial*, unless it came with a
+reinstatement. Later fixes are judged against it, but the records above it go on waiting, and count
+toward the buffer's limits.
 
 - It **stands** when a later fix is accepted in any run, alone or with `REINSTATED … restart`, when the
   buffer goes over its limits, or when the stream ends. The records above it then come back.
@@ -113,11 +158,11 @@ uncertainties and ranges allow for that.
 
 ### Boots of one record each
 
-When a run's first records all have the same counter, of at most `gap_s` in ticks and before any
-rollover, each *repeat* may be a boot of its own. A record that would be `extrapolated` back across
-one gets an `enclosed` range instead. That begins as early as the believed fix above it, or `from`,
-allows, and ends as late as the fix below allows. A repeat gets no `RESTART` and adds nothing to the
-count, and records are still interpolated across it.
+A weak battery may last for just one record, so a logger can boot several times and write the same counter
+each time. That's why a record that would be `extrapolated` back across a repeat gets an `enclosed` range
+instead. The range begins as early as the believed fix above it, or `from`, allows, and ends as late as
+the fix below allows. A repeat gets no `RESTART` and adds nothing to the count, and records are still
+interpolated across it.
 
 ### Counting on at the measured rate
 
@@ -193,8 +238,9 @@ once `salvage` lines have been, the rest are treated as without it.
 | `impossible` | has a counter that's too wide, or would have run for longer than the deployment |
 | `stray` | has a counter that's out of line with its neighbors |
 
-A record or fix that would get `RESTART` or `LEAP` is *in doubt*, and its replies wait for the next line
-that isn't blank. It's believed unless that's a record or fix, and all of these make it stray:
+While `salvage` has room, a record or fix that would get `RESTART` or `LEAP` is *in doubt*, and its replies
+wait for the next line that isn't blank. Its counter is believed unless that line is a record or fix, and
+all three of these tests make it stray:
 
 1. Without it, the next line's counter would be possible, get no `RESTART`, and count at most twice
    `gap_s`.
@@ -208,87 +254,84 @@ the one below allows. With none below, it's `until`, or the latest for the one a
 
 ## What's proved, and what's only tested
 
-The numbers are those of the rules in NOTES.md. A restart is *known* if it gets a `RESTART` or a
-`REINSTATED … restart` before the record comes back. These are proved, for any stream:
+What's proved holds for every stream, and `stet prove --thorough` checks it. What's only tested has been
+tried on examples, on simulated loggers whose true times are known, or on the built server, by
+`stet test --thorough --scripts`. The rule numbers are those in NOTES.md. A restart is *known* if it gets
+a `RESTART` or a `REINSTATED … restart` before the record comes back.
 
-- **No record is lost (1).** Each one that's taken in is handed back once, in order and unchanged, and
-  none is left when the stream ends. Its values are read from its line, and written at the end of its
-  reply, byte for byte. It's refused only if its line is bad, or its counter is too wide or has
-  outlasted the deployment, and set aside only as below.
-- **No fix swallows a record (1).** A fix whose time contains `REC ` is a malformed line, and no other
-  time makes it one.
-- **An overruled count gets no line refused (10).** A `REINSTATED … conflict` drops all that was counted
-  before the reinstated fix, however often that happens, and no other reply drops any.
-- **No line causes a panic or an endless loop (1),** from parsing it to wording its replies. Every
-  released time is one that RFC 3339 can write.
-- **Estimates are a last resort.** A record leaves as one only while the buffer is over its limits, or
-  once the stream has ended. The buffer is within them after every line.
-- **Time never runs backward (2).** No time is before an earlier record's, and no range ends before one.
-- **Restarts (3).** A fall of the counter is a restart exactly when it couldn't have rolled over within
-  `gap_s`. A logger that runs on and keeps to `gap_s` is counted exactly, and is taken to have
-  restarted only if you say so.
-- **Leaps.** A line gets a `LEAP` exactly when more than `gap_s` is counted for it.
-- **The right fixes (3).** A fix that's believed releases every waiting record, at once or when its
-  trial ends, and each is dated from the nearest believed fix on either side. It's interpolated only if
-  no known restart is between them.
-- **Trials (6).** A fix goes on trial, stands and is withdrawn just as described above. No record
-  is dated from a withdrawn fix, before or afterward. When a fix stands, the records above it are
-  dated from the same fixes as if it had had no trial.
-- **Repeats (7).** No record is extrapolated back across a repeat that the counter has found.
-- **The drift is spread evenly.** An interpolated time is on the straight line between its fixes, to
-  the nearest millisecond. It's moved only to stay within what the fixes, `drift_ppm` and `fix_ms`
-  allow, or to keep time from running backward.
-- **Rates (3, 6).** The mark moves and rates are measured just as described above, so never across
-  a known restart, or by or from a withdrawn fix. A record that's counted on gets its fix's time plus
-  its count at that fix's latest rate, and is moved only for the same two reasons. Without
-  `learn_s`, no record has a rate, and a second counts as a second.
-- **`learn_s` changes no fix's fate and no record's basis (9),** and each line that isn't set aside
-  releases the same records. Times, uncertainties and the ends of ranges may differ, even for an
-  `interpolated` record that has to keep up with an estimate above it.
-- **The truth is in reach (4)** of the uncertainty or the range, if the record was written between
-  `from` and `until`, the clock and the fixes that date it are as good as the settings say, and every
-  restart between it and those fixes is known. An outage at a repeat is allowed for too, if the
-  record's run has a believed fix below the repeat and none above the record. A `disputed` range needs
+### Five promises that are proved
+
+**No record is lost (rule 1).** Each record that's taken in is handed back once, in order and with its
+values unchanged, and none is left when the stream ends. A record is refused only if its line is bad, or
+its counter is too wide or has outlasted the deployment, and it's set aside only by `salvage`. Getting
+lines from the socket, and replies back to it, is only tested.
+
+**Time never runs backward (rule 2).** No time is before an earlier record's, and no range ends before one.
+
+**Drift is never spread across a known restart (rule 3).** A record is dated from the nearest believed fix
+on either side, and is interpolated only if no known restart is between them. That no restart is missed,
+other than those under Limits, is only tested.
+
+**The true time is within the uncertainty or the range (rule 4),** on these conditions:
+
+- The record was written between `from` and `until`.
+- The clock, and the fixes that date the record, are as good as the settings say. A `disputed` range needs
   the later fix to be good, and either the count or the earlier fix.
-- **Which fixes are believed.** A good fix is accepted if those believed before it were good, and the
-  count between them is right. One that the count can't reach from the last believed fix is believed
-  only along with a second that agrees.
-- **A lone rejected fix moves no time (5),** wherever it comes. If no later fix agrees with it, every
-  record gets the time and the basis that it would if that fix were unreadable. Only uncertainties and
-  ranges may differ. This needs fewer than 64 rejected fixes to be waiting at once.
-- **Which rejected fixes count (4).** One that's weighed against the believed fixes on either side is
-  picked to be allowed for if it takes hidden restarts to reconcile them, and never if none could. That
-  each one is weighed, and that the bounds then reach the truth, is only tested.
-- **Which counters are set aside (8).** While `salvage` has room, a record or fix is `impossible`
-  exactly when it would be refused, in doubt exactly when it would get `RESTART` or `LEAP`, and `stray`
-  exactly by the three tests. Any other is taken in unchanged, in line order. Without `salvage`, a
-  stray or the line after it would have got a `LEAP` or an `ERROR`.
-- **No damaged line is lost (1).** No more are set aside than `salvage` allows. Each is handed back
-  once, in order and unchanged, and its text ends its reply. It comes with the nearest record below it,
-  or at the end of the stream, and has the times described above.
+- Every restart between the record and those fixes is known. An outage at a repeat is allowed for too, if
+  the record's run has a believed fix below the repeat and none above the record.
 
-Only tested:
-- That torn and long lines are set aside, that the right line settles a doubt, and that the replies are
-  then sent in the right order, which rules 1 and 8 also need. src/main.tests compares the server with a
-  plain model on damaged streams, and with itself without `salvage`.
-- That `learn_s` doesn't change which lines are set aside, or the order in which replies are sent.
-- That rounding a real clock's ticks loses no more than rule 4's proof allows, and that `from` rightly
-  stands in for a good fix until the first one comes. src/winter.tests checks these against simulated
-  loggers whose true times are known.
-- That the truth stays in reach when only a rejected fix shows a hidden restart (4).
-- That a trial leaves the allowance for rejected fixes as it was, and that a withdrawn fix leaves
-  the answers that the good fixes alone would give, when none of them stays rejected.
-- That the counter remembers each run's first record, and so finds its repeats, and that no restart
-  is missed but those listed below.
-- That a receiver whose time sticks or creeps is found out. A fix has to fit the earlier believed
-  fixes as well as the last, and choosing which of those to keep is only tested.
-- That uncertainties and ranges are no wider than they need to be, and the reason for a rejection.
-- The rest of the wire format, including how times are read and written, and the `LOGGER` settings.
-- That each line gets from the socket to the mender, and each released record back to the socket,
-  however a connection ends. test/run.stet tries that at full size.
-- That what's sent after a stream's end costs no reply (11). test/after_end.stet tries each way that a
-  line can end one. slow/slow_link.stet takes over a minute, so run it by hand, after `stet build`:
-  `PROGRAM=tmp/main PORT=9000 stet run slow/slow_link.stet`.
+It's only tested that this still holds when just a rejected fix shows a hidden restart, that rounding a
+real clock's ticks loses no more than the proof allows, and that `from` can stand in for a good fix until
+the first one comes.
+
+**A lone rejected fix moves no time (rule 5),** if no later fix agrees with it, and fewer than 64 rejected
+fixes are waiting at once. Every record gets the time and the basis that it would if that fix were
+unreadable. Only uncertainties and ranges may differ.
+
+### The finer rules
+
+**Counters (rules 7 and 10).** It's proved that `ROLLOVER`, `RESTART` and `LEAP` are given exactly as
+described, so a logger that runs on and keeps to `gap_s` is counted exactly. It's also proved that every
+`REINSTATED … conflict`, and no other reply, drops all that was counted before the reinstated fix, and
+that no record is extrapolated back across a repeat that was found. Finding the repeats is only tested.
+
+**Fixes (rule 4).** It's proved that a good fix is accepted, if those believed before it were good and
+the count between them is right, and that one which the count can't reach from the last believed fix is
+believed only along with a second that agrees. It's also proved that a rejected fix, once it's weighed
+against the believed ones on either side, is picked to be allowed for if it takes hidden restarts to
+reconcile them, and never if none could. It's only tested that each one is weighed, that a rejection
+gives the right reason, and that a receiver whose time sticks or creeps is found out.
+
+**Trials (rule 6).** It's proved that a fix goes on trial, stands and is withdrawn as described, that no
+record is ever dated from a withdrawn fix, and that a trial doesn't otherwise change which fixes date a
+record. It's only tested that a trial leaves the allowance for rejected fixes as it was, and that a
+withdrawn fix leaves the answers that the good fixes alone would give, when none of them stays rejected.
+
+**Times.** It's proved that a believed fix releases every waiting record, at once or when its trial
+ends, that the buffer is within its limits after every line, and that a record is estimated only while
+the buffer is over them or once the stream has ended. It's also proved that an interpolated time is on
+the straight line between its fixes, to the nearest millisecond, and is moved only to stay within what
+the fixes, `drift_ppm` and `fix_ms` allow, or to keep time from running backward. That uncertainties and
+ranges are no wider than they need to be is only tested.
+
+**Rates (rule 9).** It's proved that rates are measured and used as described, so never without
+`learn_s`, across a known restart, or by or from a withdrawn fix, and that a time that's counted on is
+moved only for the same two reasons. It's also proved that `learn_s` doesn't change a fix's fate, a
+record's basis or which records a line releases. It may change times, uncertainties and ranges, even for
+an `interpolated` record that has to keep up with an estimate above it. That it doesn't change which
+lines are set aside, or the order in which replies are sent, is only tested.
+
+**Salvage (rules 1 and 8).** It's proved that a record or fix is `impossible`, in doubt or `stray`
+exactly as described, that any other is taken in unchanged, and that a stream with no `LEAP` and no
+`ERROR` without `salvage` has no stray. It's also proved that no more lines are set aside than `salvage`
+allows, and that each is handed back once, in order and unchanged, with the place and the times
+described. It's only tested, against a plain model, that torn and long lines are set aside, that the
+right line settles a doubt, and that the replies are then sent in the right order.
+
+**Lines and connections (rules 1 and 11).** It's proved that no line causes a panic or an endless loop,
+that a fix with a sound counter is malformed exactly when its time contains `REC `, and that RFC 3339
+can write every time that's released. The rest of the wire format, including times and the `LOGGER`
+settings, is only tested. It's also only tested that what's sent after a stream's end costs no reply.
 
 The proofs don't cover the listener library, or running out of memory or processor time. Any of those
 ending a connection would cost its held records. The one guard that's only checked at run time is that
@@ -296,9 +339,8 @@ a connection has fewer than 2^56 lines.
 
 ## Limits
 
-**Restarts that can be missed.** A restart is hidden if you don't note it, and the counter then rises,
-stays the same or seems to roll over. The times that are counted across a missed one can be wrong by
-the whole outage, while their uncertainty is a few seconds. A hidden restart is missed only if:
+**Restarts that can be missed.** The times that are counted across a missed restart can be wrong by the
+whole outage, while their uncertainty is a few seconds. A hidden restart is missed only if:
 
 - **Its run has no believed fix above it,** and it isn't a repeat. So boots whose counters read 600 and
   then 601 are missed, as are two alike later in the run, and a boot whose first line is a fix.
@@ -370,8 +412,20 @@ and a range that was cut to fit could leave out the truth.
 
 ## The code
 
-In src/, `talk` runs a connection and `protocol` reads and writes its lines. `mender` takes each line
-through `counter` (rollovers and restarts), `fixes` (which to believe), `gauge` (the clock's rate), `dating`
-(times and bounds), `hints` (the rejected fixes to allow for) and `holding` (the buffer). `salvage` keeps
-damaged lines from it, and hands them back. `logger` has the settings. src/proofs/ has the mender's
-lemmas, which prove rules 5, 6 and 9 a line at a time.
+In src/, `talk` runs a connection. It gets lines from `input`, has `protocol` parse them and word the
+replies, and ends with `closing`. `salvage` keeps damaged lines from the mender, and hands them back.
+`logger` has the settings.
+
+`mender` takes each line through `counter`, which finds rollovers and restarts, and keeps its records in
+`holding`. `referee` decides which fixes to believe, by the comparisons in `fixes`, and `rejected`
+remembers the others. `evidence` and `dating` give a record its time and bounds, at the rate that `gauge`
+measured, and `hints` widens those bounds for the rejected fixes.
+
+src/specs/ defines the terms of the mender's claims. src/proofs/ has its lemmas, which prove rules 5, 6 and
+9 a line at a time.
+
+src/main.tests and src/scenes/ run the whole server on a simulated network, and src/winter.tests runs
+simulated loggers whose true times are known. The scripts in test/ try the built server at full size.
+slow/slow_link.stet takes over a minute, so run it by hand, after `stet build`:
+
+    PROGRAM=tmp/main PORT=9000 stet run slow/slow_link.stet

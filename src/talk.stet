@@ -45,7 +45,8 @@ pub fn handle_connection(edit connection: Connection) {
   var mender = Mender(logger), salvage = Salvage(logger)
   last_line = mend_stream(edit connection, edit mender, edit salvage)
 
-  // The end settles a line in doubt too. Its replies wait for the cleanup, which can still send.
+  // The end settles a line in doubt too. This can't be `answer_doubt`, since a shutdown may have
+  // canceled the connection, and then only the cleanup below can send.
   notices = settle_doubt(edit mender, edit salvage, none) else ""
   mender.finish()
 

@@ -268,9 +268,9 @@ lines from the socket, and replies back to it, is only tested.
 
 **Time never runs backward (rule 2).** No time is before an earlier record's, and no range ends before one.
 
-**Drift is never spread across a known restart (rule 3).** A record is dated from the nearest believed fix
-on either side, and is interpolated only if no known restart is between them. That no restart is missed,
-other than those under Limits, is only tested.
+**Drift is never spread across a known restart (rule 3).** Unless it's released as an estimate, a record
+is dated from the nearest believed fix on either side. It's interpolated only if no known restart is
+between them. That no restart is missed, other than those under Limits, is only tested.
 
 **The true time is within the uncertainty or the range (rule 4),** on these conditions:
 
@@ -316,10 +316,11 @@ ranges are no wider than they need to be is only tested.
 
 **Rates (rule 9).** It's proved that rates are measured and used as described, so never without
 `learn_s`, across a known restart, or by or from a withdrawn fix, and that a time that's counted on is
-moved only for the same two reasons. It's also proved that `learn_s` doesn't change a fix's fate, a
-record's basis or which records a line releases. It may change times, uncertainties and ranges, even for
-an `interpolated` record that has to keep up with an estimate above it. That it doesn't change which
-lines are set aside, or the order in which replies are sent, is only tested.
+moved only for the same reasons as an interpolated one. It's also proved that `learn_s` doesn't change a
+fix's fate, a record's basis or which records are released by a line that isn't set aside. It may change
+times, uncertainties and ranges, even for an `interpolated` record that has to keep up with an estimate
+above it. That it doesn't change which lines are set aside, or the order in which replies are sent, is
+only tested.
 
 **Salvage (rules 1 and 8).** It's proved that a record or fix is `impossible`, in doubt or `stray`
 exactly as described, that any other is taken in unchanged, and that a stream with no `LEAP` and no
